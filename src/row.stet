@@ -1,0 +1,71 @@
+// Reads the cells of a CSV file by their column's name, and says where a bad one is.
+import csv
+import unicode
+import ./cash { Cash }
+import ./fraction { Fraction }
+
+pub data BadInput { line: Int?, message: Text }
+
+pub type Row { pub readonly line: Int, cells: Map<Text, Text> }
+
+// Returns the rows that aren't blank. Every one of `columns` has to be in the header, so that a
+// misspelled heading can't pass for an empty column. Other columns are ignored.
+pub fn read_rows(text: Str, columns: [Str]) -> List<Row> {
+  parse_rows(text, columns) catch csv.ParseError(e) {
+    fail BadInput { line: e.line, message: "{e.kind.message()}" }
+  }
+}
+
+fn parse_rows(text: Str, columns: [Str]) -> List<Row> {
+  var reader = csv.named_reader(text, ',')
+  reader.rename_columns(name => unicode.trim(name).lower_ascii())
+  for column in columns {
+    if not reader.names.any(name => name == column) {
+      fail BadInput { line: none, message: "the header has no column named {column}" }
+    }
+  }
+
+  var rows = List<Row>()
+  while reader.next() {
+    if reader.row.all(cell => cell.is_blank()) { continue }
+    var cells = Map<Text, Text>()
+    for column in columns {
+      cells[column] = unicode.trim(reader.get(column) else panic("the header has every column"))
+    }
+
+    rows.push(Row { line: reader.line, cells })
+  }
+
+  rows
+}
+
+pub fn Row.problem(self, message: Str) -> BadInput { BadInput { line: @line, message } }
+
+pub fn Row.cell(self, column: Str) -> Str {
+  @cells.get(column) else panic("only the columns that were asked for are read")
+}
+
+pub fn Row.has(self, column: Str) -> Bool { not @cell(column).is_empty() }
+
+pub fn Row.bad_cell(self, column: Str, expected: Str) -> BadInput {
+  found = if @has(column) { "\"{@cell(column)}\"" } else { "empty" }
+  @problem("{column} should be {expected}, but is {found}")
+}
+
+// Names are printed in the report, where a line break or an escape code could forge a line.
+pub fn Row.name(self, column: Str) -> Text {
+  name = @cell(column)
+  if name.is_empty() or name.chars.any(char => char < ' ' or char.is_unsafe_to_print()) {
+    fail @bad_cell(column, "a name with no control characters")
+  }
+
+  name
+}
+
+pub fn Row.number(self, column: Str) -> Fraction {
+  Fraction.read(@cell(column)) else fail @bad_cell(column, "a number such as 100, 12.5 or 33 1/3")
+}
+
+pub fn Row.cash(self, column: Str) -> Cash {
+  Cash.read(@cell(column)) else fail @bad_cell(column, "an amount in whole cents, such as 1250.50")
+}
