@@ -61,6 +61,11 @@ pub fn Exchange.proceeds(self, held: Fraction) -> Proceeds {
   }
 }
 
+// Whether nothing should be held under the old identifier afterward.
+pub fn Event.retires_identifier(self) -> Bool {
+  @exchange is none or (@exchange is some(exchange) and exchange.security != @security)
+}
+
 pub fn Event.apply(self, edit position: Position) {
   held = position.held(@security)
   position.set_shares(@security, Fraction.zero())
@@ -77,6 +82,8 @@ pub Event is Shown {
     exchange = @exchange else return "the cash merger of {@security} on {@date}"
     terms = "{exchange.ratio.numerator}-for-{exchange.ratio.denominator}"
     match @kind {
+      :split if @retires_identifier() =>
+        "the {terms} split of {@security} into {exchange.security} on {@date}"
       :split => "the {terms} split of {@security} on {@date}"
       :merger => "the {terms} merger of {@security} into {exchange.security} on {@date}"
       :rename => "the renaming of {@security} to {exchange.security} on {@date}"

@@ -1,5 +1,6 @@
 // Reads the cells of a CSV file by their column's name, and says where a bad one is.
 import csv
+import time { Date }
 import unicode
 import ./cash { Cash }
 import ./fraction { Fraction }
@@ -68,4 +69,27 @@ pub fn Row.number(self, column: Str) -> Fraction {
 
 pub fn Row.cash(self, column: Str) -> Cash {
   Cash.read(@cell(column)) else fail @bad_cell(column, "an amount in whole cents, such as 1250.50")
+}
+
+pub fn Row.positive_number(self, column: Str) -> Fraction {
+  number = @number(column)
+  if number.sign() <= 0 { fail @bad_cell(column, "above zero") }
+  number
+}
+
+pub fn Row.price(self, column: Str) -> Fraction {
+  price = @number(column)
+  if price.sign() < 0 { fail @bad_cell(column, "zero or more") }
+  price
+}
+
+pub fn Row.date(self, column: Str) -> Date {
+  Date.parse(@cell(column)) else fail @bad_cell(column, "a date such as 2027-01-31")
+}
+
+// Refuses a cell that would be ignored, since whoever filled it in expects it to count.
+pub fn Row.require_empty(self, columns: [Str], reason: Str) {
+  for column in columns {
+    if @has(column) { fail @bad_cell(column, "empty {reason}") }
+  }
 }

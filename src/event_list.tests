@@ -1,0 +1,44 @@
+import ./samples { holding }
+
+fn read_rows_only(rows: Str) -> List<Event> { read("{columns.join(",")}\n{rows}") }
+
+// Says what the event is, and what it makes of 101 shares of A.
+fn outcome(row: Str) -> Text {
+  events = read_rows_only(row) catch e { return e.message }
+  var position = holding("101 A")
+  events[0].apply(edit position)
+  "{events[0]}: {position}"
+}
+
+test "reads each kind of event" {
+  expect outcome("2027-01-05,split,A,,3,2,keep,,")
+    == "the 3-for-2 split of A on 2027-01-05: +151.5 A"
+  expect outcome("2027-01-05,Split,A,B,1,10,Cash,30,")
+    == "the 1-for-10 split of A into B on 2027-01-05: +10 B, +3.00 cash"
+  expect outcome("2027-01-05,merger,A,B,0.75,1,keep,,2")
+    == "the 3-for-4 merger of A into B on 2027-01-05: +75.75 B, +202.00 cash"
+  expect outcome("2027-01-05,merger,A,,,,,,9.5")
+    == "the cash merger of A on 2027-01-05: +959.50 cash"
+  expect outcome("2027-01-05,rename,A,B,,,,,") == "the renaming of A to B on 2027-01-05: +101 B"
+}
+
+test "refuses an event that's incomplete or contradicts itself" {
+  (row, start) = each(
+    ("2027-02-30,rename,A,B,,,,,", "date should be a date"),
+    ("2027-01-05,dividend,A,,,,,,1", "event should be split, merger or rename"),
+    ("2027-01-05,split,A,,2,1,,,", "fractions should be keep or cash"),
+    ("2027-01-05,split,A,,2,1,cash,,", "fraction_price should be a number"),
+    ("2027-01-05,split,A,,2,1,cash,-1,", "fraction_price should be zero or more"),
+    ("2027-01-05,split,A,,2,1,keep,5,", "fraction_price should be empty"),
+    ("2027-01-05,split,A,,2,1,keep,,5", "cash_per_share should be empty"),
+    ("2027-01-05,split,A,,2,0,keep,,", "old_shares should be above zero"),
+    ("2027-01-05,split,A,,-2,1,keep,,", "new_shares should be above zero"),
+    ("2027-01-05,merger,A,,,,,,", "a merger needs"),
+    ("2027-01-05,merger,A,,2,1,keep,,5", "new_shares should be empty"),
+    ("2027-01-05,merger,A,A,2,1,keep,,", "new_security should be another"),
+    ("2027-01-05,rename,A,,,,,,", "new_security should be a name"),
+    ("2027-01-05,rename,A,B,2,1,,,", "new_shares should be empty"),
+    ("2027-01-05,split,A,,2,1,keep,,\n2027-01-05,split,A,,4,2,keep,,", "this repeats the event"),
+  )
+  expect outcome(row).starts_with(start)
+}
