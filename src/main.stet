@@ -7,6 +7,7 @@ import ./reconcile { Records, reconcile }
 import ./report
 import ./row { BadInput }
 import ./statement
+import ./trade
 
 // Reconciles a fund's records with its custodian's statement. Each file is a CSV.
 // Exits with 0 if all is explained, 1 if something is unresolved or flagged, and 2 for bad input.
@@ -14,6 +15,7 @@ data Options {
   date: time.Date,      // the day whose close both statements show
   fund: cli.File,       // the fund's statement: security, shares, cash
   custodian: cli.File,  // the custodian's statement, with the same columns
+  trades: cli.File?,    // the trades that haven't settled
 }
 
 Options is cli.Cli { date as "--date YYYY-MM-DD" }
@@ -33,6 +35,7 @@ fn read_records(options: Options) -> Records {
     date: options.date,
     fund: read_file(options.fund, statement.read),
     custodian: read_file(options.custodian, statement.read),
+    trades: if options.trades is some(file) { read_file(file, trade.read_list) } else { [] },
   }
 }
 

@@ -55,6 +55,29 @@ test "differences that nothing explains" with scenarios {
   })
 }
 
+const trade_header = "id,side,security,shares,cash,trade_date,settlement_date"
+
+test "a trade is overdue from the day after its settlement date" with scenarios {
+  with_statements(",,0\n", ",,0\n", () => {
+    write_file(
+      "trades.csv",
+      """
+        {trade_header}
+        T1,buy,A,5,50,2026-12-29,2026-12-31
+        T2,sell,A,5,50,2027-01-04,2027-01-05
+        T3,buy,A,5,50,2027-01-04,2027-01-06
+        T4,sell,A,5,50,2027-01-04,9999-12-31
+        """,
+    )
+    result = run_command("{statements} --trades trades.csv")
+    expect result.exit_code == 1
+    expect result.stdout.lines().filter(line => line.contains("OVERDUE")) == [
+      "  OVERDUE: trade T1 (buy 5 A for 50.00 on 2026-12-29, due 2026-12-31) is 6 days past its settlement date",
+      "  OVERDUE: trade T2 (sell 5 A for 50.00 on 2027-01-04, due 2027-01-05) is 1 day past its settlement date",
+    ]
+  })
+}
+
 fn refusal(message: Str) -> CommandResult {
   CommandResult { exit_code: 2, stderr: "holdings: {message}\n" }
 }

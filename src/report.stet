@@ -1,4 +1,5 @@
 // Writes the outcome for a person to read.
+import time
 import ./position { Position, signed }
 import ./reconcile { Outcome, Records }
 
@@ -10,6 +11,7 @@ pub fn write(records: Records, outcome: Outcome) -> Text {
 
   add_section(edit lines, "Shares", share_lines(records))
   add_section(edit lines, "Cash", cash_lines(records))
+  add_section(edit lines, "Flags", flag_lines(records, outcome))
   add_section(edit lines, "Unresolved remainder", remainder_lines(outcome.remainder))
   "{lines.join("\n")}\n"
 }
@@ -34,6 +36,13 @@ fn share_lines(records: Records) -> List<Text> {
 fn cash_lines(records: Records) -> List<Text> {
   (fund, custodian) = (records.fund.cash, records.custodian.cash)
   ["fund {fund}, custodian {custodian}, difference {signed(fund.minus(custodian))}"]
+}
+
+fn flag_lines(records: Records, outcome: Outcome) -> List<Text> {
+  outcome.overdue.map(trade => {
+    days = time.days_between(trade.settlement_date, records.date)
+    "OVERDUE: {trade} is {days.with_noun("day", "days")} past its settlement date"
+  })
 }
 
 fn remainder_lines(remainder: Position) -> List<Text> {
