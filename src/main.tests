@@ -1,5 +1,6 @@
 // These tests run the real main on a simulated machine.
 import server/scenarios { CommandResult, run_command, write_file }
+import ./samples { trade_header }
 
 const statements = "--date 2027-01-06 --fund fund.csv --custodian custodian.csv"
 
@@ -54,8 +55,6 @@ test "differences that nothing explains" with scenarios {
     expect run_command(statements) == CommandResult { exit_code: 1, stdout }
   })
 }
-
-const trade_header = "id,side,security,shares,cash,trade_date,settlement_date"
 
 test "a trade is overdue from the day after its settlement date" with scenarios {
   with_statements(",,0\n", ",,0\n", () => {

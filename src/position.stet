@@ -37,6 +37,13 @@ pub fn Position.minus(self, other: Position) -> Position {
   difference
 }
 
+// Just the shares of these securities, with no cash.
+pub fn Position.only(self, securities: [Text]) -> Position {
+  var part = Position.empty()
+  for security in securities { part.set_shares(security, @held(security)) }
+  part
+}
+
 // Lists changes with their signs, as in "+50 ACME, -1000.00 cash".
 pub Position is Shown {
   fn text(self) -> Text {

@@ -1,8 +1,11 @@
 // Short ways for tests to write their inputs.
 import time { Date }
 import ./cash { Cash }
+import ./event { Event }
+import ./event_list
 import ./fraction { Fraction }
 import ./position { Position }
+import ./trade { Trade, read_list }
 
 pub fn number(text: Str) -> Fraction { Fraction.read(text) else panic("not a number: {text}") }
 
@@ -21,4 +24,26 @@ pub fn holding(text: Str) -> Position {
   }
 
   position
+}
+
+pub const event_header =
+  "date,event,security,new_security,new_shares,old_shares,fractions,fraction_price,cash_per_share"
+
+pub const trade_header = "id,side,security,shares,cash,trade_date,settlement_date"
+
+// Each row is as in the file, but its date is just a day in January 2027, such as 05.
+pub fn events(rows: [Str]) -> List<Event> {
+  text = "{event_header}\n{rows.map(row => "2027-01-{row}").join("\n")}"
+  event_list.read(text) catch e { panic("{e.message}") }
+}
+
+// Each row has the side, security, shares, cash and the two days. The ids are T1, T2 and so on.
+pub fn trades(rows: [Str]) -> List<Trade> {
+  var text = "{trade_header}\n"
+  for index, row in rows {
+    cells = row.split(',').list()
+    text.add("T{index + 1},{cells[..4].join(",")},2027-01-{cells[4]},2027-01-{cells[5]}\n")
+  }
+
+  read_list(text) catch e { panic("{e.message}") }
 }

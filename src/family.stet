@@ -1,0 +1,83 @@
+// Groups the securities that events link, since each group can be reconciled by itself.
+import graph
+import time { Date }
+import ./event { Event }
+import ./position { Position }
+import ./trade { Trade }
+
+pub type Step = event(Event) | trade(Trade)
+
+pub fn Step.date(self) -> Date {
+  match self {
+    :event(event) => event.date
+    :trade(trade) => trade.trade_date
+  }
+}
+
+// The security whose holding the step starts from.
+pub fn Step.security(self) -> Str {
+  match self {
+    :event(event) => event.security
+    :trade(trade) => trade.security
+  }
+}
+
+pub fn Step.apply(self, edit position: Position) {
+  match self {
+    :event(event) => event.apply(edit position)
+    :trade(trade) => trade.apply(edit position)
+  }
+}
+
+// Everything up to the statement date, in date order. A day's events come before its trades, and
+// keep the order that they were listed in.
+pub fn timeline(events: [Event], trades: [Trade], statement_date: Date) -> List<Step> {
+  var steps = events.map(event => Step.event(event)) + trades.map(trade => Step.trade(trade))
+  steps.retain(step => step.date() <= statement_date)
+  steps.sort_by(step => step.date())
+  steps
+}
+
+// One security, or several that became one another. The two statements' cash isn't divided among
+// families, so `fund` and `custodian` have only shares.
+pub data Family { securities: List<Text>, fund: Position, custodian: Position, steps: List<Step> }
+
+pub fn Family.trades(self) -> List<Trade> {
+  @steps.filter_map(step => if step is :trade(trade) { trade } else { none })
+}
+
+pub fn Family.events(self) -> List<Event> {
+  @steps.filter_map(step => if step is :event(event) { event } else { none })
+}
+
+// Returns the families in order of name. Each security, and each step, is in exactly one.
+pub fn families(fund: Position, custodian: Position, steps: [Step]) -> List<Family> {
+  var names = Set.of(fund.shares.keys() + custodian.shares.keys()), links = List<(Text, Text)>()
+  for step in steps {
+    names.add(step.security())
+    if step is :event(event) and event.exchange is some(exchange) {
+      names.add(exchange.security)
+      links.push((event.security, exchange.security))
+      links.push((exchange.security, event.security))
+    }
+  }
+
+  groups = graph.strongly_connected_components(names.keys(), links).map(group => group.sorted())
+  var all = List<Family>(), family_of = Map<Text, Size>()
+  for index, securities in groups.sorted() {
+    for security in securities { family_of[security] = index }
+    all.push(Family {
+      securities,
+      fund: fund.only(securities),
+      custodian: custodian.only(securities),
+      steps: [],
+    })
+  }
+
+  for step in steps {
+    index = family_of.get(step.security()) else panic("every step's security has a family")
+    all[index].steps.push(step)
+  }
+
+  all
+}
