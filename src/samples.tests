@@ -3,6 +3,7 @@ import time { Date }
 import ./cash { Cash }
 import ./event { Event }
 import ./event_list
+import ./family { Family, families, timeline }
 import ./fraction { Fraction }
 import ./position { Position }
 import ./trade { Trade, read_list }
@@ -46,4 +47,11 @@ pub fn trades(rows: [Str]) -> List<Trade> {
   }
 
   read_list(text) catch e { panic("{e.message}") }
+}
+
+// The one family in these records, on January 8.
+pub fn family_of(fund: Str, custodian: Str, event_rows: [Str], trade_rows: [Str] = []) -> Family {
+  steps = timeline(events(event_rows), trades(trade_rows), january(8))
+  [family] = families(holding(fund), holding(custodian), steps) else panic("not one family")
+  family
 }

@@ -1,0 +1,172 @@
+// Searches for what each side must have recorded, for a family's shares to come out as they do.
+//
+// The expected story is that both sides have every event, and only the fund has the pending trades.
+// Other stories add surprises to that, fewest first. A story fits if there's an opening position
+// from which each side's history gives exactly the shares on its statement.
+import time { Date }
+import ./cash { Cash }
+import ./family { Family }
+import ./history { History, Mark }
+import ./position { Position }
+import ./subsets { Subsets }
+
+pub type Side = fund | custodian
+
+// Each side's mark for each of a family's steps.
+pub data Marks { fund: List<Mark>, custodian: List<Mark> }
+
+pub data Story {
+  marks: Marks,
+  start: Size,        // the steps before this one are the same on both sides
+  opening: Position,  // what both sides held before that step
+  cash: Cash,         // the difference in cash that the story leads to
+  surprises: Int,
+  has_rival: Bool = false,  // a different story is as simple, and has the same cash
+}
+
+pub data Search {
+  stories: List<Story>,  // the simplest for each amount of cash, simplest first
+  is_cut_short: Bool,
+}
+
+type Surprise { side: Side, steps: List<Size>, mark: Mark }
+
+// The stories double with each step, so the search has to stop somewhere. This counts the steps
+// that are replayed for one family.
+pub const default_effort = 1_000_000
+
+// The simplest story for the shares may have the wrong cash, so the search goes this much further.
+pub const max_extra_surprises = 2
+
+pub fn search(family: Family, max_effort: Int = default_effort) -> Search {
+  (expected, surprises) = (expected_marks(family), possible_surprises(family))
+  var stories = Map<Cash, Story>(), fewest: Int? = none, effort = 0
+  for subset in Subsets.new(surprises.size) {
+    if fewest is some(count) and subset.size > count + max_extra_surprises { break }
+    if effort >= max_effort {
+      return Search { stories: stories.values(), is_cut_short: true }
+    }
+
+    effort += family.steps.size
+
+    var marks = copy expected
+    for index in subset { marks.add(surprises[index]) }
+    if both_miss_a_split(family, marks) { continue }
+    for story in fitting_stories(family, marks, subset.size, edit effort) {
+      fewest = fewest else subset.size
+      keep(edit stories, story)
+    }
+  }
+
+  Search { stories: stories.values(), is_cut_short: false }
+}
+
+fn expected_marks(family: Family) -> Marks {
+  Marks {
+    fund: List.filled(family.steps.size, Mark.recorded),
+    custodian: family.steps.map(step => if step is :trade(_) {
+      Mark.missed
+    } else {
+      Mark.recorded
+    }),
+  }
+}
+
+fn Marks.add(edit self, surprise: Surprise) {
+  edit marks = if surprise.side == :fund { @fund } else { @custodian }
+  for index in surprise.steps { marks[index] = surprise.mark }
+}
+
+fn possible_surprises(family: Family) -> List<Surprise> {
+  var surprises = List<Surprise>()
+  for index, step in family.steps {
+    :event(event) = step else continue
+    for side in Side.all {
+      surprises.push(Surprise { side, steps: [index], mark: :missed })
+      if event.kind == :rename {
+        surprises.push(Surprise { side, steps: [index], mark: :old_name_kept })
+      }
+    }
+  }
+
+  surprises + possible_settlements(family)
+}
+
+// Any one trade may have settled, and those due first are likeliest. A list that's out of date is
+// just one surprise too: all that was due by some day has settled.
+fn possible_settlements(family: Family) -> List<Surprise> {
+  var due = List<(Date, Size)>()
+  for index, step in family.steps {
+    if step is :trade(trade) { due.push((trade.settlement_date, index)) }
+  }
+
+  due.sort()
+  var singles = List<Surprise>(), batches = List<Surprise>(), settled = List<Size>()
+  for day in due.chunks_by(((date, _)) => date) {
+    for (_, index) in day {
+      singles.push(Surprise { side: :custodian, steps: [index], mark: :recorded })
+      settled.push(index)
+    }
+
+    if settled.size > 1 {
+      batches.push(Surprise { side: :custodian, steps: settled, mark: :recorded })
+    }
+  }
+
+  batches + singles
+}
+
+// That leaves no sign on the statements, so it would only serve to excuse a trade that doesn't fit.
+fn both_miss_a_split(family: Family, marks: Marks) -> Bool {
+  for index, step in family.steps {
+    is_split = step is :event(event) and not event.retires_identifier()
+    if is_split and marks.fund[index] == :missed and marks.custodian[index] == :missed {
+      return true
+    }
+  }
+
+  false
+}
+
+// The first step that isn't on both sides, or whose retired identifier is still on a statement.
+// Trades that settled since aren't known, so it's best to rewind no further than that.
+fn first_step_in_question(family: Family, marks: Marks) -> Size {
+  for index, step in family.steps {
+    if marks.fund[index] != :recorded or marks.custodian[index] != :recorded { return index }
+    if step is :event(event) and event.retires_identifier() {
+      if family.fund.shares.has(event.security) or family.custodian.shares.has(event.security) {
+        return index
+      }
+    }
+  }
+
+  family.steps.size
+}
+
+// Rewinding only proposes openings. The replay is what decides.
+fn fitting_stories(family: Family, marks: Marks, surprises: Int, edit effort: Int) -> List<Story> {
+  start = first_step_in_question(family, marks)
+  fund = History.new(family.steps[start..], marks.fund[start..])
+  custodian = History.new(family.steps[start..], marks.custodian[start..])
+  openings =
+    custodian.rewind(family.custodian, family.fund) + fund.rewind(family.fund, family.custodian)
+  effort += 2 * openings.size * (family.steps.size - start)
+
+  openings.filter_map(opening => {
+    at_fund = fund.replay(opening)
+    if at_fund.shares != family.fund.shares { return none }
+    at_custodian = custodian.replay(opening)
+    if at_custodian.shares != family.custodian.shares { return none }
+    Story { marks, start, opening, cash: at_fund.cash.minus(at_custodian.cash), surprises }
+  })
+}
+
+fn keep(edit stories: Map<Cash, Story>, story: Story) {
+  edit earlier = stories.get_or_insert(story.cash, story)
+  if earlier.surprises == story.surprises and earlier.marks.lacking() != story.marks.lacking() {
+    earlier.has_rival = true
+  }
+}
+
+// Which steps each side lacks, whichever way it lacks them.
+fn Marks.lacking(self) -> List<Bool> { (@fund + @custodian).map(mark => mark != :recorded) }

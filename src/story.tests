@@ -1,0 +1,53 @@
+import ./samples { family_of }
+
+// Shows each story as the fund's marks, the custodian's and the cash. A mark is its first letter.
+fn stories(family: Family) -> List<Text> {
+  search(family).stories.map(story => {
+    rival = if story.has_rival { " or another" } else { "" }
+    "{letters(story.marks.fund)} {letters(story.marks.custodian)} {story.cash}{rival}"
+  })
+}
+
+fn letters(marks: [Mark]) -> Text { marks.map(mark => mark.name.first_bytes(1)).join("") }
+
+const split = "04,split,A,,2,1,keep,,"
+
+test "finds which side missed a split, if either did" {
+  expect stories(family_of("200 A", "200 A", [split])) == ["r r 0.00"]
+  expect stories(family_of("100 A", "200 A", [split])) == ["m r 0.00"]
+  expect stories(family_of("200 A", "100 A", [split])) == ["r m 0.00"]
+  expect stories(family_of("100 A", "201 A", [split])).is_empty()
+}
+
+test "a trade is split only if it was made before the split" {
+  expect stories(family_of("300 A", "200 A", [split], ["buy,A,50,9,03,09"])) == ["rr mr -9.00"]
+  expect stories(family_of("250 A", "200 A", [split], ["buy,A,50,9,04,09"])) == ["rr rm -9.00"]
+  expect stories(family_of("250 A", "200 A", [split], ["buy,A,50,9,03,09"])).is_empty()
+}
+
+test "keeps each story that has different cash" {
+  expect stories(family_of("200 A", "100 A", [split], ["buy,A,50,9,03,09"]))
+    == ["rr mr -9.00", "rr rm 0.00"]
+}
+
+test "notices when two stories can't be told apart" {
+  expect stories(family_of("100 A", "200 A", [split, "05,split,A,,2,1,keep,,"]))
+    == ["mr rr 0.00 or another"]
+  expect stories(family_of("100 A", "100 B", ["04,rename,A,B,,,,,"])) == ["m r 0.00"]
+}
+
+test "finds a renaming that both sides missed" {
+  expect stories(family_of("100 A", "100 A", ["04,rename,A,B,,,,,"])) == ["m m 0.00"]
+}
+
+test "finds that a whole day's trades have settled, however many there are" {
+  rows = List.filled(40, "buy,A,1,1,02,04") + ["buy,A,100,7,07,09"]
+  expect stories(family_of("140 A", "40 A", [], rows))
+    == ["{"r".repeat(41)} {"r".repeat(40)}m -7.00"]
+}
+
+test "says when it had to stop" {
+  family = family_of("1000 A", "1 A", [], List.filled(8, "buy,A,1,1,02,04"))
+  expect search(family, max_effort: 100) == Search { stories: [], is_cut_short: true }
+  expect search(family) == Search { stories: [], is_cut_short: false }
+}
