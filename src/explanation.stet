@@ -1,0 +1,82 @@
+// Breaks a story down into its causes, each with its part of the difference.
+import ./event { Event }
+import ./family { Family, Step }
+import ./history { History, Mark }
+import ./position { Position }
+import ./story { Side, Story }
+import ./trade { Trade }
+
+pub type Cause = missed(Side, Event) | unsettled(Trade)
+
+// `effect` is what the cause adds to the fund's figures minus the custodian's.
+pub data Explanation { cause: Cause, effect: Position }
+
+pub fn Explanation.is_trade(self) -> Bool { @cause is :unsettled(_) }
+
+// Brings each side up to date a step at a time, and then settles each trade. That takes both
+// statements to the same place, so the effects add up to the whole difference.
+pub fn explain(family: Family, story: Story) -> List<Explanation> {
+  steps = family.steps[story.start..]
+  var fund = Books.new(steps, story.marks.fund[story.start..], story.opening)
+  var custodian = Books.new(steps, story.marks.custodian[story.start..], story.opening)
+
+  var explanations = List<Explanation>()
+  for index, step in steps {
+    :event(event) = step else continue
+    explanations.push(missed(:fund, event, fund.record(index)))
+    explanations.push(missed(:custodian, event, custodian.record(index)))
+  }
+
+  explanations.retain(explanation => not explanation.effect.is_empty())
+  for index, step in steps {
+    if step is :trade(trade) and custodian.marks[index] == :missed {
+      explanations.push(Explanation { cause: :unsettled(trade), effect: custodian.record(index) })
+    }
+  }
+
+  explanations
+}
+
+// `correction` is what recording the event would add to that side's statement.
+fn missed(side: Side, event: Event, correction: Position) -> Explanation {
+  effect = if side == :custodian { correction } else { Position.empty().minus(correction) }
+  Explanation { cause: :missed(side, event), effect }
+}
+
+// One side's books, while they're being brought up to date.
+type Books { steps: [Step], marks: List<Mark>, opening: Position, closing: Position }
+
+// An event counts as missed if the side held none of its security. So when a missed merger leaves
+// a side without the shares that later split, the split gets an explanation of its own.
+fn Books.new(steps: [Step], story_marks: [Mark], opening: Position) -> Books {
+  var marks = copy story_marks, position = copy opening
+  for index, step in steps {
+    if step is :event(event)
+        and not position.shares.has(event.security)
+        and marks[index] == :recorded {
+      marks[index] = :missed
+    }
+
+    if marks[index] != :missed { step.apply(edit position) }
+  }
+
+  closing = History.new(steps, marks).replay(opening)
+  Books { steps, marks, opening, closing }
+}
+
+// Returns what that changes.
+fn Books.record(edit self, index: Size) -> Position {
+  if @marks[index] == :recorded { return Position.empty() }
+  @marks[index] = :recorded
+  before = replace(edit @closing, History.new(@steps, @marks).replay(@opening))
+  @closing.minus(before)
+}
+
+pub Cause is Shown {
+  fn text(self) -> Text {
+    match self {
+      :missed(side, event) => "the {side.name} missed {event}"
+      :unsettled(trade) => "{trade} hasn't settled"
+    }
+  }
+}
