@@ -14,6 +14,12 @@ pub fn Cash.minus(self, other: Cash) -> Cash { Cash { cents: @cents.sub(other.ce
 
 pub fn Cash.negated(self) -> Cash { Cash { cents: @cents.neg() } }
 
+pub fn Cash.total(amounts: [Cash]) -> Cash {
+  var total = Cash.zero()
+  for amount in amounts { total = total.plus(amount) }
+  total
+}
+
 // What these shares are worth, to the nearest cent. Half a cent rounds away from zero.
 pub fn Cash.value_of(shares: Fraction, price: Fraction) -> Cash {
   claim big.is_rounded_quotient(
