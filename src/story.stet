@@ -9,6 +9,7 @@ import ./family { Family }
 import ./history { History, Mark }
 import ./position { Position }
 import ./subsets { Subsets }
+import ./trade { Trade }
 
 pub type Side = fund | custodian
 
@@ -24,9 +25,29 @@ pub data Story {
   has_rival: Bool = false,  // a different story is as simple, and has the same cash
 }
 
+// The listed trades that the custodian has recorded after all.
+pub fn Story.settled_trades(self, family: Family) -> List<Trade> {
+  var settled = List<Trade>()
+  for index, step in family.steps {
+    if step is :trade(trade) and @marks.custodian[index] == :recorded { settled.push(trade) }
+  }
+
+  settled
+}
+
 pub data Search {
   stories: List<Story>,  // the simplest for each amount of cash, simplest first
   is_cut_short: Bool,
+}
+
+// Whether the shares alone leave more than one simplest story.
+pub fn Search.is_tied(self) -> Bool {
+  simplest = @stories.first() else return false
+  simplest.has_rival or @stories.any(story => story.rivals(simplest))
+}
+
+fn Story.rivals(self, other: Story) -> Bool {
+  @surprises == other.surprises and @marks.lacking() != other.marks.lacking()
 }
 
 type Surprise { side: Side, steps: List<Size>, mark: Mark }
@@ -163,9 +184,7 @@ fn fitting_stories(family: Family, marks: Marks, surprises: Int, edit effort: In
 
 fn keep(edit stories: Map<Cash, Story>, story: Story) {
   edit earlier = stories.get_or_insert(story.cash, story)
-  if earlier.surprises == story.surprises and earlier.marks.lacking() != story.marks.lacking() {
-    earlier.has_rival = true
-  }
+  if earlier.rivals(story) { earlier.has_rival = true }
 }
 
 // Which steps each side lacks, whichever way it lacks them.

@@ -1,0 +1,124 @@
+// Decides which explanations stand. A family's shares suggest its stories, but the statements have
+// one cash balance, so the cash has to be judged for all families together.
+import ./cash { Cash }
+import ./cash_fit { Option, fit_cash, gap_with_first_options }
+import ./explanation { Explanation, explain }
+import ./family { Family }
+import ./story { Search, Story, max_extra_surprises, search }
+import ./trade { Trade }
+
+pub table Reason    | message: Str {
+  cash_does_not_fit | "its shares fit, but its cash doesn't"
+  only_cash_fits    | "its cash fits, but its shares don't"
+  shares_do_not_fit | "its shares don't fit"
+  already_settled   | "the custodian seems to have its shares already"
+}
+
+pub data Unmatched { trade: Trade, reason: Reason }
+
+// What was found for one family.
+pub data Account {
+  family: Family,
+  explanations: List<Explanation>,
+  unmatched: List<Unmatched>,  // the trades that explain nothing
+  is_ambiguous: Bool,          // another account fits just as well
+  is_cut_short: Bool,          // the search stopped before it found a story
+}
+
+pub data Accounts {
+  list: List<Account>,
+  cash_gap: Cash?,  // if the cash doesn't fit, what the likeliest account would leave over
+}
+
+// One way to read a family. Its trades stand or fall together.
+type Reading = accepted(Story) | trades_moved_only_cash | trades_moved_no_cash
+
+type Case {
+  family: Family,
+  search: Search,
+  missed_events: List<Explanation>,  // what stands even if the trades don't
+  readings: List<Reading> = [],
+  options: List<Option> = [],  // each reading's cash and cost
+}
+
+pub fn settle_accounts(families: [Family], cash_difference: Cash) -> Accounts {
+  cases = families.map(Case.new)
+  options = cases.map(case => case.options)
+  fit = fit_cash(options, cash_difference) else {
+    list = cases.map(case => case.account(:trades_moved_no_cash))
+    return Accounts { list, cash_gap: gap_with_first_options(options, cash_difference) }
+  }
+
+  var list = List<Account>()
+  for index, case in cases {
+    var account = case.account(case.readings[fit.choices[index]])
+    if fit.ambiguous.has(index) { account.is_ambiguous = true }
+    list.push(account)
+  }
+
+  Accounts { list, cash_gap: none }
+}
+
+fn Case.new(family: Family) -> Case {
+  found = search(family)
+  simplest = found.stories.first()
+  missed_events = if simplest is some(story) {
+    explain(family, story).filter(explanation => not explanation.is_trade())
+  } else {
+    []
+  }
+
+  var case = Case { family, search: found, missed_events }
+  for story in found.stories { case.offer(:accepted(story), story.cash, story.surprises) }
+
+  // The other two readings explain no trade, but they keep one family's break from casting doubt on
+  // the trades of all the others.
+  event_cash = Cash.total(missed_events.map(explanation => explanation.effect.cash))
+  trade_cash = Cash.total(family.trades().map(trade => trade.cash))
+  cost = if simplest is some(story) { story.surprises + max_extra_surprises + 1 } else { 0 }
+  if simplest is none or (simplest is some(story) and story.settled_trades(family).size > 0) {
+    case.offer(:trades_moved_only_cash, event_cash.plus(trade_cash), cost)
+  }
+
+  case.offer(:trades_moved_no_cash, event_cash, cost + 1)
+  case
+}
+
+// A reading with the same cash as a likelier one could never be chosen.
+fn Case.offer(edit self, take reading: Reading, take cash: Cash, cost: Int) {
+  if reading is not :accepted(_) and @options.any(option => option.cash == cash) { return }
+  @readings.push(reading)
+  @options.push(Option { cash, cost })
+}
+
+fn Case.account(self, reading: Reading) -> Account {
+  :accepted(story) = reading else return Account {
+    family: @family,
+    explanations: @missed_events,
+    unmatched: @refused_trades(has_moved_cash: reading is :trades_moved_only_cash),
+    is_ambiguous: @search.is_tied(),
+    is_cut_short: @search.is_cut_short and @search.stories.is_empty(),
+  }
+
+  Account {
+    family: @family,
+    explanations: explain(@family, story),
+    unmatched: story.settled_trades(@family)
+      .map(trade => Unmatched { trade, reason: :already_settled }),
+    is_ambiguous: story.has_rival,
+    is_cut_short: false,
+  }
+}
+
+fn Case.refused_trades(self, has_moved_cash: Bool) -> List<Unmatched> {
+  settled = @search.stories.first().map(story => Set.of(story.settled_trades(@family)))
+  @family.trades().map(trade => {
+    reason: Reason = match settled {
+      _ if has_moved_cash => :only_cash_fits
+      none => :shares_do_not_fit
+      some(trades) => if trades.has(trade) { :already_settled } else { :cash_does_not_fit }
+    }
+
+    Unmatched { trade, reason }
+  })
+}

@@ -1,0 +1,77 @@
+import ./explanation
+import ./family { families, timeline }
+import ./samples { events, holding, january, trades }
+
+// Lists each cause that stands, then each trade that doesn't, and then the gap in the cash.
+fn verdicts(fund: Str, custodian: Str, event_rows: [Str], trade_rows: [Str]) -> Text {
+  steps = timeline(events(event_rows), trades(trade_rows), january(8))
+  difference = holding(fund).cash.minus(holding(custodian).cash)
+  accounts = settle_accounts(families(holding(fund), holding(custodian), steps), difference)
+  var words = List<Text>()
+  for account in accounts.list {
+    for explanation in account.explanations {
+      words.push(match explanation.cause {
+        :missed(side, event) => "{side.name} missed {event.kind.name}"
+        :unsettled(trade) => trade.id
+      })
+    }
+
+    for each in account.unmatched { words.push("{each.trade.id} {each.reason.name}") }
+    if account.is_ambiguous { words.push("ambiguous") }
+  }
+
+  if accounts.cash_gap is some(gap) { words.push("off by {gap}") }
+  words.join(", ")
+}
+
+const two_trades: [Str] = ["buy,A,50,1000,06,09", "sell,B,10,300,06,09"]
+
+test "trades stand when their shares and their cash fit" {
+  expect verdicts("150 A, -700 cash", "100 A, 10 B", [], two_trades) == "T1, T2"
+}
+
+test "no trade stands when the cash is off by a cent" {
+  expect verdicts("150 A, -700.01 cash", "100 A, 10 B", [], two_trades)
+    == "T1 cash_does_not_fit, T2 cash_does_not_fit, off by -0.01"
+}
+
+test "one trade's break doesn't take the other with it, if the cash says which it is" {
+  (fund, expected) = each(
+    ("150 A, -1000 cash", "T1, T2 cash_does_not_fit"),
+    ("150 A, 1 B, -700 cash", "T1, T2 only_cash_fits"),
+    ("150 A, 10 B, -700 cash", "T1, T2 only_cash_fits"),
+    ("150 A, 1 B, -1000 cash", "T1, T2 shares_do_not_fit"),
+    ("150 A, 10 B, -1000 cash", "T1, T2 already_settled"),
+  )
+  expect verdicts(fund, "100 A, 10 B", [], two_trades) == expected
+}
+
+test "the cash tells apart two trades of the same size" {
+  same_size = ["buy,A,50,1000,06,09", "buy,A,50,1010,06,09"]
+  expect verdicts("50 A, -1000 cash", "", [], same_size) == "T1, T2 already_settled"
+  expect verdicts("50 A, -1010 cash", "", [], same_size) == "T2, T1 already_settled"
+  expect verdicts("50 A, -1005 cash", "", [], same_size)
+    == "T1 already_settled, T2 cash_does_not_fit, ambiguous, off by 5.00"
+}
+
+test "the cash tells a pending trade from a missed split" {
+  (split, trade) = (["04,split,A,,2,1,keep,,"], ["buy,A,50,900,03,09"])
+  expect verdicts("200 A, -900 cash", "100 A", split, trade) == "T1"
+  expect verdicts("200 A", "100 A", split, trade) == "custodian missed split, T1 already_settled"
+}
+
+test "trades that cancel out in shares still need their cash" {
+  round_trip = ["buy,A,50,1000,06,09", "sell,A,50,1020,07,09"]
+  expect verdicts("20 cash", "", [], round_trip) == "T1, T2"
+  expect verdicts("", "", [], round_trip) == "T1 already_settled, T2 already_settled"
+}
+
+test "a missed event stands even if the cash is off" {
+  expect verdicts("150 A, -905 cash", "200 A", ["04,split,A,,2,1,keep,,"], ["buy,A,50,900,05,09"])
+    == "fund missed split, T1 cash_does_not_fit, off by -5.00"
+}
+
+test "twin trades are ambiguous, and the one due first is taken to have settled" {
+  expect verdicts("5 A, -9 cash", "", [], ["buy,A,5,9,05,10", "buy,A,5,9,06,07"])
+    == "T1, T2 already_settled, ambiguous"
+}
