@@ -61,7 +61,7 @@ pub fn settle_accounts(families: [Family], cash_difference: Cash) -> Accounts {
 
 fn Case.new(family: Family) -> Case {
   found = search(family)
-  simplest = found.stories.first()
+  simplest: read Story? = found.stories.first()
   missed_events = if simplest is some(story) {
     explain(family, story).filter(explanation => not explanation.is_trade())
   } else {

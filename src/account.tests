@@ -1,4 +1,3 @@
-import ./explanation
 import ./family { families, timeline }
 import ./samples { events, holding, january, trades }
 

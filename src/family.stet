@@ -22,6 +22,11 @@ pub fn Step.security(self) -> Str {
   }
 }
 
+// Whether this is an event that did away with an identifier that the statement still lists.
+pub fn Step.retires_holding_in(self, statement: Position) -> Bool {
+  self is :event(event) and event.retires_identifier() and statement.shares.has(event.security)
+}
+
 pub fn Step.apply(self, edit position: Position) {
   match self {
     :event(event) => event.apply(edit position)
@@ -48,6 +53,10 @@ pub fn Family.trades(self) -> List<Trade> {
 
 pub fn Family.events(self) -> List<Event> {
   @steps.filter_map(step => if step is :event(event) { event } else { none })
+}
+
+pub fn Family.has_retired_holding(self, statement: Position) -> Bool {
+  @steps.any(step => step.retires_holding_in(statement))
 }
 
 // Returns the families in order of name. Each security, and each step, is in exactly one.

@@ -89,10 +89,11 @@ fn likely_holdings(event: Event, after: Position, other_statement: Position) -> 
 }
 
 // The holding that gives exactly `received`, and then the whole ones that leave a fraction over.
+// A statement with no shares is no evidence of a holding, so none is made up for it.
 fn origins(exchange: Exchange, received: Fraction) -> List<Fraction> {
   exact = received.divided_by(exchange.ratio)
   var holdings: List<Fraction> = [exact]
-  if exchange.fractions is :kept { return holdings }
+  if exchange.fractions is :kept or received.is_zero() { return holdings }
 
   outward = Fraction.from_int(if received.sign() < 0 { -1 } else { 1 })
   var held = Fraction.whole(exact.parts().whole).plus(outward)

@@ -3,6 +3,7 @@ import cli
 import io
 import system
 import time
+import ./event_list
 import ./reconcile { Records, reconcile }
 import ./report
 import ./row { BadInput }
@@ -16,6 +17,7 @@ data Options {
   fund: cli.File,       // the fund's statement: security, shares, cash
   custodian: cli.File,  // the custodian's statement, with the same columns
   trades: cli.File?,    // the trades that haven't settled
+  events: cli.File?,    // the splits, mergers and identifier changes
 }
 
 Options is cli.Cli { date as "--date YYYY-MM-DD" }
@@ -36,6 +38,7 @@ fn read_records(options: Options) -> Records {
     fund: read_file(options.fund, statement.read),
     custodian: read_file(options.custodian, statement.read),
     trades: if options.trades is some(file) { read_file(file, trade.read_list) } else { [] },
+    events: if options.events is some(file) { read_file(file, event_list.read) } else { [] },
   }
 }
 

@@ -1,6 +1,6 @@
 // These tests run the real main on a simulated machine.
 import server/scenarios { CommandResult, run_command, write_file }
-import ./samples { trade_header }
+import ./samples { event_header, trade_header }
 
 const statements = "--date 2027-01-06 --fund fund.csv --custodian custodian.csv"
 
@@ -41,10 +41,13 @@ test "differences that nothing explains" with scenarios {
 
       Shares
         A: fund 0, custodian 1/3, difference -1/3
+          -1/3 A: unresolved
         B: fund 10, custodian 7, difference +3
+          +3 B: unresolved
 
       Cash
         fund 5.00, custodian 17.50, difference -12.50
+          -12.50: unresolved
 
       Unresolved remainder
         -1/3 A
@@ -74,6 +77,97 @@ test "a trade is overdue from the day after its settlement date" with scenarios 
       "  OVERDUE: trade T1 (buy 5 A for 50.00 on 2026-12-29, due 2026-12-31) is 6 days past its settlement date",
       "  OVERDUE: trade T2 (sell 5 A for 50.00 on 2027-01-04, due 2027-01-05) is 1 day past its settlement date",
     ]
+  })
+}
+
+// Runs the command with these rows of trades and events too.
+fn run_with(trades: Str, events: Str) -> CommandResult {
+  write_file("trades.csv", "{trade_header}\n{trades}")
+  write_file("events.csv", "{event_header}\n{events}")
+  run_command("{statements} --trades trades.csv --events events.csv")
+}
+
+test "every difference is explained" with scenarios {
+  with_statements("A,150,\nOLD,101,\n,,1000\n", "A,200,\nNEW,33,\n,,2020\n", () => {
+    events = """
+      2027-01-05,split,NEW,,1,3,cash,30,
+      2027-01-07,split,A,,5,1,keep,,
+      2027-01-04,split,A,,2,1,keep,,
+      2027-01-04,rename,OLD,NEW,,,,,
+      """
+    trades = "T1,buy,A,50,1000,2027-01-05,2027-01-07\nT2,sell,A,1,9,2027-01-07,2027-01-08"
+    stdout = """
+      Holdings against the custodian on 2027-01-06
+      A difference is the fund's figure minus the custodian's.
+
+      Shares
+        A: fund 150, custodian 200, difference -50
+          -100 A: the fund missed the 2-for-1 split of A on 2027-01-04
+          +50 A, -1000.00 cash: trade T1 (buy 50 A for 1000.00 on 2027-01-05, due 2027-01-07) hasn't settled
+        NEW: fund 0, custodian 33, difference -33
+        OLD: fund 101, custodian 0, difference +101
+          -101 NEW, +101 OLD: the fund missed the renaming of OLD to NEW on 2027-01-04
+          +68 NEW, -20.00 cash: the fund missed the 1-for-3 split of NEW on 2027-01-05
+
+      Cash
+        fund 1000.00, custodian 2020.00, difference -1020.00
+          -1000.00: trade T1 hasn't settled
+          -20.00: the fund missed the 1-for-3 split of NEW on 2027-01-05
+
+      After the statement date, so not counted
+        the 5-for-1 split of A on 2027-01-07
+        trade T2 (sell 1 A for 9.00 on 2027-01-07, due 2027-01-08)
+
+      Unresolved remainder
+        none
+
+      """
+    expect run_with(trades, events) == CommandResult { stdout }
+  })
+}
+
+test "a trade whose cash is off explains nothing" with scenarios {
+  with_statements("A,250,\n,,0\n", "A,200,\n,,1005\n", () => {
+    stdout = """
+      Holdings against the custodian on 2027-01-06
+      A difference is the fund's figure minus the custodian's.
+
+      Shares
+        A: fund 250, custodian 200, difference +50
+          +50 A: unresolved
+            tested, but not shown to be missed: the 2-for-1 split of A on 2027-01-04
+
+      Cash
+        fund 0.00, custodian 1005.00, difference -1005.00
+          -1005.00: unresolved
+            counting the pending trades' cash would still leave -5.00
+
+      Flags
+        UNMATCHED: trade T1 (buy 50 A for 1000.00 on 2027-01-05, due 2027-01-07): its shares fit, but its cash doesn't
+
+      Unresolved remainder
+        +50 A
+        -1005.00 cash
+
+      """
+    expect run_with("T1,buy,A,50,1000,2027-01-05,2027-01-07", "2027-01-04,split,A,,2,1,keep,,")
+      == CommandResult { exit_code: 1, stdout }
+  })
+}
+
+test "an overdue trade is flagged even though it explains the difference" with scenarios {
+  with_statements("A,5,\n,,0\n", ",,50\n", () => {
+    result = run_with("T1,buy,A,5,50,2027-01-04,2027-01-05", "")
+    expect result.exit_code == 1 and result.stdout.contains("OVERDUE: trade T1")
+    expect result.stdout.ends_with("Unresolved remainder\n  none\n")
+  })
+}
+
+test "a guess between two splits is flagged" with scenarios {
+  with_statements("A,100,\n,,0\n", "A,200,\n,,0\n", () => {
+    result = run_with("", "2027-01-04,split,A,,2,1,keep,,\n2027-01-05,split,A,,2,1,keep,,")
+    expect result.exit_code == 1
+    expect result.stdout.contains("Flags\n  AMBIGUOUS: another account of A fits just as well\n")
   })
 }
 

@@ -44,12 +44,16 @@ pub fn Position.only(self, securities: [Text]) -> Position {
   part
 }
 
-// Lists changes with their signs, as in "+50 ACME, -1000.00 cash".
+// Each amount with its sign, as in "+50 ACME" and "-1000.00 cash".
+pub fn Position.changes(self) -> List<Text> {
+  var changes = @shares.keys().sorted().map(security => "{signed(@held(security))} {security}")
+  if not @cash.is_zero() { changes.push("{signed(@cash)} cash") }
+  changes
+}
+
 pub Position is Shown {
   fn text(self) -> Text {
-    var parts = @shares.keys().sorted().map(security => "{signed(@held(security))} {security}")
-    if not @cash.is_zero() { parts.push("{signed(@cash)} cash") }
-    if parts.is_empty() { "nothing" } else { parts.join(", ") }
+    if @is_empty() { "nothing" } else { @changes().join(", ") }
   }
 }
 

@@ -1,17 +1,31 @@
 // Reconciles the two statements.
 import time { Date }
+import ./account { Account, settle_accounts }
+import ./cash { Cash }
+import ./event { Event }
+import ./family { families, timeline }
 import ./position { Position }
 import ./trade { Trade }
 
-pub data Records { date: Date, fund: Position, custodian: Position, trades: List<Trade> }
+pub data Records {
+  date: Date,
+  fund: Position,
+  custodian: Position,
+  trades: List<Trade>,
+  events: List<Event>,
+}
 
 pub data Outcome {
+  accounts: List<Account>,
+  cash_gap: Cash?,  // as in Accounts
   overdue: List<Trade>,
   remainder: Position,  // the fund's figures minus the custodian's, less what's explained
 }
 
 pub fn Outcome.needs_attention(self) -> Bool {
-  not @remainder.is_empty() or not @overdue.is_empty()
+  not @remainder.is_empty()
+    or not @overdue.is_empty()
+    or @accounts.any(account => account.is_ambiguous or not account.unmatched.is_empty())
 }
 
 pub fn reconcile(records: Records) -> Outcome {
@@ -24,8 +38,41 @@ pub fn reconcile(records: Records) -> Outcome {
 
   claim every trade in result.overdue { trade.settlement_date < records.date }
 
-  Outcome {
-    overdue: records.trades.filter(trade => trade.is_overdue(records.date)),
-    remainder: records.fund.minus(records.custodian),
+  // The search isn't proved. This holds because its answer is checked below.
+  claim trades_fit(result.accounts, result.remainder)
+
+  var remainder = records.fund.minus(records.custodian)
+  steps = timeline(records.events, records.trades, records.date)
+  accounts = settle_accounts(families(records.fund, records.custodian, steps), remainder.cash)
+  for account in accounts.list {
+    for explanation in account.explanations { remainder.subtract(explanation.effect) }
   }
+
+  if not trades_fit(accounts.list, remainder) { panic("a trade that doesn't fit was accepted") }
+  Outcome {
+    accounts: accounts.list,
+    cash_gap: accounts.cash_gap,
+    overdue: records.trades.filter(trade => trade.is_overdue(records.date)),
+    remainder,
+  }
+}
+
+// Where a trade is given as an explanation, no share of its family is left over. Nor is any cash,
+// except exactly that of other trades, which are flagged because only their cash fits.
+pub fn trades_fit(accounts: [Account], remainder: Position) -> Bool {
+  var has_accepted_trade = false, flagged_cash = Cash.zero()
+  for account in accounts {
+    if account.explanations.any(explanation => explanation.is_trade()) {
+      has_accepted_trade = true
+      if account.family.securities.any(security => remainder.shares.has(security)) { return false }
+    }
+
+    for unmatched in account.unmatched {
+      if unmatched.reason == :only_cash_fits {
+        flagged_cash = flagged_cash.plus(unmatched.trade.cash)
+      }
+    }
+  }
+
+  not has_accepted_trade or remainder.cash == flagged_cash
 }

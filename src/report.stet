@@ -1,5 +1,7 @@
 // Writes the outcome for a person to read.
 import time
+import ./account { Account }
+import ./explanation { Explanation }
 import ./position { Position, signed }
 import ./reconcile { Outcome, Records }
 
@@ -9,8 +11,9 @@ pub fn write(records: Records, outcome: Outcome) -> Text {
     "A difference is the fund's figure minus the custodian's.",
   ]
 
-  add_section(edit lines, "Shares", share_lines(records))
-  add_section(edit lines, "Cash", cash_lines(records))
+  add_section(edit lines, "Shares", share_lines(outcome))
+  add_section(edit lines, "Cash", cash_lines(records, outcome))
+  add_section(edit lines, "After the statement date, so not counted", future_lines(records))
   add_section(edit lines, "Flags", flag_lines(records, outcome))
   add_section(edit lines, "Unresolved remainder", remainder_lines(outcome.remainder))
   "{lines.join("\n")}\n"
@@ -23,35 +26,104 @@ fn add_section(edit lines: List<Text>, title: Str, body: [Text]) {
   for line in body { lines.push("  {line}") }
 }
 
-fn share_lines(records: Records) -> List<Text> {
-  difference = records.fund.minus(records.custodian)
-  if difference.shares.is_empty() { return ["Every holding agrees."] }
-
-  difference.shares.keys().sorted().map(security => {
-    (fund, custodian) = (records.fund.held(security), records.custodian.held(security))
-    "{security}: fund {fund}, custodian {custodian}, difference {signed(fund.minus(custodian))}"
-  })
+fn share_lines(outcome: Outcome) -> List<Text> {
+  lines = outcome.accounts.flat_map(account => account_lines(account, outcome.remainder))
+  if lines.is_empty() { ["Every holding agrees."] } else { lines }
 }
 
-fn cash_lines(records: Records) -> List<Text> {
+fn account_lines(account: Account, remainder: Position) -> List<Text> {
+  var lines = List<Text>()
+  family = account.family
+  if family.fund == family.custodian and account.explanations.is_empty() { return lines }
+
+  for security in family.securities {
+    (fund, custodian) = (family.fund.held(security), family.custodian.held(security))
+
+    // A name that a holding only passed through isn't worth a line.
+    if fund.is_zero() and custodian.is_zero() and family.securities.size > 1 { continue }
+    lines.push("{security}: {comparison(fund, custodian, fund.minus(custodian))}")
+  }
+
+  if lines.is_empty() {
+    lines.push("{family.securities.join(", ")}: on neither statement")
+  }
+
+  for explanation in account.explanations {
+    lines.push("  {explanation.effect}: {explanation.cause}")
+  }
+
+  unresolved = remainder.only(family.securities)
+  if unresolved.is_empty() { return lines }
+  lines.push("  {unresolved}: unresolved")
+  for event in family.events() {
+    if not account.explanations.any(each => each.cause is :missed(_, missed) and missed == event) {
+      lines.push("    tested, but not shown to be missed: {event}")
+    }
+  }
+
+  if account.is_cut_short {
+    lines.push("    there are too many combinations of its trades and events to test them all")
+  }
+
+  lines
+}
+
+fn comparison<T: Shown>(fund: T, custodian: T, difference: T) -> Text {
+  "fund {fund}, custodian {custodian}, difference {signed(difference)}"
+}
+
+fn cash_lines(records: Records, outcome: Outcome) -> List<Text> {
   (fund, custodian) = (records.fund.cash, records.custodian.cash)
-  ["fund {fund}, custodian {custodian}, difference {signed(fund.minus(custodian))}"]
+  var lines: List<Text> = [comparison(fund, custodian, fund.minus(custodian))]
+  for account in outcome.accounts {
+    for explanation in account.explanations {
+      if explanation.effect.cash.is_zero() { continue }
+      lines.push("  {signed(explanation.effect.cash)}: {short_cause(explanation)}")
+    }
+  }
+
+  if outcome.remainder.cash.is_zero() and outcome.cash_gap is none { return lines }
+  lines.push("  {signed(outcome.remainder.cash)}: unresolved")
+  if outcome.cash_gap is some(gap) and gap != outcome.remainder.cash {
+    lines.push("    counting the pending trades' cash would still leave {signed(gap)}")
+  }
+
+  lines
+}
+
+// The shares section has already given a trade's details.
+fn short_cause(explanation: Explanation) -> Text {
+  match explanation.cause {
+    :unsettled(trade) => "trade {trade.id} hasn't settled"
+    :missed(_, _) => "{explanation.cause}"
+  }
+}
+
+fn future_lines(records: Records) -> List<Text> {
+  records.events.filter(event => event.date > records.date).map(event => "{event}")
+    + records.trades.filter(trade => trade.trade_date > records.date).map(trade => "{trade}")
 }
 
 fn flag_lines(records: Records, outcome: Outcome) -> List<Text> {
-  outcome.overdue.map(trade => {
+  var lines = outcome.overdue.map(trade => {
     days = time.days_between(trade.settlement_date, records.date)
     "OVERDUE: {trade} is {days.with_noun("day", "days")} past its settlement date"
   })
+
+  for account in outcome.accounts {
+    for unmatched in account.unmatched {
+      lines.push("UNMATCHED: {unmatched.trade}: {unmatched.reason.message}")
+    }
+
+    if account.is_ambiguous {
+      securities = account.family.securities.join(", ")
+      lines.push("AMBIGUOUS: another account of {securities} fits just as well")
+    }
+  }
+
+  lines
 }
 
 fn remainder_lines(remainder: Position) -> List<Text> {
-  if remainder.is_empty() { return ["none"] }
-
-  var lines = remainder.shares.keys()
-    .sorted()
-    .map(security => { "{signed(remainder.held(security))} {security}" })
-
-  if not remainder.cash.is_zero() { lines.push("{signed(remainder.cash)} cash") }
-  lines
+  if remainder.is_empty() { ["none"] } else { remainder.changes() }
 }

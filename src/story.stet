@@ -154,10 +154,8 @@ fn both_miss_a_split(family: Family, marks: Marks) -> Bool {
 fn first_step_in_question(family: Family, marks: Marks) -> Size {
   for index, step in family.steps {
     if marks.fund[index] != :recorded or marks.custodian[index] != :recorded { return index }
-    if step is :event(event) and event.retires_identifier() {
-      if family.fund.shares.has(event.security) or family.custodian.shares.has(event.security) {
-        return index
-      }
+    if step.retires_holding_in(family.fund) or step.retires_holding_in(family.custodian) {
+      return index
     }
   }
 
@@ -169,8 +167,14 @@ fn fitting_stories(family: Family, marks: Marks, surprises: Int, edit effort: In
   start = first_step_in_question(family, marks)
   fund = History.new(family.steps[start..], marks.fund[start..])
   custodian = History.new(family.steps[start..], marks.custodian[start..])
-  openings =
-    custodian.rewind(family.custodian, family.fund) + fund.rewind(family.fund, family.custodian)
+
+  // If each side missed a merger, neither statement alone shows the opening. Otherwise, mixing the
+  // two could only invent a sliver of a holding that was then cashed out.
+  is_mixed =
+    family.has_retired_holding(family.fund) and family.has_retired_holding(family.custodian)
+  nothing = Position.empty()
+  openings = custodian.rewind(family.custodian, if is_mixed { family.fund } else { nothing })
+    + fund.rewind(family.fund, if is_mixed { family.custodian } else { nothing })
   effort += 2 * openings.size * (family.steps.size - start)
 
   openings.filter_map(opening => {

@@ -51,3 +51,9 @@ test "says when it had to stop" {
   expect search(family, max_effort: 100) == Search { stories: [], is_cut_short: true }
   expect search(family) == Search { stories: [], is_cut_short: false }
 }
+
+test "doesn't invent a holding that was cashed out, to make the shares fit" {
+  events = ["03,rename,A,B,,,,,", "05,split,B,,1,3,cash,30,"]
+  expect stories(family_of("101 A", "33 B", events)) == ["mr rr -20.00"]
+  expect stories(family_of("101 A", "34 B", events)).is_empty()
+}
