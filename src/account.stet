@@ -2,7 +2,7 @@
 // one cash balance, so the cash has to be judged for all families together.
 import ./cash { Cash }
 import ./cash_fit { Option, fit_cash, gap_with_first_options }
-import ./explanation { Explanation, explain }
+import ./explanation { Explanation, explain, explain_retired_holdings }
 import ./family { Family }
 import ./story { Search, Story, max_extra_surprises, search }
 import ./trade { Trade }
@@ -65,7 +65,7 @@ fn Case.new(family: Family) -> Case {
   missed_events = if simplest is some(story) {
     explain(family, story).filter(explanation => not explanation.is_trade())
   } else {
-    []
+    explain_retired_holdings(family)
   }
 
   var case = Case { family, search: found, missed_events }

@@ -66,6 +66,11 @@ pub fn Event.retires_identifier(self) -> Bool {
   @exchange is none or (@exchange is some(exchange) and exchange.security != @security)
 }
 
+// Whether the event did away with an identifier that the statement still lists.
+pub fn Event.retires_holding_in(self, statement: Position) -> Bool {
+  @retires_identifier() and statement.shares.has(@security)
+}
+
 pub fn Event.apply(self, edit position: Position) {
   held = position.held(@security)
   position.set_shares(@security, Fraction.zero())

@@ -37,6 +37,35 @@ pub fn explain(family: Family, story: Story) -> List<Explanation> {
   explanations
 }
 
+// For a family that no story fits. A statement that still lists a retired identifier shows by
+// itself that the event was missed, so that much can be explained. A split leaves no such sign.
+pub fn explain_retired_holdings(family: Family) -> List<Explanation> {
+  var explanations = List<Explanation>()
+  events = family.events()
+  for side in Side.all {
+    var position = copy (if side == :fund { family.fund } else { family.custodian })
+    for index, event in events {
+      if not event.retires_holding_in(position) or is_reused(event.security, events[index + 1..]) {
+        continue
+      }
+
+      before = position
+      event.apply(edit position)
+      explanations.push(missed(side, event, position.minus(before)))
+    }
+  }
+
+  explanations
+}
+
+fn is_reused(security: Str, later_events: [Event]) -> Bool {
+  later_events.any(event => {
+    event.retires_identifier()
+      and event.exchange is some(exchange)
+      and exchange.security == security
+  })
+}
+
 // `correction` is what recording the event would add to that side's statement.
 fn missed(side: Side, event: Event, correction: Position) -> Explanation {
   effect = if side == :custodian { correction } else { Position.empty().minus(correction) }

@@ -55,3 +55,21 @@ test "a trade across a cash-out changes the fraction that's paid for" {
   expect explained("151 A", "150 A", split, trade) == ["T1: +1 A, -10.00 cash"]
   expect explained("153 A", "151 A", split, trade) == ["T1: +2 A, -20.00 cash"]
 }
+
+fn partly_explained(fund: Str, custodian: Str, events: [Str]) -> List<Text> {
+  family = family_of(fund, custodian, events)
+  expect search(family).stories.is_empty()
+  explain_retired_holdings(family).map(brief)
+}
+
+test "a retired identifier is explained even if the shares don't fit" {
+  events = ["03,rename,A,B,,,,,", "04,split,B,,2,1,keep,,", "05,rename,B,C,,,,,"]
+  expect partly_explained("100 A", "90 C", events)
+    == ["fund rename: +100 A, -100 B", "fund rename: +100 B, -100 C"]
+  expect partly_explained("100 C", "90 B", events) == ["custodian rename: -90 B, +90 C"]
+}
+
+test "an identifier that another security took over isn't a sign of a missed event" {
+  events = ["03,rename,A,B,,,,,", "05,rename,C,A,,,,,"]
+  expect partly_explained("100 A, 5 B", "90 A, 5 B", events).is_empty()
+}

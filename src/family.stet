@@ -22,9 +22,8 @@ pub fn Step.security(self) -> Str {
   }
 }
 
-// Whether this is an event that did away with an identifier that the statement still lists.
 pub fn Step.retires_holding_in(self, statement: Position) -> Bool {
-  self is :event(event) and event.retires_identifier() and statement.shares.has(event.security)
+  self is :event(event) and event.retires_holding_in(statement)
 }
 
 pub fn Step.apply(self, edit position: Position) {

@@ -1,4 +1,4 @@
-import ./samples { holding, january, trades }
+import ./samples { events, holding, january, trades }
 
 test "the last check refuses a trade that leaves shares or cash over" {
   outcome = reconcile(Records {
@@ -12,4 +12,16 @@ test "the last check refuses a trade that leaves shares or cash over" {
   expect outcome.remainder == holding("9 B, -300 cash")
   expect trades_fit(outcome.accounts, outcome.remainder)
   expect not trades_fit(outcome.accounts, holding(each("1 A, -300 cash", "-300.01 cash", "")))
+}
+
+test "only the part that a missed renaming doesn't explain is left over" {
+  outcome = reconcile(Records {
+    date: january(8),
+    fund: holding("100 OLD"),
+    custodian: holding("90 NEW"),
+    trades: [],
+    events: events(["03,rename,OLD,NEW,,,,,"]),
+  })
+
+  expect outcome.remainder == holding("10 NEW")
 }
