@@ -4,7 +4,7 @@ import ./cash { Cash }
 import ./cash_fit { Option, fit_cash, gap_with_first_options }
 import ./explanation { Explanation, explain, explain_retired_holdings }
 import ./family { Family }
-import ./story { Search, Story, max_extra_surprises, search }
+import ./story { Search, Story, search }
 import ./trade { Trade }
 
 pub table Reason    | message: Str {
@@ -75,7 +75,7 @@ fn Case.new(family: Family) -> Case {
   // the trades of all the others.
   event_cash = Cash.total(missed_events.map(explanation => explanation.effect.cash))
   trade_cash = Cash.total(family.trades().map(trade => trade.cash))
-  cost = if simplest is some(story) { story.surprises + max_extra_surprises + 1 } else { 0 }
+  cost = if found.stories.last() is some(story) { story.surprises + 1 } else { 0 }
   if simplest is none or (simplest is some(story) and story.settled_trades(family).size > 0) {
     case.offer(:trades_moved_only_cash, event_cash.plus(trade_cash), cost)
   }

@@ -49,7 +49,7 @@ pub fn explain_retired_holdings(family: Family) -> List<Explanation> {
         continue
       }
 
-      before = position
+      before = copy position
       event.apply(edit position)
       explanations.push(missed(side, event, position.minus(before)))
     }

@@ -77,7 +77,14 @@ fn undo(event: Event, positions: [Position], other_statement: Position) -> List<
 fn likely_holdings(event: Event, after: Position, other_statement: Position) -> List<Fraction> {
   var holdings = List<Fraction>()
   if event.exchange is some(exchange) {
-    holdings = origins(exchange, after.held(exchange.security))
+    // A sliver that was cashed out whole can't be seen. Beside another holding, one could be made
+    // up to hide a real break, so it's only tried alone.
+    may_guess = after.shares.has(exchange.security) or after.shares.is_empty()
+    holdings = if may_guess {
+      origins(exchange, after.held(exchange.security))
+    } else {
+      [Fraction.zero()]
+    }
   }
 
   if event.retires_identifier() {
@@ -89,11 +96,10 @@ fn likely_holdings(event: Event, after: Position, other_statement: Position) -> 
 }
 
 // The holding that gives exactly `received`, and then the whole ones that leave a fraction over.
-// A statement with no shares is no evidence of a holding, so none is made up for it.
 fn origins(exchange: Exchange, received: Fraction) -> List<Fraction> {
   exact = received.divided_by(exchange.ratio)
   var holdings: List<Fraction> = [exact]
-  if exchange.fractions is :kept or received.is_zero() { return holdings }
+  if exchange.fractions is :kept { return holdings }
 
   outward = Fraction.from_int(if received.sign() < 0 { -1 } else { 1 })
   var held = Fraction.whole(exact.parts().whole).plus(outward)

@@ -56,22 +56,24 @@ type Surprise { side: Side, steps: List<Size>, mark: Mark }
 // that are replayed for one family.
 pub const default_effort = 1_000_000
 
-// The simplest story for the shares may have the wrong cash, so the search goes this much further.
-pub const max_extra_surprises = 2
+// The simplest story for the shares may have the wrong cash, so the search goes on for at least
+// this many more surprises, and then for as long as it's cheap.
+const extra_surprises = 2
+const cheap_effort = 20_000
 
 pub fn search(family: Family, max_effort: Int = default_effort) -> Search {
   (expected, surprises) = (expected_marks(family), possible_surprises(family))
   var stories = Map<Cash, Story>(), fewest: Int? = none, effort = 0
   for subset in Subsets.new(surprises.size) {
-    if fewest is some(count) and subset.size > count + max_extra_surprises { break }
+    is_far_fetched = fewest is some(count) and subset.size > count + extra_surprises
+    if is_far_fetched and effort >= cheap_effort { break }
     if effort >= max_effort {
       return Search { stories: stories.values(), is_cut_short: true }
     }
 
-    effort += family.steps.size
+    effort += subset.size
 
-    var marks = copy expected
-    for index in subset { marks.add(surprises[index]) }
+    marks = with_surprises(expected, subset.map(index => surprises[index])) else continue
     if both_miss_a_split(family, marks) { continue }
     for story in fitting_stories(family, marks, subset.size, edit effort) {
       fewest = fewest else subset.size
@@ -93,9 +95,19 @@ fn expected_marks(family: Family) -> Marks {
   }
 }
 
-fn Marks.add(edit self, surprise: Surprise) {
-  edit marks = if surprise.side == :fund { @fund } else { @custodian }
-  for index in surprise.steps { marks[index] = surprise.mark }
+// Returns none if two of the surprises are about the same mark.
+fn with_surprises(expected: Marks, surprises: [Surprise]) -> Marks? {
+  var marks = expected
+  for surprise in surprises {
+    usual: [Mark] = if surprise.side == :fund { expected.fund } else { expected.custodian }
+    edit side = if surprise.side == :fund { marks.fund } else { marks.custodian }
+    for index in surprise.steps {
+      if side[index] != usual[index] { return none }
+      side[index] = surprise.mark
+    }
+  }
+
+  marks
 }
 
 fn possible_surprises(family: Family) -> List<Surprise> {
@@ -175,7 +187,7 @@ fn fitting_stories(family: Family, marks: Marks, surprises: Int, edit effort: In
   nothing = Position.empty()
   openings = custodian.rewind(family.custodian, if is_mixed { family.fund } else { nothing })
     + fund.rewind(family.fund, if is_mixed { family.custodian } else { nothing })
-  effort += 2 * openings.size * (family.steps.size - start)
+  effort += family.steps.size + 2 * openings.size * (family.steps.size - start)
 
   openings.filter_map(opening => {
     at_fund = fund.replay(opening)

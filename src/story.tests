@@ -57,3 +57,13 @@ test "doesn't invent a holding that was cashed out, to make the shares fit" {
   expect stories(family_of("101 A", "33 B", events)) == ["mr rr -20.00"]
   expect stories(family_of("101 A", "34 B", events)).is_empty()
 }
+
+test "finds missed events that show only in the cash" {
+  splits = ["03", "04", "05"].map(day => "{day},split,A,,3,2,cash,1,")
+  expect stories(family_of("1 A", "1 A", splits.map(row => row[..]))).has("rrr mmm 1.50")
+}
+
+test "finds the cent that's rounded away when a whole holding is cashed out" {
+  family = family_of("", "", ["05,merger,A,B,1,3,cash,1,"], ["buy,A,1,1,03,09"])
+  expect stories(family).has("rr mr -0.66") and stories(family).has("rr mr -0.67")
+}

@@ -1,0 +1,197 @@
+// Makes up a fund's week, works out both statements from the spec's words, and checks what the
+// program says about them. The model has its own arithmetic, and talks to the program in CSV.
+import ./event_list
+import ./position { Position }
+import ./reconcile { Outcome, Records, reconcile }
+import ./samples { event_header, january, trade_header }
+import ./statement
+import ./trade { read_list }
+
+// Quantities are counted in parts of a share, which are small enough for any three ratios.
+const parts_per_share = 216
+
+type Small = Int where 1 <= it <= 3
+type Count = Int where 0 <= it <= 200
+type Cents = Int where 1 <= it <= 100_000
+type Missed = by_neither | by_fund | by_custodian
+
+data Terms { new: Small, old: Small, fraction_dollars: Small? }
+
+type Change = split(Terms) | rename | merger(Terms, dollars_per_share: Small)
+
+data Deal { is_sale: Bool, shares: Count, cents: Cents } where shares > 0
+
+// Each day may have an event, and then a trade that's still pending on the statement date.
+data Day { change: Change?, missed: Missed, deal: Deal? }
+
+data Company { opening_shares: Count, days: [Day; 3] }
+
+type Books {
+  parts: Map<Text, Int> = Map(),
+  cents: Int = 0,
+  has_lost_fraction: Bool = false,  // a holding that wasn't whole went into a cash-out
+}
+
+fn round_to_cents(parts: Int, dollars: Int) -> Int {
+  parts.sign() * ((parts.abs() * dollars * 200 + parts_per_share) / (2 * parts_per_share))
+}
+
+fn Books.exchange(edit self, from: Str, to: Str, terms: Terms, dollars_per_share: Int) {
+  held = @parts.swap_remove(from) else 0
+  if terms.fraction_dollars is not none and held % parts_per_share != 0 {
+    @has_lost_fraction = true
+  }
+
+  exact = held * terms.new / terms.old
+  left_over = if terms.fraction_dollars is none { 0 } else { exact % parts_per_share }
+  @parts.get_or_insert(to, 0) += exact - left_over
+  @cents += round_to_cents(left_over, terms.fraction_dollars else 0)
+  @cents += round_to_cents(held, dollars_per_share)
+}
+
+fn Books.record(edit self, change: Change, from: Str, to: Str) {
+  match change {
+    :split(terms) => @exchange(from, to, terms, 0)
+    :rename => @exchange(from, to, Terms { new: 1, old: 1, fraction_dollars: none }, 0)
+    :merger(terms, dollars) => @exchange(from, to, terms, dollars)
+  }
+}
+
+fn dollars(cents: Int) -> Text {
+  "{if cents < 0 { "-" } else { "" }}{cents.abs() / 100}.{(cents.abs() % 100).zero_pad(2)}"
+}
+
+fn Books.read(self) -> Position {
+  rows = @parts.map((name, parts) => "{name},{parts}/{parts_per_share},\n").join("")
+  statement.read("security,shares,cash\n{rows},,{dollars(@cents)}\n")
+}
+
+fn terms_cells(terms: Terms) -> Text {
+  fractions = if terms.fraction_dollars is some(price) { "cash,{price}" } else { "keep," }
+  "{terms.new},{terms.old},{fractions}"
+}
+
+fn event_cells(change: Change, from: Str, to: Str) -> Text {
+  match change {
+    :split(terms) => "split,{from},,{terms_cells(terms)},"
+    :rename => "rename,{from},{to},,,,,"
+    :merger(terms, dollars) => "merger,{from},{to},{terms_cells(terms)},{dollars}"
+  }
+}
+
+type World {
+  fund: Books = Books {},
+  custodian: Books = Books {},
+  event_rows: List<Text> = [],
+  trade_rows: List<Text> = [],
+}
+
+fn World.add_company(edit self, first_name: Str, company: Company) {
+  var name: Text = first_name
+  @fund.parts[name] = company.opening_shares * parts_per_share
+  @custodian.parts[name] = company.opening_shares * parts_per_share
+  for index, day in company.days {
+    date = january(4 + index)
+    if day.change is some(change) {
+      new_name: Text = if change is :split(_) { name } else { "{name}x" }
+      @event_rows.push("{date},{event_cells(change, name, new_name)}")
+      if day.missed != :by_fund { @fund.record(change, name, new_name) }
+      if day.missed != :by_custodian { @custodian.record(change, name, new_name) }
+      name = new_name
+    }
+
+    if day.deal is some(deal) {
+      (side, sign) = if deal.is_sale { ("sell", -1) } else { ("buy", 1) }
+      cells = "{side},{name},{deal.shares},{dollars(deal.cents)},{date},2027-01-09"
+      @trade_rows.push("T{@trade_rows.size},{cells}")
+      @fund.parts.get_or_insert(name, 0) += sign * deal.shares * parts_per_share
+      @fund.cents -= sign * deal.cents
+    }
+  }
+}
+
+fn World.of(companies: [Company]) -> World {
+  var world = World {}
+  for index, company in companies { world.add_company("C{index}", company) }
+  world
+}
+
+// The events are listed newest first, so the program has to sort them.
+fn World.records(self) -> Records {
+  Records {
+    date: january(8),
+    fund: @fund.read(),
+    custodian: @custodian.read(),
+    trades: read_list("{trade_header}\n{@trade_rows.join("\n")}"),
+    events: event_list.read("{event_header}\n{@event_rows.reversed().join("\n")}"),
+  }
+}
+
+fn accepted_trades(outcome: Outcome) -> List<Text> {
+  outcome.accounts
+    .flat_map(account => account.explanations)
+    .filter_map(each => if each.cause is :unsettled(trade) { trade.id } else { none })
+}
+
+// Reconciles the world, and checks that no difference has disappeared.
+fn World.reconciled(self) -> Outcome {
+  records = @records()
+  outcome = reconcile(records)
+  var total = copy records.custodian
+  for account in outcome.accounts {
+    for explanation in account.explanations { total.add(explanation.effect) }
+  }
+
+  total.add(outcome.remainder)
+  expect total == records.fund
+  outcome
+}
+
+test "whatever either side missed, nothing is left unresolved" (companies: [Company; 2]) {
+  set_time_limit(120s)
+  world = World.of(companies)
+  outcome = world.reconciled()
+
+  // If both sides lost a fraction, the statements no longer say what was paid for it.
+  if not (world.fund.has_lost_fraction and world.custodian.has_lost_fraction) {
+    expect "{outcome.remainder}" == "nothing"
+  }
+}
+
+test "a side that missed nothing isn't blamed" (drawn: Company) {
+  set_time_limit(120s)
+  var company = drawn
+  for edit day in company.days { day.missed = :by_neither }
+  world = World.of([company])
+  outcome = world.reconciled()
+  if not (world.fund.has_lost_fraction and world.custodian.has_lost_fraction) {
+    expect accepted_trades(outcome).size == world.trade_rows.size
+    expect outcome.accounts.all(account => account.explanations.all(each => each.is_trade()))
+    expect not outcome.needs_attention()
+  }
+}
+
+// No trade or event in the model comes near this many cents or shares.
+const stray_amount = 1_000_000_007
+
+test "stray cash is never explained, and no trade stands beside it" (companies: [Company; 2]) {
+  set_time_limit(120s)
+  var world = World.of(companies)
+  world.custodian.cents += stray_amount
+  outcome = world.reconciled()
+  expect not outcome.remainder.cash.is_zero() and outcome.needs_attention()
+  expect accepted_trades(outcome).is_empty()
+}
+
+test "stray shares are never explained, and no trade in them stands" (
+  company: Company,
+  at_fund: Bool,
+) {
+  set_time_limit(120s)
+  var world = World.of([company])
+  edit books = if at_fund { world.fund } else { world.custodian }
+  books.parts.get_or_insert("C0", 0) += stray_amount * parts_per_share
+  outcome = world.reconciled()
+  expect not outcome.remainder.shares.is_empty() and outcome.needs_attention()
+  expect accepted_trades(outcome).is_empty()
+}
