@@ -1,0 +1,61 @@
+#!/bin/sh
+# Runs the built program, $PROGRAM, on far more than a small fund has, and on its slowest cases.
+set -eu
+
+start_files() {
+  echo 'security,shares,cash' | tee fund.csv > custodian.csv
+  echo 'id,side,security,shares,cash,trade_date,settlement_date' > trades.csv
+  echo 'date,event,security,new_security,new_shares,old_shares,fractions,fraction_price,cash_per_share' > events.csv
+}
+
+expect_exit() {
+  code=0
+  "$PROGRAM" --date 2027-01-06 --fund fund.csv --custodian custodian.csv \
+    --trades trades.csv --events events.csv > out || code=$?
+  [ "$code" = "$1" ] || { echo "expected exit code $1, but got $code"; tail out; exit 1; }
+}
+
+expect_count() {
+  count=$(grep -cF -- "$2" out || true)
+  [ "$count" = "$1" ] || { echo "expected '$2' $1 times, but found it $count times"; exit 1; }
+}
+
+# 10,000 holdings, each with two pending purchases. The fund missed a split of every tenth.
+start_files
+awk 'BEGIN {
+  for (i = 1; i <= 10000; i++) {
+    printf "S%d,%d,\n", i, i + 30 >> "fund.csv"
+    printf "S%d,%d,\n", i, (i % 10 ? i : 2 * i) >> "custodian.csv"
+    if (i % 10 == 0) printf "2027-01-04,split,S%d,,2,1,keep,,\n", i >> "events.csv"
+    printf "A%d,buy,S%d,10,100,2027-01-05,2027-01-07\n", i, i >> "trades.csv"
+    printf "B%d,buy,S%d,20,200,2027-01-06,2027-01-08\n", i, i >> "trades.csv"
+  }
+}'
+echo ',,0' >> fund.csv
+echo ',,3000000' >> custodian.csv
+expect_exit 0
+expect_count 1000 'the fund missed the 2-for-1 split'
+expect_count 20000 ") hasn't settled"
+
+# With one stray cent, the splits still stand, and no trade does.
+echo ',,0.01' >> custodian.csv
+expect_exit 1
+expect_count 1000 'the fund missed the 2-for-1 split'
+expect_count 20000 "its shares fit, but its cash doesn't"
+
+# 2,000 pending purchases of one security, across a split.
+start_files
+awk 'BEGIN {
+  for (i = 1; i <= 2000; i++) printf "T%d,buy,S,2,%d,2027-01-04,2027-01-07\n", i, i
+}' >> trades.csv
+echo '2027-01-05,split,S,,3,2,cash,10,' >> events.csv
+printf 'S,6150,\n,,0\n' >> fund.csv
+printf 'S,150,\n,,2001000\n' >> custodian.csv
+expect_exit 0
+expect_count 2000 ") hasn't settled"
+
+# No combination of them fits this, and the search has to give up and say so.
+echo 'S,1/7,' >> custodian.csv
+expect_exit 1
+expect_count 1 'too many combinations'
+expect_count 2000 "its cash fits, but its shares don't"
