@@ -58,7 +58,12 @@ pub fn Family.has_retired_holding(self, statement: Position) -> Bool {
   @steps.any(step => step.retires_holding_in(statement))
 }
 
-// Returns the families in order of name. Each security, and each step, is in exactly one.
+fn Family.is_held_or_traded(self) -> Bool {
+  not @fund.is_empty() or not @custodian.is_empty() or @steps.any(step => step is :trade(_))
+}
+
+// Returns the families in order of name. One that nobody holds or trades is left out, since its
+// events could only explain cash by way of a holding that there's no sign of.
 pub fn families(fund: Position, custodian: Position, steps: [Step]) -> List<Family> {
   var names = Set.of(fund.shares.keys() + custodian.shares.keys()), links = List<(Text, Text)>()
   for step in steps {
@@ -87,5 +92,6 @@ pub fn families(fund: Position, custodian: Position, steps: [Step]) -> List<Fami
     all[index].steps.push(step)
   }
 
+  all.retain(family => family.is_held_or_traded())
   all
 }

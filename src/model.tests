@@ -57,6 +57,10 @@ fn Books.record(edit self, change: Change, from: Str, to: Str) {
   }
 }
 
+fn Books.shows(self, first_name: Str) -> Bool {
+  @parts.any((name, parts) => name.starts_with(first_name) and parts != 0)
+}
+
 fn dollars(cents: Int) -> Text {
   "{if cents < 0 { "-" } else { "" }}{cents.abs() / 100}.{(cents.abs() % 100).zero_pad(2)}"
 }
@@ -84,6 +88,7 @@ type World {
   custodian: Books = Books {},
   event_rows: List<Text> = [],
   trade_rows: List<Text> = [],
+  has_vanished_holding: Bool = false,  // cashed out whole on both sides, and never traded
 }
 
 fn World.add_company(edit self, first_name: Str, company: Company) {
@@ -107,6 +112,11 @@ fn World.add_company(edit self, first_name: Str, company: Company) {
       @fund.parts.get_or_insert(name, 0) += sign * deal.shares * parts_per_share
       @fund.cents -= sign * deal.cents
     }
+  }
+
+  is_shown = @fund.shows(first_name) or @custodian.shows(first_name)
+  if company.opening_shares > 0 and not is_shown and company.days.all(day => day.deal is none) {
+    @has_vanished_holding = true
   }
 }
 
@@ -153,9 +163,11 @@ test "whatever either side missed, nothing is left unresolved" (companies: [Comp
   outcome = world.reconciled()
 
   // If both sides lost a fraction, the statements no longer say what was paid for it.
-  if not (world.fund.has_lost_fraction and world.custodian.has_lost_fraction) {
-    expect "{outcome.remainder}" == "nothing"
-  }
+  if world.fund.has_lost_fraction and world.custodian.has_lost_fraction { return }
+
+  // Nor do they for a holding that's gone from both, but that can only leave cash over.
+  expect outcome.remainder.shares.is_empty()
+  if not world.has_vanished_holding { expect outcome.remainder.cash.is_zero() }
 }
 
 test "a side that missed nothing isn't blamed" (drawn: Company) {

@@ -25,3 +25,16 @@ test "only the part that a missed renaming doesn't explain is left over" {
 
   expect outcome.remainder == holding("10 NEW")
 }
+
+test "events in a security that nobody holds can't explain stray cash" {
+  // One share, cashed out on both sides after only one side's split, would give this cash.
+  outcome = reconcile(Records {
+    date: january(8),
+    fund: holding(""),
+    custodian: holding("5 cash"),
+    trades: [],
+    events: events(["03,split,A,,2,1,keep,,", "05,split,A,,1,10,cash,50,"]),
+  })
+
+  expect outcome.remainder == holding("-5 cash")
+}
