@@ -72,6 +72,13 @@ pub fn Event.retires_holding_in(self, statement: Position) -> Bool {
 }
 
 pub fn Event.apply(self, edit position: Position) {
+  // No other holding is touched.
+  claim every other: Text {
+    if other != @security and not (@exchange is some(exchange) and other == exchange.security) {
+      position.shares.get(other) == (old position).shares.get(other)
+    }
+  }
+
   held = position.held(@security)
   position.set_shares(@security, Fraction.zero())
   position.add_cash(Cash.value_of(held, @cash_per_share))

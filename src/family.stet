@@ -36,6 +36,16 @@ pub fn Step.apply(self, edit position: Position) {
 // Everything up to the statement date, in date order. A day's events come before its trades, and
 // keep the order that they were listed in.
 pub fn timeline(events: [Event], trades: [Trade], statement_date: Date) -> List<Step> {
+  claim every index in 1..result.size { result[index - 1].date() <= result[index].date() }
+  claim every step in result { step.date() <= statement_date }
+  claim every event in events {
+    if event.date <= statement_date { result.has(:event(event)) }
+  }
+
+  claim every trade in trades {
+    if trade.trade_date <= statement_date { result.has(:trade(trade)) }
+  }
+
   var steps = events.map(event => Step.event(event)) + trades.map(trade => Step.trade(trade))
   steps.retain(step => step.date() <= statement_date)
   steps.sort_by(step => step.date())
