@@ -140,7 +140,7 @@ test "a trade whose cash is off explains nothing" with scenarios {
       Cash
         fund 0.00, custodian 1005.00, difference -1005.00
           -1005.00: unresolved
-            counting the pending trades' cash would still leave -5.00
+            counting the pending trades' cash would leave -5.00
 
       Flags
         UNMATCHED: trade T1 (buy 50 A for 1000.00 on 2027-01-05, due 2027-01-07): its shares fit, but its cash doesn't
@@ -183,5 +183,29 @@ test "bad input stops the run, and says where it is" with scenarios {
       == refusal("x: no such file or folder")
     expect run_command("--date 2027-02-30 --fund fund.csv --custodian fund.csv").exit_code == 2
     expect run_command("{statements} --fund custodian.csv").exit_code == 2
+  })
+}
+
+// Changes one byte of one file, or cuts the file short there.
+test "damaged input gives a report or a refusal" (which: u8, position: u16, new_byte: u8?)
+    with scenarios {
+  var files = [
+    "security,shares,cash\nA,150 1/2,\nB,-7,\n,,10.50\n",
+    "{trade_header}\nT1,buy,A,50,1000,2027-01-03,2027-01-05\n",
+    "{event_header}\n2027-01-04,split,A,,3,2,cash,9.5,\n2027-01-05,merger,A,B,1,3,keep,,2\n",
+  ].map(text => copy text.bytes)
+
+  edit damaged = files[which % 3]
+  index = Int(position) % damaged.size
+  if new_byte is some(byte) { damaged[index] = byte } else { damaged.truncate(index) }
+
+  with_statements("", "B,50,\n,,0\n", () => {
+    for at, name in ["fund.csv", "trades.csv", "events.csv"] { write_file(name, files[at]) }
+    result = run_command("{statements} --trades trades.csv --events events.csv")
+    if result.exit_code == 2 {
+      expect result.stdout == "" and result.stderr.starts_with("holdings: ")
+    } else {
+      expect result.exit_code <= 1 and result.stdout.contains("Unresolved remainder")
+    }
   })
 }

@@ -85,7 +85,7 @@ fn cash_lines(records: Records, outcome: Outcome) -> List<Text> {
   if outcome.remainder.cash.is_zero() and outcome.cash_gap is none { return lines }
   lines.push("  {signed(outcome.remainder.cash)}: unresolved")
   if outcome.cash_gap is some(gap) and gap != outcome.remainder.cash {
-    lines.push("    counting the pending trades' cash would still leave {signed(gap)}")
+    lines.push("    counting the pending trades' cash would leave {signed(gap)}")
   }
 
   lines
