@@ -3,7 +3,9 @@
 ## Open questions about the spec
 - **When does a trade's cash "fit"?** A statement has one cash balance, so a stray fee looks just
   like a trade with the wrong amount. We take the strict reading: the cash has to come out to the
-  cent. Until it does, no trade explains anything, and the report says by how much it's off.
+  cent. Until it does, no trade explains anything, and the report says by how much it's off. The one
+  allowance is for cash that's left over because it's exactly that of another holding's trades,
+  whose shares don't fit. Those are flagged, and the rest stand.
 - **Is a trade that's due on the statement date "past" its settlement date?** We say no. It's
   flagged from the next day on.
 
@@ -16,3 +18,20 @@
    remainder add up to the fund's figure minus the custodian's.
 5. Events take effect in date order, however the file is sorted.
 6. A row that can't be understood stops the run. It's never skipped or guessed at.
+
+## Other rules
+- An event takes effect at the start of its date, so a trade on that date is in the new shares.
+- Events on the same date take effect in the file's order.
+- Events and trades that are dated after the statement are listed, and not counted.
+- A fraction is cashed out of the whole holding, and not out of each lot or trade.
+- Half a cent rounds away from zero. A fraction's cash and a merger's cash are rounded separately.
+- Negative shares are a short position. It rounds toward zero in a cash-out, and pays the cash.
+- Identifiers are compared exactly, apart from spaces around them, so `acme` isn't `ACME`.
+- The explanation with the fewest missed events and already settled trades wins, if its cash fits.
+- The pending trades in one security, or in securities that events link, stand or fall together.
+- A missed event whose shares fit is explained even if the cash doesn't.
+- A statement that still lists a renamed or merged identifier has missed that event, even if both
+  statements do, or the rest of the shares don't fit. A split that both sides missed can't be seen.
+- Events in a security that's on neither statement, and has no pending trade, are ignored.
+- A repeated trade id, an event that's listed twice, a trade that settles before it's made, and a
+  filled cell that its kind of event doesn't use are all refused.

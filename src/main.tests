@@ -209,3 +209,14 @@ test "damaged input gives a report or a refusal" (which: u8, position: u16, new_
     }
   })
 }
+
+const readme: [u8] = embed "../README.md"
+const example_files = embed "../example/"
+
+test "the README shows what its example prints" with scenarios {
+  with_statements("", "", () => {
+    for (name, bytes) in example_files { write_file(name, bytes) }
+    result = run_command("{statements} --trades trades.csv --events events.csv")
+    expect result.exit_code == 1 and readme.contains("```\n{result.stdout}```")
+  })
+}

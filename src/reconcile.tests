@@ -38,3 +38,17 @@ test "events in a security that nobody holds can't explain stray cash" {
 
   expect outcome.remainder == holding("-5 cash")
 }
+
+test "a missed split is found once the trade that settled after it is listed" {
+  records = Records {
+    date: january(8),
+    fund: holding("150 A"),
+    custodian: holding("250 A"),
+    trades: [],
+    events: events(["03,split,A,,2,1,keep,,"]),
+  }
+
+  expect reconcile(records).remainder == holding("-100 A")
+  expect reconcile(Records { ..records, trades: trades(["buy,A,50,900,04,06"]) }).remainder
+    .is_empty()
+}
