@@ -29,6 +29,9 @@ pub fn Cash.value_of(shares: Fraction, price: Fraction) -> Cash {
     :half_up,
   )
 
+  claim if shares.top() == 0 { result.cents.value() == 0 }
+  claim if shares.top() >= 0 and price.top() >= 0 { result.cents.value() >= 0 }
+
   top = shares.numerator.mul(price.numerator).mul_int(100)
   bottom = shares.denominator.mul(price.denominator)
   Cash { cents: top.div_rounded(bottom, :half_up) else panic("a denominator isn't zero") }

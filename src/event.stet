@@ -25,6 +25,11 @@ pub data Event {
 
 pub data Proceeds { shares: Fraction, cashed_out: Fraction, cash: Cash }
 
+// The events file refuses such a price.
+spec fn Exchange.has_negative_price(self) -> Bool {
+  @fractions is :cashed_out(price) and price.top() < 0
+}
+
 pub fn Exchange.proceeds(self, held: Fraction) -> Proceeds {
   spec shares = result.shares
   spec sold = result.cashed_out
@@ -49,6 +54,10 @@ pub fn Exchange.proceeds(self, held: Fraction) -> Proceeds {
       )
   }
 
+  // Nothing comes of nothing, and the owner of shares never has to pay.
+  claim if held.top() == 0 { shares.top() == 0 and result.cash.cents.value() == 0 }
+  claim if held.top() > 0 and not @has_negative_price() { result.cash.cents.value() >= 0 }
+
   exact = held.times(@ratio)
   prove (exact.top() > 0) == (held.top() > 0) and (exact.top() < 0) == (held.top() < 0)
   match @fractions {
@@ -71,7 +80,44 @@ pub fn Event.retires_holding_in(self, statement: Position) -> Bool {
   @retires_identifier() and statement.shares.has(@security)
 }
 
+spec fn Event.has_negative_price(self) -> Bool {
+  @cash_per_share.top() < 0 or (@exchange is some(exchange) and exchange.has_negative_price())
+}
+
 pub fn Event.apply(self, edit position: Position) {
+  spec going_in = (old position).held(@security)
+  spec cents_before = (old position).cents()
+
+  // Nothing stays under a retired identifier.
+  claim match @exchange {
+    some(exchange) if exchange.security == @security => true
+    else => not position.shares.has(@security)
+  }
+
+  // The new shares replace the old ones, or are added to what was already held of the buyer.
+  claim if @exchange is some(exchange) {
+    received = exchange.proceeds(going_in).shares
+    now = position.held(exchange.security)
+    if exchange.security == @security {
+      now.is_ratio(received.top(), received.bottom())
+    } else {
+      now.is_sum((old position).held(exchange.security), received)
+    }
+  }
+
+  // The cash for the old shares and for the fraction is paid once, and no other cash moves.
+  claim position.cents() - cents_before
+    == Cash.value_of(going_in, @cash_per_share).cents.value() + match @exchange {
+      some(exchange) => exchange.proceeds(going_in).cash.cents.value()
+      none => 0
+    }
+
+  // An event in a security that isn't held pays nothing.
+  claim if going_in.top() == 0 { position.cents() == cents_before }
+
+  // The owner of shares never has to pay.
+  claim if going_in.top() > 0 and not @has_negative_price() { position.cents() >= cents_before }
+
   // No other holding is touched.
   claim every other: Text {
     if other != @security and not (@exchange is some(exchange) and other == exchange.security) {

@@ -10,6 +10,14 @@ pub spec fn Fraction.is_ratio(self, top: Int, bottom: Int) -> Bool {
   @top() * bottom == top * @bottom()
 }
 
+// Whether the fraction's value is `first` plus `second`.
+pub spec fn Fraction.is_sum(self, first: Fraction, second: Fraction) -> Bool {
+  @is_ratio(
+    first.top() * second.bottom() + second.top() * first.bottom(),
+    first.bottom() * second.bottom(),
+  )
+}
+
 pub spec fn Fraction.top(self) -> Int { @numerator.value() }
 pub spec fn Fraction.bottom(self) -> Int { @denominator.value() }
 
@@ -56,10 +64,7 @@ pub fn Fraction.negated(self) -> Fraction {
 }
 
 pub fn Fraction.plus(self, other: Fraction) -> Fraction {
-  claim result.is_ratio(
-    @top() * other.bottom() + other.top() * @bottom(),
-    @bottom() * other.bottom(),
-  )
+  claim result.is_sum(self, other)
 
   if @is_whole() and other.is_whole() { return Fraction.whole(@numerator.add(other.numerator)) }
   top = @numerator.mul(other.denominator).add(other.numerator.mul(@denominator))

@@ -4,18 +4,32 @@ import ./fraction { Fraction }
 
 // A security with no shares has no entry, so `==` compares what's held.
 pub type Position { pub readonly shares: Map<Text, Fraction>, pub cash: Cash }
+  claim every _, count in @shares { count.top() != 0 }
+
+pub spec fn Position.cents(self) -> Int { @cash.cents.value() }
 
 pub fn Position.empty() -> Position { Position { shares: Map(), cash: Cash.zero() } }
 
 pub fn Position.is_empty(self) -> Bool { @shares.is_empty() and @cash.is_zero() }
 
-pub fn Position.held(self, security: Str) -> Fraction { @shares.get(security) else Fraction.zero() }
+pub fn Position.held(self, security: Str) -> Fraction {
+  claim if @shares.get(security) is some(count) { result == count } else { result.top() == 0 }
+
+  @shares.get(security) else Fraction.zero()
+}
 
 pub fn Position.set_shares(edit self, security: Str, take count: Fraction) {
   if count.is_zero() { _ = @shares.swap_remove(security) } else { @shares[security] = count }
 }
 
 pub fn Position.add_shares(edit self, security: Str, count: Fraction) {
+  claim @held(security).is_sum((old self).held(security), count)
+  claim every other: Text {
+    other == security or @shares.get(other) == (old @shares).get(other)
+  }
+
+  claim @cash == old @cash
+
   @set_shares(security, @held(security).plus(count))
 }
 

@@ -17,6 +17,12 @@ pub data Trade {
 pub fn Trade.is_overdue(self, statement_date: Date) -> Bool { @settlement_date < statement_date }
 
 pub fn Trade.apply(self, edit position: Position) {
+  claim position.held(@security).is_sum((old position).held(@security), @shares)
+  claim position.cents() == (old position).cents() + @cash.cents.value()
+  claim every other: Text {
+    other == @security or position.shares.get(other) == (old position).shares.get(other)
+  }
+
   position.add_shares(@security, @shares)
   position.add_cash(@cash)
 }
