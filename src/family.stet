@@ -8,6 +8,10 @@ import ./trade { Trade }
 pub type Step = event(Event) | trade(Trade)
 
 pub fn Step.date(self) -> Date {
+  // A trade counts from the day that it's made, and not from the day that it settles.
+  claim if self is :trade(trade) { result == trade.trade_date }
+  claim if self is :event(event) { result == event.date }
+
   match self {
     :event(event) => event.date
     :trade(trade) => trade.trade_date
@@ -33,6 +37,16 @@ pub fn Step.apply(self, edit position: Position) {
   }
 }
 
+spec fn as_listed(events: [Event], trades: [Trade]) -> [Step] {
+  events.map(event => Step.event(event)) + trades.map(trade => Step.trade(trade))
+}
+
+// Whether two steps of one day may be taken in this order.
+spec fn is_listed_in_order(events: [Event], earlier: Step, later: Step) -> Bool {
+  :event(second) = later else return true
+  earlier is :event(first) and appears_before(events, first, second)
+}
+
 // Everything up to the statement date, in date order. A day's events come before its trades, and
 // keep the order that they were listed in.
 pub fn timeline(events: [Event], trades: [Trade], statement_date: Date) -> List<Step> {
@@ -46,8 +60,32 @@ pub fn timeline(events: [Event], trades: [Trade], statement_date: Date) -> List<
     if trade.trade_date <= statement_date { result.has(:trade(trade)) }
   }
 
+  // No step is made up or taken twice.
+  claim is_permutation(
+    result,
+    as_listed(events, trades).filter(step => step.date() <= statement_date),
+  )
+
+  // A day's events come before its trades, and in the order of their list.
+  claim every later in 0..result.size {
+    every earlier in 0..later {
+      if result[earlier].date() == result[later].date() {
+        is_listed_in_order(events, result[earlier], result[later])
+      }
+    }
+  }
+
   var steps = events.map(event => Step.event(event)) + trades.map(trade => Step.trade(trade))
+  prove every later in 0..steps.size {
+    every earlier in 0..later { is_listed_in_order(events, steps[earlier], steps[later]) }
+  }
+
   steps.retain(step => step.date() <= statement_date)
+  spec due = steps
+  prove every later in 0..due.size {
+    every earlier in 0..later { is_listed_in_order(events, due[earlier], due[later]) }
+  }
+
   steps.sort_by(step => step.date())
   steps
 }
