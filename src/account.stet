@@ -19,6 +19,7 @@ pub data Unmatched { trade: Trade, reason: Reason }
 // What was found for one family.
 pub data Account {
   family: Family,
+  story: Story?,  // what the explanations were drawn from, unless no story fits the shares
   explanations: List<Explanation>,
   unmatched: List<Unmatched>,  // the trades that explain nothing
   is_ambiguous: Bool,          // another account fits just as well
@@ -94,6 +95,7 @@ fn Case.offer(edit self, take reading: Reading, take cash: Cash, cost: Int) {
 fn Case.account(self, reading: Reading) -> Account {
   :accepted(story) = reading else return Account {
     family: @family,
+    story: @search.stories.first(),
     explanations: @missed_events,
     unmatched: @refused_trades(has_moved_cash: reading is :trades_moved_only_cash),
     is_ambiguous: @search.is_tied(),
@@ -102,6 +104,7 @@ fn Case.account(self, reading: Reading) -> Account {
 
   Account {
     family: @family,
+    story,
     explanations: explain(@family, story),
     unmatched: story.settled_trades(@family)
       .map(trade => Unmatched { trade, reason: :already_settled }),

@@ -6,6 +6,7 @@ import ./event { Event }
 import ./family { families, timeline }
 import ./position { Position }
 import ./trade { Trade }
+import ./trade_check { trades_fit }
 
 pub data Records {
   date: Date,
@@ -55,24 +56,4 @@ pub fn reconcile(records: Records) -> Outcome {
     overdue: records.trades.filter(trade => trade.is_overdue(records.date)),
     remainder,
   }
-}
-
-// Where a trade is given as an explanation, no share of its family is left over. Nor is any cash,
-// except exactly that of other trades, which are flagged because only their cash fits.
-pub fn trades_fit(accounts: [Account], remainder: Position) -> Bool {
-  var has_accepted_trade = false, flagged_cash = Cash.zero()
-  for account in accounts {
-    if account.explanations.any(explanation => explanation.is_trade()) {
-      has_accepted_trade = true
-      if account.family.securities.any(security => remainder.shares.has(security)) { return false }
-    }
-
-    for unmatched in account.unmatched {
-      if unmatched.reason == :only_cash_fits {
-        flagged_cash = flagged_cash.plus(unmatched.trade.cash)
-      }
-    }
-  }
-
-  not has_accepted_trade or remainder.cash == flagged_cash
 }

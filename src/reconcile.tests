@@ -1,19 +1,5 @@
 import ./samples { events, holding, january, trades }
 
-test "the last check refuses a trade that leaves shares or cash over" {
-  outcome = reconcile(Records {
-    date: january(8),
-    fund: holding("50 A, 9 B, -1300 cash"),
-    custodian: holding(""),
-    trades: trades(["buy,A,50,1000,06,09", "buy,B,10,300,06,09"]),
-    events: [],
-  })
-
-  expect outcome.remainder == holding("9 B, -300 cash")
-  expect trades_fit(outcome.accounts, outcome.remainder)
-  expect not trades_fit(outcome.accounts, holding(each("1 A, -300 cash", "-300.01 cash", "")))
-}
-
 test "only the part that a missed renaming doesn't explain is left over" {
   outcome = reconcile(Records {
     date: january(8),

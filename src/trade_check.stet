@@ -1,0 +1,99 @@
+// The last check of what's said about the pending trades. The search isn't proved, so this works
+// from the trades themselves, and shares none of its reasoning.
+import ./account { Account }
+import ./cash { Cash }
+import ./event { Event }
+import ./fraction { Fraction }
+import ./position { Position }
+import ./trade { Trade }
+
+// Whether each trade that's given as an explanation fits in both its shares and its cash.
+pub fn trades_fit(accounts: [Account], remainder: Position) -> Bool {
+  accounts.all(has_own_effects) and leave_nothing_over(accounts, remainder)
+}
+
+fn accepted_trades(account: Account) -> List<read Trade> {
+  var trades = List<read Trade>()
+  for explanation in account.explanations {
+    if explanation.cause is :unsettled(trade) { trades.push(trade) }
+  }
+
+  trades
+}
+
+// A trade explains exactly its own shares and cash, carried through the events after its date.
+fn has_own_effects(account: Account) -> Bool {
+  var conversions = conversions_without_accepted_trades(account)
+  for explanation in account.explanations {
+    :unsettled(trade) = explanation.cause else continue
+    var effect = Position.empty()
+    trade.apply(edit effect)
+    for edit conversion in conversions {
+      if conversion.event.date > trade.trade_date { conversion.carry(edit effect) }
+    }
+
+    if effect != explanation.effect { return false }
+  }
+
+  true
+}
+
+// An event and the shares that go into it. They matter because a fraction is cashed out of the
+// whole holding, so what a trade's shares fetch depends on what they're added to.
+type Conversion { event: Event, held: Fraction }
+
+// Takes only the opening position from the story. A wrong one could just shift a fraction.
+fn conversions_without_accepted_trades(account: Account) -> List<Conversion> {
+  events = account.family.events()
+  if events.is_empty() { return [] }
+  story = account.story else return events.map(event => Conversion { event, held: Fraction.zero() })
+
+  accepted = Set.of(accepted_trades(account).map(trade => trade.id))
+  var conversions = List<Conversion>(), position = copy story.opening
+  for index, step in account.family.steps {
+    if step is :event(event) {
+      conversions.push(Conversion { event, held: position.held(event.security) })
+    }
+
+    is_accepted = step is :trade(trade) and accepted.has(trade.id)
+    if index >= story.start and not is_accepted { step.apply(edit position) }
+  }
+
+  conversions
+}
+
+// Adds the effect's shares to those that go in, and puts what they fetch in their place.
+fn Conversion.carry(edit self, edit effect: Position) {
+  if not effect.shares.has(@event.security) { return }
+  before = @proceeds()
+  @held = @held.plus(effect.held(@event.security))
+  effect.set_shares(@event.security, Fraction.zero())
+  effect.add(@proceeds().minus(before))
+}
+
+fn Conversion.proceeds(self) -> Position {
+  var position = Position.empty()
+  position.set_shares(@event.security, @held)
+  @event.apply(edit position)
+  position
+}
+
+// Where a trade is given as an explanation, no share of its family is left over. Nor is any cash,
+// except exactly that of other trades, which are flagged because only their cash fits.
+fn leave_nothing_over(accounts: [Account], remainder: Position) -> Bool {
+  var has_accepted_trade = false, flagged_cash = Cash.zero()
+  for account in accounts {
+    if account.explanations.any(explanation => explanation.is_trade()) {
+      has_accepted_trade = true
+      if account.family.securities.any(security => remainder.shares.has(security)) { return false }
+    }
+
+    for unmatched in account.unmatched {
+      if unmatched.reason == :only_cash_fits {
+        flagged_cash = flagged_cash.plus(unmatched.trade.cash)
+      }
+    }
+  }
+
+  not has_accepted_trade or remainder.cash == flagged_cash
+}

@@ -1,0 +1,59 @@
+// Each test spoils a right answer, to see that the check notices.
+import ./reconcile { Outcome, Records, reconcile }
+import ./samples { events, holding, january, trades }
+
+fn reconciled(fund: Str, custodian: Str, trade_rows: [Str], event_rows: [Str] = []) -> Outcome {
+  reconcile(Records {
+    date: january(8),
+    fund: holding(fund),
+    custodian: holding(custodian),
+    trades: trades(trade_rows),
+    events: events(event_rows),
+  })
+}
+
+const two_purchases: [Str] = ["buy,A,50,1000,06,09", "buy,B,10,300,06,09"]
+
+test "the last check refuses a trade that leaves shares or cash over" {
+  outcome = reconciled("50 A, 9 B, -1300 cash", "", two_purchases)
+  expect outcome.remainder == holding("9 B, -300 cash")
+  expect trades_fit(outcome.accounts, outcome.remainder)
+  expect not trades_fit(outcome.accounts, holding(each("1 A, -300 cash", "-300.01 cash", "")))
+}
+
+// Moves an amount from the second explanation to the first, so that they still add up.
+fn with_amount_moved(outcome: Outcome, amount: Str) -> List<Account> {
+  var accounts = copy outcome.accounts
+  accounts[0].explanations[0].effect.add(holding(amount))
+  accounts[0].explanations[1].effect.subtract(holding(amount))
+  accounts
+}
+
+test "a trade can't explain another trade's shares or cash" {
+  outcome = reconciled("60 A, -1300 cash", "", ["buy,A,50,1000,06,09", "buy,A,10,300,06,09"])
+  expect trades_fit(with_amount_moved(outcome, ""), outcome.remainder)
+  amount = each("1 A", "-1/3 A", "1 B", "0.01 cash", "-40 A, 700 cash")
+  expect not trades_fit(with_amount_moved(outcome, amount), outcome.remainder)
+}
+
+test "a trade can't explain part of a missed split" {
+  outcome =
+    reconciled("150 A, -900 cash", "200 A", ["buy,A,50,900,04,09"], ["04,split,A,,2,1,keep,,"])
+  expect trades_fit(outcome.accounts, outcome.remainder)
+
+  // A trade on the day of a split is in the new shares, so this doubles it wrongly.
+  expect not trades_fit(with_amount_moved(outcome, "-50 A"), outcome.remainder)
+}
+
+test "a trade's part of a cash-out is checked to the cent" {
+  outcome = reconciled(
+    "4 B, 980 cash",
+    "3 B, 1004 cash",
+    ["buy,A,1,10,03,09", "buy,A,1,10,03,09"],
+    ["04,merger,A,B,1,3,cash,12,", "05,split,B,,1,1,keep,,"],
+  )
+  expect outcome.accounts[0].explanations.map(each => each.effect)
+    == [holding("-6 cash"), holding("1 B, -18 cash")]
+  amount = each("0.01 cash", "1 B, -12 cash", "1 A")
+  expect not trades_fit(with_amount_moved(outcome, amount), outcome.remainder)
+}
