@@ -6,7 +6,7 @@ import ./event { Event }
 import ./family { families, timeline }
 import ./position { Position }
 import ./trade { Trade }
-import ./trade_check { trades_fit }
+import ./trade_check { trades_are_answered, trades_fit }
 
 pub data Records {
   date: Date,
@@ -15,6 +15,9 @@ pub data Records {
   trades: List<Trade>,
   events: List<Event>,
 }
+
+// The trades that count, since they were made by the statement date.
+fn Records.trades_made(self) -> List<Trade> { @trades.filter(trade => trade.trade_date <= @date) }
 
 pub data Outcome {
   accounts: List<Account>,
@@ -39,8 +42,9 @@ pub fn reconcile(records: Records) -> Outcome {
 
   claim every trade in result.overdue { trade.settlement_date < records.date }
 
-  // The search isn't proved. This holds because its answer is checked below.
+  // The search isn't proved. These hold because its answer is checked below.
   claim trades_fit(result.accounts, result.remainder)
+  claim trades_are_answered(records.trades_made(), result.accounts, result.remainder)
 
   var remainder = records.fund.minus(records.custodian)
   steps = timeline(records.events, records.trades, records.date)
@@ -50,6 +54,10 @@ pub fn reconcile(records: Records) -> Outcome {
   }
 
   if not trades_fit(accounts.list, remainder) { panic("a trade that doesn't fit was accepted") }
+  if not trades_are_answered(records.trades_made(), accounts.list, remainder) {
+    panic("a trade was lost, repeated or refused for no reason")
+  }
+
   Outcome {
     accounts: accounts.list,
     cash_gap: accounts.cash_gap,

@@ -12,6 +12,41 @@ pub fn trades_fit(accounts: [Account], remainder: Position) -> Bool {
   accounts.all(has_own_effects) and leave_nothing_over(accounts, remainder)
 }
 
+// Whether no trade has been dropped, counted twice or altered, or refused when it plainly fits.
+pub fn trades_are_answered(listed: [Trade], accounts: [Account], remainder: Position) -> Bool {
+  has_one_verdict_each(listed, accounts) and not is_just_refused_trades(remainder, accounts)
+}
+
+// Each listed trade is either an explanation or flagged as unmatched, and no other trade is.
+fn has_one_verdict_each(listed: [Trade], accounts: [Account]) -> Bool {
+  var waiting = Set.of(listed)
+  for account in accounts {
+    for trade in accepted_trades(account) {
+      if not waiting.swap_remove(trade) { return false }
+    }
+
+    for unmatched in account.unmatched {
+      if not waiting.swap_remove(unmatched.trade) { return false }
+    }
+  }
+
+  waiting.is_empty()
+}
+
+// Whether the refused trades would explain all that's left. It takes a search to tell what a trade
+// should explain across an event, so this says no if any of them has one in its family.
+fn is_just_refused_trades(remainder: Position, accounts: [Account]) -> Bool {
+  var refused = Position.empty(), has_refusal = false
+  for account in accounts {
+    if account.unmatched.is_empty() { continue }
+    if not account.family.events().is_empty() { return false }
+    for unmatched in account.unmatched { unmatched.trade.apply(edit refused) }
+    has_refusal = true
+  }
+
+  has_refusal and refused == remainder
+}
+
 fn accepted_trades(account: Account) -> List<read Trade> {
   var trades = List<read Trade>()
   for explanation in account.explanations {

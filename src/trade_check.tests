@@ -1,4 +1,5 @@
 // Each test spoils a right answer, to see that the check notices.
+import ./account { Unmatched }
 import ./reconcile { Outcome, Records, reconcile }
 import ./samples { events, holding, january, trades }
 
@@ -56,4 +57,42 @@ test "a trade's part of a cash-out is checked to the cent" {
     == [holding("-6 cash"), holding("1 B, -18 cash")]
   amount = each("0.01 cash", "1 B, -12 cash", "1 A")
   expect not trades_fit(with_amount_moved(outcome, amount), outcome.remainder)
+}
+
+type Slip = dropped | flag_dropped | repeated | also_flagged | altered
+
+test "every trade needs exactly one verdict" {
+  outcome = reconciled("50 A, 9 B, -1300 cash", "", two_purchases)
+  listed = trades(two_purchases)
+  expect trades_are_answered(listed, outcome.accounts, outcome.remainder)
+
+  var accounts = copy outcome.accounts
+  match each(Slip.all) {
+    :dropped => accounts[0].explanations.clear()
+    :flag_dropped => accounts[1].unmatched.clear()
+    :repeated => accounts[0].explanations.push(outcome.accounts[0].explanations[0])
+    :also_flagged =>
+      accounts[0].unmatched.push(Unmatched { trade: listed[0], reason: :already_settled })
+    :altered => accounts[1].unmatched[0].trade.cash = Cash.zero()
+  }
+
+  expect not trades_are_answered(listed, accounts, outcome.remainder)
+}
+
+test "refusing trades that fit doesn't pass" {
+  outcome = reconciled("50 A, 10 B, -1300 cash", "", two_purchases)
+  listed = trades(two_purchases)
+  expect trades_are_answered(listed, outcome.accounts, outcome.remainder)
+
+  var accounts = copy outcome.accounts, remainder = Position.empty()
+  refused_count = each(1, 2)
+  for index in 0..refused_count {
+    accounts[index].explanations.clear()
+    accounts[index].unmatched.push(Unmatched { trade: listed[index], reason: :cash_does_not_fit })
+    listed[index].apply(edit remainder)
+  }
+
+  // With no trade accepted, the other check has nothing to object to.
+  expect trades_fit(accounts, remainder) == (refused_count == 2)
+  expect not trades_are_answered(listed, accounts, remainder)
 }
