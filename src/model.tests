@@ -1,11 +1,16 @@
 // Makes up a fund's week, works out both statements from the spec's words, and checks what the
 // program says about them. The model has its own arithmetic, and talks to the program in CSV.
+import server/scenarios { run_command, write_file }
 import ./event_list
-import ./position { Position }
-import ./reconcile { Outcome, Records, reconcile }
+import ./main
+import ./reconcile { Records, reconcile }
+import ./report
+import ./report_reader { Report }
 import ./samples { event_header, january, trade_header }
 import ./statement
 import ./trade { read_list }
+
+const statement_day = 8
 
 // Quantities are counted in parts of a share, which are small enough for any three ratios.
 const parts_per_share = 216
@@ -13,13 +18,14 @@ const parts_per_share = 216
 type Small = Int where 1 <= it <= 3
 type Count = Int where 0 <= it <= 200
 type Cents = Int where 1 <= it <= 100_000
+type Delay = Int where 0 <= it <= 5
 type Missed = by_neither | by_fund | by_custodian
 
 data Terms { new: Small, old: Small, fraction_dollars: Small? }
 
 type Change = split(Terms) | rename | merger(Terms, dollars_per_share: Small)
 
-data Deal { is_sale: Bool, shares: Count, cents: Cents } where shares > 0
+data Deal { is_sale: Bool, shares: Count, cents: Cents, days_to_settle: Delay } where shares > 0
 
 // Each day may have an event, and then a trade that's still pending on the statement date.
 data Day { change: Change?, missed: Missed, deal: Deal? }
@@ -65,9 +71,9 @@ fn dollars(cents: Int) -> Text {
   "{if cents < 0 { "-" } else { "" }}{cents.abs() / 100}.{(cents.abs() % 100).zero_pad(2)}"
 }
 
-fn Books.read(self) -> Position {
+fn Books.file(self) -> Text {
   rows = @parts.map((name, parts) => "{name},{parts}/{parts_per_share},\n").join("")
-  statement.read("security,shares,cash\n{rows},,{dollars(@cents)}\n")
+  "security,shares,cash\n{rows},,{dollars(@cents)}\n"
 }
 
 fn terms_cells(terms: Terms) -> Text {
@@ -88,6 +94,8 @@ type World {
   custodian: Books = Books {},
   event_rows: List<Text> = [],
   trade_rows: List<Text> = [],
+  trade_titles: List<Text> = [],
+  overdue_flags: List<Text> = [],
   has_vanished_holding: Bool = false,  // cashed out whole on both sides, and never traded
 }
 
@@ -107,8 +115,17 @@ fn World.add_company(edit self, first_name: Str, company: Company) {
 
     if day.deal is some(deal) {
       (side, sign) = if deal.is_sale { ("sell", -1) } else { ("buy", 1) }
-      cells = "{side},{name},{deal.shares},{dollars(deal.cents)},{date},2027-01-09"
-      @trade_rows.push("T{@trade_rows.size},{cells}")
+      (id, due) = ("T{@trade_rows.size}", 4 + index + deal.days_to_settle)
+      cells = "{side},{name},{deal.shares},{dollars(deal.cents)},{date},{january(due)}"
+      @trade_rows.push("{id},{cells}")
+      terms = "{side} {deal.shares} {name} for {dollars(deal.cents)}"
+      title = "trade {id} ({terms} on {date}, due {january(due)})"
+      @trade_titles.push(title)
+      if due < statement_day {
+        days = (statement_day - due).with_noun("day", "days")
+        @overdue_flags.push("{title} is {days} past its settlement date")
+      }
+
       @fund.parts.get_or_insert(name, 0) += sign * deal.shares * parts_per_share
       @fund.cents -= sign * deal.cents
     }
@@ -126,48 +143,66 @@ fn World.of(companies: [Company]) -> World {
   world
 }
 
+fn World.trades_file(self) -> Text { "{trade_header}\n{@trade_rows.join("\n")}" }
+
 // The events are listed newest first, so the program has to sort them.
-fn World.records(self) -> Records {
-  Records {
-    date: january(8),
-    fund: @fund.read(),
-    custodian: @custodian.read(),
-    trades: read_list("{trade_header}\n{@trade_rows.join("\n")}"),
-    events: event_list.read("{event_header}\n{@event_rows.reversed().join("\n")}"),
+fn World.events_file(self) -> Text { "{event_header}\n{@event_rows.reversed().join("\n")}" }
+
+// Checks what has to hold of every report, however wrong the statements are.
+fn World.read_report(self, text: Str) -> Report {
+  printed = Report.read(text, statement.read(@fund.file()), statement.read(@custodian.file()))
+  expect printed.flagged("OVERDUE") == @overdue_flags
+
+  unmatched = printed.flagged("UNMATCHED").map(flag => "{flag.cut(':').0}")
+  expect (printed.accepted_trades() + unmatched).sorted() == @trade_titles.sorted()
+  printed
+}
+
+fn World.reconciled(self) -> Report {
+  records = Records {
+    date: january(statement_day),
+    fund: statement.read(@fund.file()),
+    custodian: statement.read(@custodian.file()),
+    trades: read_list(@trades_file()),
+    events: event_list.read(@events_file()),
   }
-}
 
-fn accepted_trades(outcome: Outcome) -> List<Text> {
-  outcome.accounts
-    .flat_map(account => account.explanations)
-    .filter_map(each => if each.cause is :unsettled(trade) { trade.id } else { none })
-}
-
-// Reconciles the world, and checks that no difference has disappeared.
-fn World.reconciled(self) -> Outcome {
-  records = @records()
   outcome = reconcile(records)
-  var total = copy records.custodian
-  for account in outcome.accounts {
-    for explanation in account.explanations { total.add(explanation.effect) }
-  }
+  printed = @read_report(report.write(records, outcome))
+  expect outcome.needs_attention() == printed.needs_attention()
+  printed
+}
 
-  total.add(outcome.remainder)
-  expect total == records.fund
-  outcome
+test "the command prints such a report, and exits with 1 for a flag or a remainder" (
+  company: Company,
+  stray_cents: Delay,
+) with scenarios {
+  set_time_limit(120s)
+  var world = World.of([company])
+  world.fund.cents += stray_cents
+  scenarios.run(main.main, autostart: false, () => {
+    write_file("fund", world.fund.file())
+    write_file("custodian", world.custodian.file())
+    write_file("trades", world.trades_file())
+    write_file("events", world.events_file())
+    files = "--fund fund --custodian custodian --trades trades --events events"
+    result = run_command("--date {january(statement_day)} {files}")
+    expect result.exit_code
+      == if world.read_report(result.stdout).needs_attention() { 1 } else { 0 }
+  })
 }
 
 test "whatever either side missed, nothing is left unresolved" (companies: [Company; 2]) {
   set_time_limit(120s)
   world = World.of(companies)
-  outcome = world.reconciled()
+  printed = world.reconciled()
 
   // If both sides lost a fraction, the statements no longer say what was paid for it.
   if world.fund.has_lost_fraction and world.custodian.has_lost_fraction { return }
 
   // Nor do they for a holding that's gone from both, but that can only leave cash over.
-  expect outcome.remainder.shares.is_empty()
-  if not world.has_vanished_holding { expect outcome.remainder.cash.is_zero() }
+  expect printed.remainder.shares.is_empty()
+  if not world.has_vanished_holding { expect printed.remainder.cash.is_zero() }
 }
 
 test "a side that missed nothing isn't blamed" (drawn: Company) {
@@ -175,11 +210,11 @@ test "a side that missed nothing isn't blamed" (drawn: Company) {
   var company = drawn
   for edit day in company.days { day.missed = :by_neither }
   world = World.of([company])
-  outcome = world.reconciled()
+  printed = world.reconciled()
   if not (world.fund.has_lost_fraction and world.custodian.has_lost_fraction) {
-    expect accepted_trades(outcome).size == world.trade_rows.size
-    expect outcome.accounts.all(account => account.explanations.all(each => each.is_trade()))
-    expect not outcome.needs_attention()
+    expect printed.accepted_trades().size == world.trade_rows.size
+    expect printed.blames().is_empty()
+    expect printed.remainder.is_empty() and printed.flags.size == world.overdue_flags.size
   }
 }
 
@@ -190,9 +225,9 @@ test "stray cash is never explained, and no trade stands beside it" (companies: 
   set_time_limit(120s)
   var world = World.of(companies)
   world.custodian.cents += stray_amount
-  outcome = world.reconciled()
-  expect not outcome.remainder.cash.is_zero() and outcome.needs_attention()
-  expect accepted_trades(outcome).is_empty()
+  printed = world.reconciled()
+  expect not printed.remainder.cash.is_zero() and printed.needs_attention()
+  expect printed.accepted_trades().is_empty()
 }
 
 test "stray shares are never explained, and no trade in them stands" (
@@ -203,7 +238,7 @@ test "stray shares are never explained, and no trade in them stands" (
   var world = World.of([company])
   edit books = if at_fund { world.fund } else { world.custodian }
   books.parts.get_or_insert("C0", 0) += stray_amount * parts_per_share
-  outcome = world.reconciled()
-  expect not outcome.remainder.shares.is_empty() and outcome.needs_attention()
-  expect accepted_trades(outcome).is_empty()
+  printed = world.reconciled()
+  expect not printed.remainder.shares.is_empty() and printed.needs_attention()
+  expect printed.accepted_trades().is_empty()
 }

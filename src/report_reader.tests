@@ -1,0 +1,99 @@
+// Reads a printed report back as its reader would, and checks that its figures add up.
+import ./position { Position }
+import ./samples { holding }
+
+// An amount and its cause, as in "-100 A: the fund missed …".
+pub data Line { amount: Position, cause: Text }
+
+pub data Report { explanations: List<Line>, flags: List<Text>, remainder: Position }
+
+fn section(text: Str, title: Str) -> List<Text> {
+  for part in text.split_text("\n\n") {
+    lines = part.lines()
+    if lines[0] == title { return lines[1..].map(line => line.trim_prefix("  ")) }
+  }
+
+  []
+}
+
+// The lines that are indented once. Those further in are only hints.
+fn amount_lines(lines: [Text], unit: Str) -> List<Line> {
+  lines.filter(line => line.starts_with("  ") and not line.starts_with("   ")).map(line => {
+    (amount, some(cause)) = line.trim().cut_text(": ") else panic("no cause: {line}")
+    Line { amount: holding("{amount}{unit}"), cause }
+  })
+}
+
+fn total(lines: [Line]) -> Position {
+  var sum = Position.empty()
+  for line in lines { sum.add(line.amount) }
+  sum
+}
+
+// Reads "fund 5, custodian 7, difference -2", and adds each figure to its column.
+fn add_comparison(edit columns: [Position], line: Str, unit: Str) {
+  for index, word in ["fund ", "custodian ", "difference "] {
+    cell = line.split(',').get(index) else panic("not a comparison: {line}")
+    figure = cell.trim().strip_prefix(word) else panic("no {word}: {line}")
+    columns[index].add(holding("{figure} {unit}"))
+  }
+}
+
+// The figures that the report quotes are the statements', and it leaves out no holding that
+// differs.
+fn check_comparisons(text: Str, fund: Position, custodian: Position) {
+  var columns = List.filled(3, Position.empty())
+  add_comparison(edit columns, section(text, "Cash")[0], "cash")
+  for line in section(text, "Shares") {
+    if line.cut_text(": ") is (security, some(figures)) and figures.starts_with("fund ") {
+      add_comparison(edit columns, figures, security)
+    }
+  }
+
+  expect columns[2] == fund.minus(custodian) and columns[2] == columns[0].minus(columns[1])
+  expect columns[0].cash == fund.cash
+  expect columns[0].shares.all((security, count) => count == fund.held(security))
+}
+
+// The cash section gives a trade's id without its details.
+fn short_cause(cause: Str) -> Text {
+  (trade, some(_)) = cause.cut_text(" (") else return cause
+  "{trade} hasn't settled"
+}
+
+// Expects that no difference between the two statements has disappeared from any section.
+pub fn Report.read(text: Str, fund: Position, custodian: Position) -> Report {
+  check_comparisons(text, fund, custodian)
+  share_lines = amount_lines(section(text, "Shares"), "")
+  cash_lines = amount_lines(section(text, "Cash"), " cash")
+  explanations = share_lines.filter(line => line.cause != "unresolved")
+  remainder = holding(section(text, "Unresolved remainder").join(","))
+
+  expect total(explanations) == fund.minus(custodian).minus(remainder)
+  expect total((share_lines + cash_lines).filter(line => line.cause == "unresolved")) == remainder
+  expect cash_lines.filter(line => line.cause != "unresolved")
+    == explanations.filter(line => not line.amount.cash.is_zero()).map(line => {
+      Line { amount: holding("{line.amount.cash} cash"), cause: short_cause(line.cause) }
+    })
+
+  Report { explanations, flags: section(text, "Flags"), remainder }
+}
+
+// The causes that are trades.
+pub fn Report.accepted_trades(self) -> List<Text> {
+  @explanations.filter_map(
+    line => line.cause.strip_suffix(" hasn't settled").map(trade => "{trade}")
+  )
+}
+
+// The causes that are events.
+pub fn Report.blames(self) -> List<Text> {
+  @explanations.map(line => line.cause).filter(cause => not cause.starts_with("trade "))
+}
+
+// What follows the word in each flag of one kind.
+pub fn Report.flagged(self, word: Str) -> List<Text> {
+  @flags.filter_map(flag => flag.strip_prefix("{word}: ").map(rest => "{rest}"))
+}
+
+pub fn Report.needs_attention(self) -> Bool { not @flags.is_empty() or not @remainder.is_empty() }
