@@ -1,7 +1,10 @@
 // Checks what the program says about the funds that fund_model.tests makes up.
 import server/scenarios { run_command, write_file }
+import ./account { Account }
+import ./blame
+import ./cash { Cash }
 import ./event_list
-import ./fund_model { Books, Company, Week, parts_per_share, statement_day }
+import ./fund_model { Books, Company, Week, dollars, parts_per_share, statement_day }
 import ./main
 import ./reconcile { Records, reconcile }
 import ./report
@@ -48,7 +51,27 @@ fn World.read_report(self, text: Str) -> Report {
   printed
 }
 
-fn World.reconciled(self) -> Report {
+// The report, and the week of each family as the program tells it, if it found a story.
+data Answer { printed: Report, told: List<Week?> }
+
+// A story has to end in the statements' own shares, and in the cash that the report gives for it.
+fn World.check_story(self, told: Week, account: Account) {
+  (fund, custodian) = (told.statement(:fund), told.statement(:custodian))
+  for name in account.family.securities {
+    expect fund.held(name) == @fund.held(name) and custodian.held(name) == @custodian.held(name)
+  }
+
+  if account.unmatched.size < account.family.trades().size or account.family.trades().is_empty() {
+    cash = Cash.total(account.explanations.map(explanation => explanation.effect.cash))
+    expect "{cash}" == dollars(fund.cents - custodian.cents)
+  }
+
+  missed = blame.missed_events(told) + blame.knock_on_events(told)
+  expect account.explanations.all(each => each.is_trade() or missed.has("{each.cause}"))
+  expect blame.are_enough(account.explanations.map(each => "{each.cause}"), told)
+}
+
+fn World.answer(self) -> Answer {
   records = Records {
     date: january(statement_day),
     fund: statement.read(@fund.file()),
@@ -60,7 +83,21 @@ fn World.reconciled(self) -> Report {
   outcome = reconcile(records)
   printed = @read_report(report.write(records, outcome))
   expect outcome.needs_attention() == printed.needs_attention()
-  printed
+
+  told = outcome.accounts.map(account => blame.as_told(@week, account))
+  for index, account in outcome.accounts {
+    if told[index] is some(week) { @check_story(week, account) }
+  }
+
+  Answer { printed, told }
+}
+
+fn World.reconciled(self) -> Report { @answer().printed }
+
+// The statements no longer say what was paid for a fraction that both sides lost, or for a holding
+// that's gone from both.
+fn World.hides_cash(self) -> Bool {
+  (@fund.has_lost_fraction and @custodian.has_lost_fraction) or @has_vanished_holding()
 }
 
 test "the command prints such a report, and exits with 1 for a flag or a remainder" (
@@ -87,12 +124,28 @@ test "whatever either side missed, nothing is left unresolved" (companies: [Comp
   world = World.of(companies)
   printed = world.reconciled()
 
-  // If both sides lost a fraction, the statements no longer say what was paid for it.
-  if world.fund.has_lost_fraction and world.custodian.has_lost_fraction { return }
-
-  // Nor do they for a holding that's gone from both, but that can only leave cash over.
   expect printed.remainder.shares.is_empty()
-  if not world.has_vanished_holding() { expect printed.remainder.cash.is_zero() }
+  if not world.hides_cash() { expect printed.remainder.cash.is_zero() }
+}
+
+test "the right side is blamed for the right event" (companies: [Company; 2]) {
+  set_time_limit(120s)
+  world = World.of(companies)
+  Answer { printed, told } = world.answer()
+  truth = blame.without_harmless_misses(world.week)
+  stories = told.filter_map(week => week)
+  expect stories.size == told.size
+
+  // A simpler week with the same statements wins, and one that's just as simple is flagged.
+  excess = stories.sum(blame.surprises) - blame.surprises(truth)
+  if excess < 0 or (excess == 0 and not printed.flagged("AMBIGUOUS").is_empty()) { return }
+
+  // Cash that the statements hide may happen to match some other story's.
+  if world.hides_cash() and printed.remainder.cash.is_zero() and excess >= 0 { return }
+
+  (missed, knock_on) = (blame.missed_events(truth), blame.knock_on_events(truth))
+  expect printed.blames().all(each => missed.has(each) or knock_on.has(each))
+  expect blame.are_enough(printed.blames(), truth)
 }
 
 test "a side that missed nothing isn't blamed" (drawn: Company) {
@@ -101,7 +154,9 @@ test "a side that missed nothing isn't blamed" (drawn: Company) {
   for edit day in company.days { day.missed = :by_neither }
   world = World.of([company])
   printed = world.reconciled()
-  if not (world.fund.has_lost_fraction and world.custodian.has_lost_fraction) {
+  if world.fund.has_lost_fraction and world.custodian.has_lost_fraction {
+    if not printed.remainder.cash.is_zero() { expect printed.blames().is_empty() }
+  } else {
     expect printed.accepted_trades().size == world.trade_titles().size
     expect printed.blames().is_empty()
     expect printed.remainder.is_empty() and printed.flags.size == world.overdue_flags().size
