@@ -4,7 +4,9 @@ import ./account { Account }
 import ./blame
 import ./cash { Cash }
 import ./event_list
-import ./fund_model { Books, Company, Week, dollars, parts_per_share, statement_day }
+import ./fund_model {
+  Books, Change, Company, Side, Terms, Week, dollars, parts_per_share, statement_day,
+}
 import ./main
 import ./reconcile { Records, reconcile }
 import ./report
@@ -86,7 +88,20 @@ fn World.answer(self) -> Answer {
 
   told = outcome.accounts.map(account => blame.as_told(@week, account))
   for index, account in outcome.accounts {
-    if told[index] is some(week) { @check_story(week, account) }
+    if told[index] is some(week) {
+      @check_story(week, account)
+    } else {
+      expect account.explanations.all(explanation => not explanation.is_trade())
+    }
+  }
+
+  // Beside a trade that stands, the only cash left over is that of trades flagged for it.
+  if not printed.accepted_trades().is_empty() {
+    flagged = @week.entries.filter(entry => {
+      printed.flagged("UNMATCHED").has("{entry.title()}: its cash fits, but its shares don't")
+    })
+
+    expect "{printed.remainder.cash}" == dollars(Week { entries: flagged }.statement(:fund).cents)
   }
 
   Answer { printed, told }
@@ -186,4 +201,70 @@ test "stray shares are never explained, and no trade in them stands" (
   printed = world.reconciled()
   expect not printed.remainder.shares.is_empty() and printed.needs_attention()
   expect printed.accepted_trades().is_empty()
+}
+
+type FewShares = Int where -4 <= it <= 4 and it != 0
+type FewDollars = Int where -500 <= it <= 500 and it != 0
+type Stray = shares(FewShares) | cents(FewDollars)
+
+// Stray shares go under the last name that the first company took.
+fn World.spoil(edit self, side: Side, stray: Stray) {
+  names = @week.entries.filter_map(entry => if entry.action is :event(_, to) { to } else { none })
+  name = names.last_where(each => each.starts_with("C0")) else "C0"
+  edit books = if side == :fund { @fund } else { @custodian }
+  match stray {
+    :shares(count) => books.add(name, count * parts_per_share)
+    :cents(count) => books.cents += count
+  }
+}
+
+// A small amount may well be just what some other week would give, so all that can be asked is what
+// `answer` checks: that the model gets exactly the spoiled statements from the program's story.
+test "a near miss is only explained by a story that's exactly true" (
+  companies: [Company; 2],
+  side: Side,
+  stray: Stray,
+) {
+  set_time_limit(120s)
+  var world = World.of(companies)
+  world.spoil(side, stray)
+  _ = world.answer()
+}
+
+fn whole(terms: Terms) -> Terms { Terms { new: terms.new, old: 1, fraction_dollars: none } }
+
+// Every amount becomes a multiple of 10 shares or $10, so that none can stand in for a small one.
+fn in_round_lots(drawn: Company) -> Company {
+  var company = drawn
+  company.opening_shares = company.opening_shares % 21 * 10
+  for edit day in company.days {
+    day.change = day.change.map(change => match change {
+      :split(terms) => Change.split(whole(terms))
+      :rename => Change.rename
+      :merger(terms, dollars) => Change.merger(whole(terms), dollars)
+    })
+
+    if edit day.deal is some(deal) {
+      deal.shares = (deal.shares % 20 + 1) * 10
+      deal.cents = (deal.cents % 100 + 1) * 1000
+    }
+  }
+
+  company
+}
+
+test "among round lots, a near miss is always left over and no trade stands" (
+  company: Company,
+  side: Side,
+  stray: Stray,
+) {
+  set_time_limit(120s)
+  var world = World.of([in_round_lots(company)])
+  world.spoil(side, stray)
+  printed = world.reconciled()
+  expect printed.accepted_trades().is_empty()
+  match stray {
+    :shares(_) => expect not printed.remainder.shares.is_empty()
+    :cents(_) => expect not printed.remainder.cash.is_zero()
+  }
 }
