@@ -38,3 +38,27 @@ test "a missed split is found once the trade that settled after it is listed" {
   expect reconcile(Records { ..records, trades: trades(["buy,A,50,900,04,06"]) }).remainder
     .is_empty()
 }
+
+test "stray shares aren't explained by a long and a short holding that nobody had" {
+  // The custodian only missed the first renaming. The fund's 1,000 A have no business there.
+  outcome = reconcile(Records {
+    date: january(8),
+    fund: holding("1000 A, 282 C"),
+    custodian: holding("282 A"),
+    trades: [],
+    events: events(["04,split,A,,2,1,keep,,", "05,rename,A,B,,,,,", "06,rename,B,C,,,,,"]),
+  })
+
+  expect outcome.remainder == holding("1000 C")
+
+  // Nor does it help to suppose that both sides kept the old name, and one missed the split.
+  other = reconcile(Records {
+    date: january(8),
+    fund: holding("45 A"),
+    custodian: holding("1001 A"),
+    trades: trades(["buy,A,45,0,04,05"]),
+    events: events(["04,split,A,,1,2,cash,3,", "05,rename,A,B,,,,,"]),
+  })
+
+  expect other.remainder == holding("-956 B")
+}

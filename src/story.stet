@@ -184,9 +184,17 @@ fn fitting_stories(family: Family, marks: Marks, surprises: Int, edit effort: In
   // two could only invent a sliver of a holding that was then cashed out.
   is_mixed =
     family.has_retired_holding(family.fund) and family.has_retired_holding(family.custodian)
-  nothing = Position.empty()
-  openings = custodian.rewind(family.custodian, if is_mixed { family.fund } else { nothing })
-    + fund.rewind(family.fund, if is_mixed { family.custodian } else { nothing })
+  (left_by_fund, left_by_custodian) = if is_mixed {
+    (
+      left_behind(family, family.fund, marks.fund),
+      left_behind(family, family.custodian, marks.custodian),
+    )
+  } else {
+    (Position.empty(), Position.empty())
+  }
+
+  openings =
+    custodian.rewind(family.custodian, left_by_fund) + fund.rewind(family.fund, left_by_custodian)
   effort += family.steps.size + 2 * openings.size * (family.steps.size - start)
 
   openings.filter_map(opening => {
@@ -196,6 +204,20 @@ fn fitting_stories(family: Family, marks: Marks, surprises: Int, edit effort: In
     if at_custodian.shares != family.custodian.shares { return none }
     Story { marks, start, opening, cash: at_fund.cash.minus(at_custodian.cash), surprises }
   })
+}
+
+// The holdings that should have gone into the mergers and renamings that a side missed outright.
+// What it shows under an old name that it kept is what came out at the end, and says nothing of
+// what went in.
+fn left_behind(family: Family, statement: Position, marks: [Mark]) -> Position {
+  var securities = List<Text>()
+  for index, step in family.steps {
+    if marks[index] == :missed and step.retires_holding_in(statement) {
+      securities.push(step.security())
+    }
+  }
+
+  statement.only(securities)
 }
 
 fn keep(edit stories: Map<Cash, Story>, story: Story) {
