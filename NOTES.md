@@ -28,6 +28,8 @@
 - Negative shares are a short position. It rounds toward zero in a cash-out, and pays the cash.
 - Identifiers are compared exactly, apart from spaces around them, so `acme` isn't `ACME`.
 - The explanation with the fewest missed events and already settled trades wins, if its cash fits.
+  All the trades in a security that were due by some day may count as one. However many it takes,
+  it beats supposing that some other trade's cash is wrong.
 - The pending trades in one security, or in securities that events link, stand or fall together.
 - A missed event whose shares fit is explained even if the cash doesn't.
 - A statement that still lists a renamed or merged identifier has missed that event, even if both

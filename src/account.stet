@@ -60,6 +60,10 @@ pub fn settle_accounts(families: [Family], cash_difference: Cash) -> Accounts {
   Accounts { list, cash_gap: none }
 }
 
+// Refusing trades whose shares fit leaves them unexplained, so it costs more than any number of
+// surprises that would explain them.
+const break_cost = 1_000_000
+
 fn Case.new(family: Family) -> Case {
   found = search(family)
   simplest: read Story? = found.stories.first()
@@ -76,7 +80,7 @@ fn Case.new(family: Family) -> Case {
   // the trades of all the others.
   event_cash = Cash.total(missed_events.map(explanation => explanation.effect.cash))
   trade_cash = Cash.total(family.trades().map(trade => trade.cash))
-  cost = if found.stories.last() is some(story) { story.surprises + 1 } else { 0 }
+  cost = if found.stories.last() is some(story) { break_cost + story.surprises } else { 0 }
   if simplest is none or (simplest is some(story) and story.settled_trades(family).size > 0) {
     case.offer(:trades_moved_only_cash, event_cash.plus(trade_cash), cost)
   }

@@ -74,3 +74,12 @@ test "twin trades are ambiguous, and the one due first is taken to have settled"
   expect verdicts("5 A, -9 cash", "", [], ["buy,A,5,9,05,10", "buy,A,5,9,06,07"])
     == "T1, T2 already_settled, ambiguous"
 }
+
+test "an account that explains everything beats a break of the same amount" {
+  // T2 has settled, and the custodian missed the split. Without those two surprises, the shares
+  // would fit if T2 were pending, and the cash would fit if T1 had moved none.
+  (split, rows) =
+    (["04,split,B,,3,2,keep,,"], ["buy,A,10,500,05,09", "buy,B,50,500,05,09", "buy,B,7,80,06,09"])
+  expect verdicts("10 A, 207 B, -580 cash", "150 B", split, rows)
+    == "T1, custodian missed split, T3, T2 already_settled"
+}
