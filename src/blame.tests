@@ -104,7 +104,7 @@ pub fn settled_trades(week: Week) -> List<Text> {
 }
 
 // Each missed event is one surprise, and so is each settled trade. All the trades that were due by
-// some day may count as one.
+// some day may count as one, so the week has to be that of one family.
 pub fn surprises(week: Week) -> Int {
   settled = settled_trades(week).size
   batches = week.entries.filter_map(last => {

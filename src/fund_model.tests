@@ -20,12 +20,19 @@ pub data Terms { new: Small, old: Small, fraction_dollars: Small? }
 
 pub type Change = split(Terms) | rename | merger(Terms, dollars_per_share: Small)
 
-pub data Deal { is_sale: Bool, shares: Count, cents: Cents, days_to_settle: Delay } where shares > 0
+// A listed trade. If it has settled, the list is out of date and the custodian has it too.
+pub data Deal {
+  is_sale: Bool,
+  shares: Count,
+  cents: Cents,
+  days_to_settle: Delay,
+  has_settled: Bool,
+} where shares > 0
 
-// Each day may have an event, and then a trade that's still pending on the statement date.
-pub data Day { change: Change?, missed: Missed, deal: Deal? }
+// Each turn may have an event and a trade. It's on the day after the last turn, or on the same day.
+pub data Turn { is_same_day: Bool, change: Change?, missed: Missed, deal: Deal? }
 
-pub data Company { opening_shares: Count, days: [Day; 3] }
+pub data Company { opening_shares: Count, turns: [Turn; 3] }
 
 pub type Action = event(Change, new_name: Text) | trade(Deal, id: Text)
 
@@ -41,8 +48,14 @@ pub data Entry {
 pub data Books {
   parts: Map<Text, Int> = Map(),
   cents: Int = 0,
-  has_lost_fraction: Bool = false,  // a holding that wasn't whole went into a cash-out
+
+  // A cash-out took in a holding that wasn't whole, or all of one beside another of the company's.
+  has_lost_fraction: Bool = false,
+  has_lost_track: Bool = false,  // and it was short, gave no whole share, or was beside another
 }
+
+// The first company is C0, and every name that it takes begins with that.
+pub fn company_of(name: Str) -> Str { name.first_bytes(2) }
 
 pub fn Books.held(self, name: Str) -> Int { @parts.get(name) else 0 }
 
@@ -59,11 +72,15 @@ fn round_to_cents(parts: Int, dollars: Int) -> Int {
 
 fn Books.exchange(edit self, from: Str, to: Str, terms: Terms, dollars_per_share: Int) {
   held = @parts.swap_remove(from) else 0
-  if terms.fraction_dollars is not none and held % parts_per_share != 0 {
-    @has_lost_fraction = true
+  exact = held * terms.new / terms.old
+  if terms.fraction_dollars is not none {
+    is_beside_another = @parts.any((name, _) => company_of(name) == company_of(from))
+    if held % parts_per_share != 0 or (is_beside_another and 0 < exact.abs() < parts_per_share) {
+      @has_lost_fraction = true
+      if exact < parts_per_share or is_beside_another { @has_lost_track = true }
+    }
   }
 
-  exact = held * terms.new / terms.old
   left_over = if terms.fraction_dollars is none { 0 } else { exact % parts_per_share }
   @add(to, exact - left_over)
   @cents += round_to_cents(left_over, terms.fraction_dollars else 0)
@@ -115,31 +132,42 @@ table sides(missed: Missed) -> List<Side> {
   :by_custodian => [:custodian]
 }
 
+// Returns the company's name afterward.
+fn Week.add_event(edit self, day: Int, name: Str, change: Change, missed: Missed) -> Text {
+  new_name: Text = if change is :split(_) { name } else { "{name}x" }
+  entry = Entry { day, name, action: :event(change, new_name), lacking: sides(missed) }
+
+  // The program refuses an event that's listed twice.
+  if not @entries.any(other => other.title() == entry.title()) { @entries.push(entry) }
+  new_name
+}
+
+fn Week.add_trade(edit self, day: Int, name: Str, deal: Deal) {
+  lacking = sides(if deal.has_settled { :by_neither } else { :by_custodian })
+  @entries.push(Entry { day, name, action: :trade(deal, "T{@entries.size}"), lacking })
+}
+
 fn Week.add_company(edit self, first_name: Str, company: Company) {
   var name: Text = first_name
   @opening.add(name, company.opening_shares * parts_per_share)
-  for index, drawn in company.days {
-    day = 4 + index
-    if drawn.change is some(change) {
-      new_name: Text = if change is :split(_) { name } else { "{name}x" }
-      @entries.push(Entry {
-        day,
-        name,
-        action: :event(change, new_name),
-        lacking: sides(drawn.missed),
-      })
+  var days = List<List<Turn>>()
+  for turn in company.turns {
+    if days.is_empty() or not turn.is_same_day { days.push([]) }
+    days[days.size - 1].push(turn)
+  }
 
-      name = new_name
+  // A day's events take effect at its start, so its trades are in the new shares.
+  for index, turns in days {
+    for turn in turns {
+      if turn.change is some(change) { name = @add_event(4 + index, name, change, turn.missed) }
     }
 
-    if drawn.deal is some(deal) {
-      action = Action.trade(deal, "T{@entries.size}")
-      @entries.push(Entry { day, name, action, lacking: [:custodian] })
+    for turn in turns {
+      if turn.deal is some(deal) { @add_trade(4 + index, name, deal) }
     }
   }
 }
 
-// The first company is C0, and every name that it takes begins with that.
 pub fn Week.of(companies: [Company]) -> Week {
   var week = Week {}
   for index, company in companies { week.add_company("C{index}", company) }

@@ -5,7 +5,7 @@ import ./blame
 import ./cash { Cash }
 import ./event_list
 import ./fund_model {
-  Books, Change, Company, Side, Terms, Week, dollars, parts_per_share, statement_day,
+  Books, Change, Company, Side, Terms, Week, company_of, dollars, parts_per_share, statement_day,
 }
 import ./main
 import ./reconcile { Records, reconcile }
@@ -109,11 +109,19 @@ fn World.answer(self) -> Answer {
 
 fn World.reconciled(self) -> Report { @answer().printed }
 
+fn World.has_lost_fractions(self) -> Bool {
+  @fund.has_lost_fraction and @custodian.has_lost_fraction
+}
+
+// The search starts from the least that could have given a side's shares. That's enough for one
+// long holding. Otherwise, what both sides had may lie between the two starting points.
+fn World.hides_shares(self) -> Bool {
+  @has_lost_fractions() and (@fund.has_lost_track or @custodian.has_lost_track)
+}
+
 // The statements no longer say what was paid for a fraction that both sides lost, or for a holding
 // that's gone from both.
-fn World.hides_cash(self) -> Bool {
-  (@fund.has_lost_fraction and @custodian.has_lost_fraction) or @has_vanished_holding()
-}
+fn World.hides_cash(self) -> Bool { @has_lost_fractions() or @has_vanished_holding() }
 
 test "the command prints such a report, and exits with 1 for a flag or a remainder" (
   company: Company,
@@ -137,10 +145,15 @@ test "the command prints such a report, and exits with 1 for a flag or a remaind
 test "whatever either side missed, nothing is left unresolved" (companies: [Company; 2]) {
   set_time_limit(120s)
   world = World.of(companies)
-  printed = world.reconciled()
+  Answer { printed, told } = world.answer()
+  if not world.hides_shares() { expect told.all(week => week is not none) }
+  if not world.hides_cash() { expect printed.remainder.is_empty() }
 
-  expect printed.remainder.shares.is_empty()
-  if not world.hides_cash() { expect printed.remainder.cash.is_zero() }
+  // Hidden cash leaves shares over only by way of the trades that can't stand without it.
+  for name, _ in printed.remainder.shares {
+    expect world.hides_shares()
+      or printed.flagged("UNMATCHED").any(flag => flag.contains(" {company_of(name)}"))
+  }
 }
 
 test "the right side is blamed for the right event" (companies: [Company; 2]) {
@@ -149,28 +162,44 @@ test "the right side is blamed for the right event" (companies: [Company; 2]) {
   Answer { printed, told } = world.answer()
   truth = blame.without_harmless_misses(world.week)
   stories = told.filter_map(week => week)
-  expect stories.size == told.size
+  if stories.size < told.size {
+    expect world.hides_shares()
+    return
+  }
 
   // A simpler week with the same statements wins, and one that's just as simple is flagged.
-  excess = stories.sum(blame.surprises) - blame.surprises(truth)
+  by_company =
+    truth.entries.chunks_by(entry => company_of(entry.name)).map(entries => Week { entries })
+  excess = stories.sum(blame.surprises) - by_company.sum(blame.surprises)
   if excess < 0 or (excess == 0 and not printed.flagged("AMBIGUOUS").is_empty()) { return }
 
   // Cash that the statements hide may happen to match some other story's.
-  if world.hides_cash() and printed.remainder.cash.is_zero() and excess >= 0 { return }
+  if world.hides_shares() or (world.hides_cash() and printed.remainder.cash.is_zero()) { return }
 
-  (missed, knock_on) = (blame.missed_events(truth), blame.knock_on_events(truth))
+  missed = blame.missed_events(truth)
+  knock_on = blame.knock_on_events(truth) + stories.flat_map(blame.knock_on_events)
   expect printed.blames().all(each => missed.has(each) or knock_on.has(each))
   expect blame.are_enough(printed.blames(), truth)
+  if printed.remainder.is_empty() {
+    expect printed.flagged("UNMATCHED") == blame.settled_trades(truth)
+      .map(trade => { "{trade}: the custodian seems to have its shares already" })
+  }
 }
 
 test "a side that missed nothing isn't blamed" (drawn: Company) {
   set_time_limit(120s)
   var company = drawn
-  for edit day in company.days { day.missed = :by_neither }
+  for edit turn in company.turns {
+    turn.missed = :by_neither
+    if edit turn.deal is some(deal) { deal.has_settled = false }
+  }
+
   world = World.of([company])
   printed = world.reconciled()
-  if world.fund.has_lost_fraction and world.custodian.has_lost_fraction {
-    if not printed.remainder.cash.is_zero() { expect printed.blames().is_empty() }
+  if world.has_lost_fractions() {
+    if not world.hides_shares() and not printed.remainder.cash.is_zero() {
+      expect printed.blames().is_empty()
+    }
   } else {
     expect printed.accepted_trades().size == world.trade_titles().size
     expect printed.blames().is_empty()
@@ -237,14 +266,14 @@ fn whole(terms: Terms) -> Terms { Terms { new: terms.new, old: 1, fraction_dolla
 fn in_round_lots(drawn: Company) -> Company {
   var company = drawn
   company.opening_shares = company.opening_shares % 21 * 10
-  for edit day in company.days {
-    day.change = day.change.map(change => match change {
+  for edit turn in company.turns {
+    turn.change = turn.change.map(change => match change {
       :split(terms) => Change.split(whole(terms))
       :rename => Change.rename
       :merger(terms, dollars) => Change.merger(whole(terms), dollars)
     })
 
-    if edit day.deal is some(deal) {
+    if edit turn.deal is some(deal) {
       deal.shares = (deal.shares % 20 + 1) * 10
       deal.cents = (deal.cents % 100 + 1) * 1000
     }
