@@ -49,9 +49,14 @@ const max_openings = 2_000
 pub fn History.rewind(self, statement: Position, other_statement: Position) -> List<Position> {
   var positions: List<Position> = [statement]
   for reversal in reverse @name_reversals { positions = undo(reversal, positions, other_statement) }
-  for step in reverse @steps {
+  first_trade = @steps.find_where(step => step is :trade(_)) else @steps.size
+  for index, step in reverse @steps {
     match step {
-      :event(event) => positions = undo(event, positions, other_statement)
+      :event(event) => {
+        var earlier = undo(event, positions, other_statement)
+        if index > first_trade { add_other_fractions(event, positions, edit earlier) }
+        positions = earlier
+      }
       :trade(trade) => for edit position in positions {
         position.add_shares(trade.security, trade.shares.negated())
       }
@@ -71,6 +76,28 @@ fn undo(event: Event, positions: [Position], other_statement: Position) -> List<
   }
 
   earlier
+}
+
+// A ratio such as 0.7534 can leave thousands of fractions, but they change what a trade fetches in
+// only a few ways.
+const max_fractions = 100
+
+// What a trade fetches in a cash-out depends on the fraction that the whole holding leaves. If some
+// of the buyer's shares were held already, it could be any, so this tries a holding for each.
+fn add_other_fractions(event: Event, positions: [Position], edit earlier: List<Position>) {
+  exchange = event.exchange else return
+  if event.kind != :merger or exchange.fractions is :kept { return }
+
+  count = min(exchange.ratio.denominator.to_int() else max_fractions, max_fractions)
+  for position in positions {
+    most = position.held(exchange.security).divided_by(exchange.ratio)
+    var held = Fraction.whole(most.parts().whole)
+    for _ in 0..count {
+      if held.is_zero() or earlier.size == max_openings { break }
+      if before_event(event, position, held) is some(before) { earlier.push(before) }
+      held = held.minus(Fraction.from_int(held.sign()))
+    }
+  }
 }
 
 // How many shares of its security may have gone into the event.

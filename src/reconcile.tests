@@ -62,3 +62,16 @@ test "stray shares aren't explained by a long and a short holding that nobody ha
 
   expect other.remainder == holding("-956 B")
 }
+
+test "a pending trade is carried through a cash-out into a buyer that was already held" {
+  (target, buyer, bought) = (each(0..6), each("100", "101", "0.5"), each(1, 2, 3))
+  merger = events(["05,merger,A,B,2,3,cash,6,"])
+  purchase = trades(["buy,A,{bought},40,04,09"])
+  var custodian = holding("{target} A, {buyer} B"), fund = copy custodian
+  purchase[0].apply(edit fund)
+  merger[0].apply(edit fund)
+  merger[0].apply(edit custodian)
+
+  records = Records { date: january(8), fund, custodian, trades: purchase, events: merger }
+  expect not reconcile(records).needs_attention()
+}
