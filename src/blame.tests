@@ -59,6 +59,23 @@ pub fn knock_on_events(week: Week) -> List<Text> {
   events
 }
 
+// The events that would have taken the shares that a side left under a retired identifier.
+pub fn events_downstream(week: Week) -> List<Text> {
+  var events = List<Text>()
+  for side in Side.all {
+    var names = Set<Text>()
+    for entry in week.entries {
+      :event(change, new_name) = entry.action else continue
+      if change is not :split(_) and (entry.lacking.has(side) or names.has(entry.name)) {
+        events.push("the {side.name} missed {entry.title()}")
+        _ = names.add(new_name)
+      }
+    }
+  }
+
+  events
+}
+
 fn is_same(one: Books, other: Books) -> Bool {
   one.parts == other.parts and one.cents == other.cents
 }

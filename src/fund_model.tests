@@ -18,7 +18,12 @@ pub type Missed = by_neither | by_fund | by_custodian
 
 pub data Terms { new: Small, old: Small, fraction_dollars: Small? }
 
-pub type Change = split(Terms) | rename | merger(Terms, dollars_per_share: Small)
+// The fund may already hold shares of the buyer in a merger.
+pub type Change =
+  | split(Terms)
+  | rename
+  | merger(Terms, dollars_per_share: Small, buyer_shares: Count)
+  | cash_merger(dollars_per_share: Small)
 
 // A listed trade. If it has settled, the list is out of date and the custodian has it too.
 pub data Deal {
@@ -45,14 +50,7 @@ pub data Entry {
   old_name_kept: List<Side> = [],  // these missed a renaming, but booked what came after it
 }
 
-pub data Books {
-  parts: Map<Text, Int> = Map(),
-  cents: Int = 0,
-
-  // A cash-out took in a holding that wasn't whole, or all of one beside another of the company's.
-  has_lost_fraction: Bool = false,
-  has_lost_track: Bool = false,  // and it was short, gave no whole share, or was beside another
-}
+pub data Books { parts: Map<Text, Int> = Map(), cents: Int = 0 }
 
 // The first company is C0, and every name that it takes begins with that.
 pub fn company_of(name: Str) -> Str { name.first_bytes(2) }
@@ -73,14 +71,6 @@ fn round_to_cents(parts: Int, dollars: Int) -> Int {
 fn Books.exchange(edit self, from: Str, to: Str, terms: Terms, dollars_per_share: Int) {
   held = @parts.swap_remove(from) else 0
   exact = held * terms.new / terms.old
-  if terms.fraction_dollars is not none {
-    is_beside_another = @parts.any((name, _) => company_of(name) == company_of(from))
-    if held % parts_per_share != 0 or (is_beside_another and 0 < exact.abs() < parts_per_share) {
-      @has_lost_fraction = true
-      if exact < parts_per_share or is_beside_another { @has_lost_track = true }
-    }
-  }
-
   left_over = if terms.fraction_dollars is none { 0 } else { exact % parts_per_share }
   @add(to, exact - left_over)
   @cents += round_to_cents(left_over, terms.fraction_dollars else 0)
@@ -93,7 +83,9 @@ fn Books.record(edit self, entry: Entry) {
   match entry.action {
     :event(:split(terms), to) => @exchange(entry.name, to, terms, 0)
     :event(:rename, to) => @exchange(entry.name, to, one_for_one, 0)
-    :event(:merger(terms, dollars), to) => @exchange(entry.name, to, terms, dollars)
+    :event(:merger(terms, dollars, _), to) => @exchange(entry.name, to, terms, dollars)
+    :event(:cash_merger(dollars), _) =>
+      @cents += round_to_cents(@parts.swap_remove(entry.name) else 0, dollars)
     :trade(deal, _) => {
       sign = if deal.is_sale { -1 } else { 1 }
       @add(entry.name, sign * deal.shares * parts_per_share)
@@ -132,14 +124,15 @@ table sides(missed: Missed) -> List<Side> {
   :by_custodian => [:custodian]
 }
 
-// Returns the company's name afterward.
-fn Week.add_event(edit self, day: Int, name: Str, change: Change, missed: Missed) -> Text {
-  new_name: Text = if change is :split(_) { name } else { "{name}x" }
+// Returns the company's name afterward, or none if it has been bought for cash.
+fn Week.add_event(edit self, day: Int, name: Str, change: Change, missed: Missed) -> Text? {
+  new_name: Text = if change is :split(_) | :cash_merger(_) { name } else { "{name}x" }
   entry = Entry { day, name, action: :event(change, new_name), lacking: sides(missed) }
 
   // The program refuses an event that's listed twice.
   if not @entries.any(other => other.title() == entry.title()) { @entries.push(entry) }
-  new_name
+  if change is :merger(_, _, shares) { @opening.add(new_name, shares * parts_per_share) }
+  if change is :cash_merger(_) { none } else { new_name }
 }
 
 fn Week.add_trade(edit self, day: Int, name: Str, deal: Deal) {
@@ -159,7 +152,9 @@ fn Week.add_company(edit self, first_name: Str, company: Company) {
   // A day's events take effect at its start, so its trades are in the new shares.
   for index, turns in days {
     for turn in turns {
-      if turn.change is some(change) { name = @add_event(4 + index, name, change, turn.missed) }
+      if turn.change is some(change) {
+        name = @add_event(4 + index, name, change, turn.missed) else return
+      }
     }
 
     for turn in turns {
@@ -172,6 +167,14 @@ pub fn Week.of(companies: [Company]) -> Week {
   var week = Week {}
   for index, company in companies { week.add_company("C{index}", company) }
   week
+}
+
+pub fn Week.by_company(self) -> List<Week> {
+  @entries.chunks_by(entry => company_of(entry.name)).map(entries => {
+    var opening = copy @opening
+    opening.parts.retain((name, _) => company_of(name) == company_of(entries[0].name))
+    Week { opening, entries }
+  })
 }
 
 pub fn dollars(cents: Int) -> Text {
@@ -213,7 +216,8 @@ pub fn Week.events_file(self) -> Text {
     cells = match change {
       :split(terms) => "split,{entry.name},,{terms.cells()},"
       :rename => "rename,{entry.name},{to},,,,,"
-      :merger(terms, dollars) => "merger,{entry.name},{to},{terms.cells()},{dollars}"
+      :merger(terms, dollars, _) => "merger,{entry.name},{to},{terms.cells()},{dollars}"
+      :cash_merger(dollars) => "merger,{entry.name},,,,,,{dollars}"
     }
 
     "{january(entry.day)},{cells}\n"
@@ -230,7 +234,8 @@ pub fn Entry.title(self) -> Text {
   match @action {
     :event(:split(terms), _) => "the {terms.title()} split of {@name} on {date}"
     :event(:rename, to) => "the renaming of {@name} to {to} on {date}"
-    :event(:merger(terms, _), to) => "the {terms.title()} merger of {@name} into {to} on {date}"
+    :event(:merger(terms, _, _), to) => "the {terms.title()} merger of {@name} into {to} on {date}"
+    :event(:cash_merger(_), _) => "the cash merger of {@name} on {date}"
     :trade(deal, id) => {
       terms = "{deal.side()} {deal.shares} {@name} for {dollars(deal.cents)}"
       "trade {id} ({terms} on {date}, due {january(@day + deal.days_to_settle)})"

@@ -7,6 +7,7 @@ import ./event_list
 import ./fund_model {
   Books, Change, Company, Side, Terms, Week, company_of, dollars, parts_per_share, statement_day,
 }
+import ./hidden
 import ./main
 import ./reconcile { Records, reconcile }
 import ./report
@@ -33,14 +34,6 @@ fn World.overdue_flags(self) -> List<Text> {
     if days <= 0 { return none }
     "{entry.title()} is {days.with_noun("day", "days")} past its settlement date"
   })
-}
-
-// Whether a holding was cashed out whole on both sides, and never traded.
-fn World.has_vanished_holding(self) -> Bool {
-  shown = @fund.parts.keys()
-    + @custodian.parts.keys()
-    + @week.entries.filter(entry => entry.action is :trade(_, _)).map(entry => entry.name)
-  @week.opening.parts.any((first_name, _) => not shown.any(name => name.starts_with(first_name)))
 }
 
 // Checks what has to hold of every report, however wrong the statements are.
@@ -109,20 +102,6 @@ fn World.answer(self) -> Answer {
 
 fn World.reconciled(self) -> Report { @answer().printed }
 
-fn World.has_lost_fractions(self) -> Bool {
-  @fund.has_lost_fraction and @custodian.has_lost_fraction
-}
-
-// The search starts from the least that could have given a side's shares. That's enough for one
-// long holding. Otherwise, what both sides had may lie between the two starting points.
-fn World.hides_shares(self) -> Bool {
-  @has_lost_fractions() and (@fund.has_lost_track or @custodian.has_lost_track)
-}
-
-// The statements no longer say what was paid for a fraction that both sides lost, or for a holding
-// that's gone from both.
-fn World.hides_cash(self) -> Bool { @has_lost_fractions() or @has_vanished_holding() }
-
 test "the command prints such a report, and exits with 1 for a flag or a remainder" (
   company: Company,
   stray_cents: u8,
@@ -146,12 +125,12 @@ test "whatever either side missed, nothing is left unresolved" (companies: [Comp
   set_time_limit(120s)
   world = World.of(companies)
   Answer { printed, told } = world.answer()
-  if not world.hides_shares() { expect told.all(week => week is not none) }
-  if not world.hides_cash() { expect printed.remainder.is_empty() }
+  if not hidden.shares(world.week) { expect told.all(week => week is not none) }
+  if not hidden.cash(world.week) { expect printed.remainder.is_empty() }
 
   // Hidden cash leaves shares over only by way of the trades that can't stand without it.
   for name, _ in printed.remainder.shares {
-    expect world.hides_shares()
+    expect hidden.shares(world.week)
       or printed.flagged("UNMATCHED").any(flag => flag.contains(" {company_of(name)}"))
   }
 }
@@ -163,18 +142,23 @@ test "the right side is blamed for the right event" (companies: [Company; 2]) {
   truth = blame.without_harmless_misses(world.week)
   stories = told.filter_map(week => week)
   if stories.size < told.size {
-    expect world.hides_shares()
+    expect hidden.shares(world.week)
+
+    // Without a story, only a retired identifier is blamed, and that has to be right too.
+    fair = blame.events_downstream(world.week)
+      + stories.flat_map(week => blame.missed_events(week) + blame.knock_on_events(week))
+    expect printed.blames().all(each => fair.has(each))
     return
   }
 
   // A simpler week with the same statements wins, and one that's just as simple is flagged.
-  by_company =
-    truth.entries.chunks_by(entry => company_of(entry.name)).map(entries => Week { entries })
-  excess = stories.sum(blame.surprises) - by_company.sum(blame.surprises)
+  excess = stories.sum(blame.surprises) - truth.by_company().sum(blame.surprises)
   if excess < 0 or (excess == 0 and not printed.flagged("AMBIGUOUS").is_empty()) { return }
 
   // Cash that the statements hide may happen to match some other story's.
-  if world.hides_shares() or (world.hides_cash() and printed.remainder.cash.is_zero()) { return }
+  if hidden.shares(world.week) or (hidden.cash(world.week) and printed.remainder.cash.is_zero()) {
+    return
+  }
 
   missed = blame.missed_events(truth)
   knock_on = blame.knock_on_events(truth) + stories.flat_map(blame.knock_on_events)
@@ -196,8 +180,8 @@ test "a side that missed nothing isn't blamed" (drawn: Company) {
 
   world = World.of([company])
   printed = world.reconciled()
-  if world.has_lost_fractions() {
-    if not world.hides_shares() and not printed.remainder.cash.is_zero() {
+  if hidden.cash(world.week) {
+    if not hidden.shares(world.week) and not printed.remainder.cash.is_zero() {
       expect printed.blames().is_empty()
     }
   } else {
@@ -205,6 +189,15 @@ test "a side that missed nothing isn't blamed" (drawn: Company) {
     expect printed.blames().is_empty()
     expect printed.remainder.is_empty() and printed.flags.size == world.overdue_flags().size
   }
+}
+
+// Shares that a missed event would have taken into a cash merger are left over as their cash.
+fn World.has_shares_over(self, printed: Report) -> Bool {
+  has_cash_merger = @week.entries.any(entry => entry.action is :event(:cash_merger(_), _))
+  not printed.remainder.shares.is_empty()
+    or (has_cash_merger
+      and not printed.blames().is_empty()
+      and not printed.remainder.cash.is_zero())
 }
 
 // No trade or event in the model comes near this many cents or shares.
@@ -228,7 +221,7 @@ test "stray shares are never explained, and no trade in them stands" (
   edit books = if at_fund { world.fund } else { world.custodian }
   books.add("C0", stray_amount * parts_per_share)
   printed = world.reconciled()
-  expect not printed.remainder.shares.is_empty() and printed.needs_attention()
+  expect world.has_shares_over(printed) and printed.needs_attention()
   expect printed.accepted_trades().is_empty()
 }
 
@@ -270,7 +263,8 @@ fn in_round_lots(drawn: Company) -> Company {
     turn.change = turn.change.map(change => match change {
       :split(terms) => Change.split(whole(terms))
       :rename => Change.rename
-      :merger(terms, dollars) => Change.merger(whole(terms), dollars)
+      :merger(terms, dollars, held) => Change.merger(whole(terms), dollars, held % 21 * 10)
+      :cash_merger(_) => change
     })
 
     if edit turn.deal is some(deal) {
@@ -293,7 +287,7 @@ test "among round lots, a near miss is always left over and no trade stands" (
   printed = world.reconciled()
   expect printed.accepted_trades().is_empty()
   match stray {
-    :shares(_) => expect not printed.remainder.shares.is_empty()
+    :shares(_) => expect world.has_shares_over(printed)
     :cents(_) => expect not printed.remainder.cash.is_zero()
   }
 }
