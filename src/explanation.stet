@@ -41,11 +41,12 @@ pub fn explain(family: Family, story: Story) -> List<Explanation> {
 // itself that the event was missed, so that much can be explained. A split leaves no such sign.
 pub fn explain_retired_holdings(family: Family) -> List<Explanation> {
   var explanations = List<Explanation>()
-  events = family.events()
   for side in Side.all {
     var position = copy (if side == :fund { family.fund } else { family.custodian })
-    for index, event in events {
-      if not event.retires_holding_in(position) or is_reused(event.security, events[index + 1..]) {
+    for index, step in family.steps {
+      :event(event) = step else continue
+      if not event.retires_holding_in(position)
+          or is_reused(event.security, family.steps[index + 1..]) {
         continue
       }
 
@@ -58,11 +59,13 @@ pub fn explain_retired_holdings(family: Family) -> List<Explanation> {
   explanations
 }
 
-fn is_reused(security: Str, later_events: [Event]) -> Bool {
-  later_events.any(event => {
-    event.retires_identifier()
+// A trade names its security as it was on the trade date, so a later one is in another company.
+fn is_reused(security: Str, later_steps: [Step]) -> Bool {
+  later_steps.any(step => match step {
+    :event(event) => event.retires_identifier()
       and event.exchange is some(exchange)
       and exchange.security == security
+    :trade(trade) => trade.security == security
   })
 }
 

@@ -56,8 +56,8 @@ test "a trade across a cash-out changes the fraction that's paid for" {
   expect explained("153 A", "151 A", split, trade) == ["T1: +2 A, -20.00 cash"]
 }
 
-fn partly_explained(fund: Str, custodian: Str, events: [Str]) -> List<Text> {
-  family = family_of(fund, custodian, events)
+fn partly_explained(fund: Str, custodian: Str, events: [Str], trades: [Str] = []) -> List<Text> {
+  family = family_of(fund, custodian, events, trades)
   expect search(family).stories.is_empty()
   explain_retired_holdings(family).map(brief)
 }
@@ -72,4 +72,11 @@ test "a retired identifier is explained even if the shares don't fit" {
 test "an identifier that another security took over isn't a sign of a missed event" {
   events = ["03,rename,A,B,,,,,", "05,rename,C,A,,,,,"]
   expect partly_explained("100 A, 5 B", "90 A, 5 B", events).is_empty()
+}
+
+test "nor is one that the fund has traded since, but a trade before the event is no excuse" {
+  renaming = ["03,rename,A,B,,,,,"]
+  expect partly_explained("50 A, 100 B", "99 B", renaming, ["buy,A,50,500,03,09"]).is_empty()
+  expect partly_explained("50 A, 100 B", "99 B", renaming, ["buy,A,50,500,02,09"])
+    == ["fund rename: +50 A, -50 B"]
 }
