@@ -37,7 +37,11 @@ pub data Deal {
 // Each turn may have an event and a trade. It's on the day after the last turn, or on the same day.
 pub data Turn { is_same_day: Bool, change: Change?, missed: Missed, deal: Deal? }
 
-pub data Company { opening_shares: Count, turns: [Turn; 3] }
+// Another company takes the first one's identifier on the day that it's given up. The fund holds it
+// already under another name, or trades it that day.
+pub type Newcomer = renamed(shares: Count, Missed) | bought(Deal)
+
+pub data Company { opening_shares: Count, turns: [Turn; 3], newcomer: Newcomer? }
 
 pub type Action = event(Change, new_name: Text) | trade(Deal, id: Text)
 
@@ -141,8 +145,7 @@ fn Week.add_trade(edit self, day: Int, name: Str, deal: Deal) {
 }
 
 fn Week.add_company(edit self, first_name: Str, company: Company) {
-  var name: Text = first_name
-  @opening.add(name, company.opening_shares * parts_per_share)
+  @opening.add(first_name, company.opening_shares * parts_per_share)
   var days = List<List<Turn>>()
   for turn in company.turns {
     if days.is_empty() or not turn.is_same_day { days.push([]) }
@@ -150,16 +153,37 @@ fn Week.add_company(edit self, first_name: Str, company: Company) {
   }
 
   // A day's events take effect at its start, so its trades are in the new shares.
+  var name: Text? = first_name, newcomer = copy company.newcomer
   for index, turns in days {
+    day = 4 + index
     for turn in turns {
-      if turn.change is some(change) {
-        name = @add_event(4 + index, name, change, turn.missed) else return
+      if name is some(held) and turn.change is some(change) {
+        name = @add_event(day, held, change, turn.missed)
       }
     }
 
-    for turn in turns {
-      if turn.deal is some(deal) { @add_trade(4 + index, name, deal) }
+    if name != first_name and newcomer.take() is some(arrival) {
+      @add_newcomer(day, first_name, arrival)
     }
+
+    for turn in turns {
+      if name is some(held) and turn.deal is some(deal) { @add_trade(day, held, deal) }
+    }
+  }
+}
+
+fn Week.add_newcomer(edit self, day: Int, name: Str, newcomer: Newcomer) {
+  match newcomer {
+    :renamed(shares, missed) => {
+      @opening.add("{name}y", shares * parts_per_share)
+      @entries.push(Entry {
+        day,
+        name: "{name}y",
+        action: :event(:rename, name),
+        lacking: sides(missed),
+      })
+    }
+    :bought(deal) => @add_trade(day, name, deal)
   }
 }
 

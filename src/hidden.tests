@@ -89,6 +89,15 @@ fn hides_a_second_fraction(week: Week) -> Bool {
   )
 }
 
+// A side that missed an event has the old company's shares mixed up with the newcomer's. They're
+// told apart by the other side's, but not once those have been pooled or rounded.
+fn hides_a_newcomer(week: Week) -> Bool {
+  on_either_side(week, booking => booking.pools() or booking.cash_out() is not none)
+    and on_either_side(week, booking => {
+      booking.entry.action is :event(:rename, new_name) and booking.before.held(new_name) != 0
+    })
+}
+
 // Fractions round toward zero, so it matters whether a holding that was pooled was short.
 fn hides_a_short(week: Week) -> Bool {
   on_either_side(week, booking => {
@@ -118,6 +127,7 @@ pub fn shares(week: Week) -> Bool {
   week.by_company().any(
     part => hides_a_split(part)
       or hides_a_chain(part)
+      or hides_a_newcomer(part)
       or hides_a_second_fraction(part)
       or hides_a_short(part)
       or hides_a_holding(part)

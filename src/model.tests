@@ -5,7 +5,8 @@ import ./blame
 import ./cash { Cash }
 import ./event_list
 import ./fund_model {
-  Books, Change, Company, Side, Terms, Week, company_of, dollars, parts_per_share, statement_day,
+  Books, Change, Company, Deal, Newcomer, Side, Terms, Week, company_of, dollars, parts_per_share,
+  statement_day,
 }
 import ./hidden
 import ./main
@@ -178,6 +179,11 @@ test "a side that missed nothing isn't blamed" (drawn: Company) {
     if edit turn.deal is some(deal) { deal.has_settled = false }
   }
 
+  company.newcomer = company.newcomer.map(newcomer => match newcomer {
+    :renamed(shares, _) => Newcomer.renamed(shares, :by_neither)
+    :bought(deal) => Newcomer.bought(Deal { ..deal, has_settled: false })
+  })
+
   world = World.of([company])
   printed = world.reconciled()
   if hidden.cash(world.week) {
@@ -255,6 +261,10 @@ test "a near miss is only explained by a story that's exactly true" (
 
 fn whole(terms: Terms) -> Terms { Terms { new: terms.new, old: 1, fraction_dollars: none } }
 
+fn round_deal(deal: Deal) -> Deal {
+  Deal { ..deal, shares: (deal.shares % 20 + 1) * 10, cents: (deal.cents % 100 + 1) * 1000 }
+}
+
 // Every amount becomes a multiple of 10 shares or $10, so that none can stand in for a small one.
 fn in_round_lots(drawn: Company) -> Company {
   var company = drawn
@@ -267,11 +277,13 @@ fn in_round_lots(drawn: Company) -> Company {
       :cash_merger(_) => change
     })
 
-    if edit turn.deal is some(deal) {
-      deal.shares = (deal.shares % 20 + 1) * 10
-      deal.cents = (deal.cents % 100 + 1) * 1000
-    }
+    turn.deal = turn.deal.map(round_deal)
   }
+
+  company.newcomer = company.newcomer.map(newcomer => match newcomer {
+    :renamed(shares, missed) => Newcomer.renamed(shares % 21 * 10, missed)
+    :bought(deal) => Newcomer.bought(round_deal(deal))
+  })
 
   company
 }
