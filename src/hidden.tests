@@ -108,10 +108,13 @@ fn hides_a_short(week: Week) -> Bool {
 }
 
 // The search starts from the least that could have given a side's shares. That's enough for one
-// long holding. Otherwise, what both sides had may lie between the two starting points.
+// long holding in one cash-out. Otherwise, what both sides had may lie beyond both starting points.
 fn hides_a_holding(week: Week) -> Bool {
   on_both_sides(week, Booking.loses_fraction) and on_either_side(week, booking => {
-    booking.loses_fraction() and (booking.gives_no_long_share() or booking.is_beside_another())
+    is_second =
+      on_either_side(week, other => other.index < booking.index and other.cash_out() is not none)
+    booking.loses_fraction()
+      and (booking.gives_no_long_share() or booking.is_beside_another() or is_second)
   })
 }
 
