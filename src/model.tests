@@ -47,8 +47,11 @@ fn World.read_report(self, text: Str) -> Report {
   printed
 }
 
-// The report, and the week of each family as the program tells it, if it found a story.
-data Answer { printed: Report, told: List<Week?> }
+data Answer {
+  printed: Report,
+  stories: List<Week>,  // the week of each family, as the program tells it
+  untold: List<Text>,   // the companies for which it found no story
+}
 
 // A story has to end in the statements' own shares, and in the cash that the report gives for it.
 fn World.check_story(self, told: Week, account: Account) {
@@ -80,11 +83,13 @@ fn World.answer(self) -> Answer {
   printed = @read_report(report.write(records, outcome))
   expect outcome.needs_attention() == printed.needs_attention()
 
-  told = outcome.accounts.map(account => blame.as_told(@week, account))
-  for index, account in outcome.accounts {
-    if told[index] is some(week) {
-      @check_story(week, account)
+  var stories = List<Week>(), untold = List<Text>()
+  for account in outcome.accounts {
+    if blame.as_told(@week, account) is some(told) {
+      @check_story(told, account)
+      stories.push(told)
     } else {
+      untold.push(company_of(account.family.securities[0]))
       expect account.explanations.all(explanation => not explanation.is_trade())
     }
   }
@@ -98,7 +103,7 @@ fn World.answer(self) -> Answer {
     expect "{printed.remainder.cash}" == dollars(Week { entries: flagged }.statement(:fund).cents)
   }
 
-  Answer { printed, told }
+  Answer { printed, stories, untold }
 }
 
 fn World.reconciled(self) -> Report { @answer().printed }
@@ -125,24 +130,27 @@ test "the command prints such a report, and exits with 1 for a flag or a remaind
 test "whatever either side missed, nothing is left unresolved" (companies: [Company; 2]) {
   set_time_limit(120s)
   world = World.of(companies)
-  Answer { printed, told } = world.answer()
-  if not hidden.shares(world.week) { expect told.all(week => week is not none) }
+  Answer { printed, untold, .. } = world.answer()
   if not hidden.cash(world.week) { expect printed.remainder.is_empty() }
 
-  // Hidden cash leaves shares over only by way of the trades that can't stand without it.
-  for name, _ in printed.remainder.shares {
-    expect hidden.shares(world.week)
-      or printed.flagged("UNMATCHED").any(flag => flag.contains(" {company_of(name)}"))
+  for week in world.week.by_company() {
+    company = company_of(week.entries[0].name)
+    if hidden.shares(week) { continue }
+    expect not untold.has(company)
+
+    // Hidden cash leaves shares over only by way of the trades that can't stand without it.
+    if printed.remainder.shares.any((name, _) => company_of(name) == company) {
+      expect printed.flagged("UNMATCHED").any(flag => flag.contains(" {company}"))
+    }
   }
 }
 
 test "the right side is blamed for the right event" (companies: [Company; 2]) {
   set_time_limit(120s)
   world = World.of(companies)
-  Answer { printed, told } = world.answer()
+  Answer { printed, stories, untold } = world.answer()
   truth = blame.without_harmless_misses(world.week)
-  stories = told.filter_map(week => week)
-  if stories.size < told.size {
+  if not untold.is_empty() {
     expect hidden.shares(world.week)
 
     // Without a story, only a retired identifier is blamed, and that has to be right too.
