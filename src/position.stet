@@ -1,5 +1,6 @@
 // Shares and cash: what a statement shows, or the difference between two statements.
 import ./cash { Cash }
+import ./exact { Exact, moving_keeps_the_whole }
 import ./fraction { Fraction }
 
 // A security with no shares has no entry, so `==` compares what's held.
@@ -7,6 +8,20 @@ pub type Position { pub readonly shares: Map<Text, Fraction>, pub cash: Cash }
   claim every _, count in @shares { count.top() != 0 }
 
 pub spec fn Position.cents(self) -> Int { @cash.cents.value() }
+
+pub spec fn Position.count(self, security: Str) -> Exact {
+  claim result.bottom > 0
+
+  shares = @shares.get(security) else return Exact { top: 0, bottom: 1 }
+  Exact { top: shares.top(), bottom: shares.bottom() }
+}
+
+pub spec fn total_count(parts: [Position], security: Str) -> Exact {
+  claim result.bottom > 0
+
+  last = parts.last() else return Exact { top: 0, bottom: 1 }
+  total_count(parts[..parts.size - 1], security).plus(last.count(security))
+}
 
 pub fn Position.empty() -> Position { Position { shares: Map(), cash: Cash.zero() } }
 
@@ -40,15 +55,84 @@ pub fn Position.add(edit self, other: Position) {
   @add_cash(other.cash)
 }
 
+fn Position.remove_shares(edit self, security: Str, count: Fraction) {
+  claim (old self).count(security)
+    .equals(Exact { top: count.top(), bottom: count.bottom() }.plus(@count(security)))
+  claim every other: Text {
+    other == security or @shares.get(other) == (old @shares).get(other)
+  }
+
+  claim @cash == old @cash
+
+  @add_shares(security, count.negated())
+}
+
 pub fn Position.subtract(edit self, other: Position) {
-  for security, count in other.shares { @add_shares(security, count.negated()) }
+  claim every name: Text {
+    (old self).count(name).equals(other.count(name).plus(@count(name)))
+  }
+
+  claim (old self).cents() == other.cents() + @cents()
+
+  for security, count in other.shares {
+    invariant @cash == old @cash
+    invariant every name: Text {
+      if other.shares.has(name) and not _rest.has(name) {
+        (old self).count(name).equals(other.count(name).plus(@count(name)))
+      } else {
+        @shares.get(name) == (old @shares).get(name)
+      }
+    }
+
+    @remove_shares(security, count)
+  }
+
   @add_cash(other.cash.negated())
 }
 
 pub fn Position.minus(self, other: Position) -> Position {
+  claim every name: Text {
+    @count(name).equals(other.count(name).plus(result.count(name)))
+  }
+
+  claim @cents() == other.cents() + result.cents()
+
   var difference = self
   difference.subtract(other)
   difference
+}
+
+// Whether this is exactly `parts` and `rest` together, in every security and in cash.
+pub spec fn Position.is_made_of(self, parts: [Position], rest: Position) -> Bool {
+  @cents() == parts.sum(part => part.cents()) + rest.cents() and every name: Text {
+    @count(name).equals(total_count(parts, name).plus(rest.count(name)))
+  }
+}
+
+pub fn Position.minus_all(self, parts: [Position]) -> Position {
+  claim @is_made_of(parts, result)
+
+  var rest = self
+  for index, part in parts {
+    invariant @is_made_of(parts[..index], rest)
+
+    spec left = rest
+    rest.subtract(part)
+    prove every name: Text {
+      @count(name)
+        .equals(total_count(parts[..index], name).plus(part.count(name)).plus(rest.count(name)))
+    } by {
+      moving_keeps_the_whole(
+        @count(name),
+        total_count(parts[..index], name),
+        left.count(name),
+        part.count(name),
+        rest.count(name),
+      )
+    }
+  }
+
+  rest
 }
 
 // Just the shares of these securities, with no cash.

@@ -32,6 +32,15 @@ pub fn Outcome.needs_attention(self) -> Bool {
     or @accounts.any(account => account.is_ambiguous or not account.unmatched.is_empty())
 }
 
+fn effects(accounts: [Account]) -> List<Position> {
+  claim result.size == accounts.sum(account => account.explanations.size)
+  claim every account in accounts {
+    every explanation in account.explanations { result.has(explanation.effect) }
+  }
+
+  accounts.flat_map(account => account.explanations.map(explanation => explanation.effect))
+}
+
 pub fn reconcile(records: Records) -> Outcome {
   // A trade that's past its settlement date is always flagged, and no other is called overdue.
   claim every trade in records.trades {
@@ -42,17 +51,17 @@ pub fn reconcile(records: Records) -> Outcome {
 
   claim every trade in result.overdue { trade.settlement_date < records.date }
 
+  // No difference disappears: the explanations and the remainder add up to it.
+  claim records.fund.minus(records.custodian).is_made_of(effects(result.accounts), result.remainder)
+
   // The search isn't proved. These hold because its answer is checked below.
   claim trades_fit(result.accounts, result.remainder)
   claim trades_are_answered(records.trades_made(), result.accounts, result.remainder)
 
-  var remainder = records.fund.minus(records.custodian)
+  difference = records.fund.minus(records.custodian)
   steps = timeline(records.events, records.trades, records.date)
-  accounts = settle_accounts(families(records.fund, records.custodian, steps), remainder.cash)
-  for account in accounts.list {
-    for explanation in account.explanations { remainder.subtract(explanation.effect) }
-  }
-
+  accounts = settle_accounts(families(records.fund, records.custodian, steps), difference.cash)
+  remainder = difference.minus_all(effects(accounts.list))
   if not trades_fit(accounts.list, remainder) { panic("a trade that doesn't fit was accepted") }
   if not trades_are_answered(records.trades_made(), accounts.list, remainder) {
     panic("a trade was lost, repeated or refused for no reason")
