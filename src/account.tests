@@ -83,3 +83,8 @@ test "an account that explains everything beats a break of the same amount" {
   expect verdicts("10 A, 207 B, -580 cash", "150 B", split, rows)
     == "T1, custodian missed split, T3, T2 already_settled"
 }
+
+test "it's ambiguous which of two holdings' trades has the wrong cash, if they cost the same" {
+  expect verdicts("5 A, 7 B, -9 cash", "", [], ["buy,A,5,9,05,10", "buy,B,7,9,06,10"])
+    == "T1 cash_does_not_fit, ambiguous, T2, ambiguous"
+}

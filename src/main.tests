@@ -220,3 +220,22 @@ test "the README shows what its example prints" with scenarios {
     expect result.exit_code == 1 and readme.contains("```\n{result.stdout}```")
   })
 }
+
+test "one bad row among good ones stops the run, in any of the four files" with scenarios {
+  good_trade = "T1,buy,A,5,50,2027-01-04,2027-01-07"
+  good_event = "2027-01-04,split,A,,2,1,keep,,"
+  with_statements("A,5,\n,,0\n", ",,50\n", () => {
+    expect run_with(good_trade, good_event).exit_code == 0
+
+    // A row that's dated after the statement has to make sense too.
+    expect run_with("{good_trade}\nT2,lend,A,5,50,2027-02-01,2027-02-03", good_event)
+      == refusal("trades.csv:3: side should be buy or sell, but is \"lend\"")
+    expect run_with(good_trade, "{good_event}\n2027-02-01,spinoff,A,B,1,1,keep,,")
+      == refusal("events.csv:3: event should be split, merger or rename, but is \"spinoff\"")
+
+    name = each("fund.csv", "custodian.csv")
+    write_file(name, "security,shares,cash\n,,0\nA,five,\nB,1,\n")
+    expect run_with(good_trade, good_event)
+      == refusal("{name}:3: shares should be a number such as 100, 12.5 or 33 1/3, but is \"five\"")
+  })
+}

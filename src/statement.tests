@@ -23,4 +23,7 @@ test "refuses what it can't understand" {
   expect problem("{header},5,\n").starts_with("2: security should be a name")
   expect problem("{header}\"A\nB\",5,\n").starts_with("2: security should be a name")
   expect problem("{header}A,1,000,\n").starts_with("2: ")
+  expect problem("{header},,0\nA,1\n") == "3: a row has a different number of cells than the header"
+  expect problem("security,shares,cash, Shares\n,,0,\n") == "1: two columns have the same name"
+  expect problem("security,shares,cash,name\n,,0,\n,,,Acme\n").starts_with("3: security should be")
 }

@@ -59,3 +59,20 @@ echo 'S,1/7,' >> custodian.csv
 expect_exit 1
 expect_count 1 'too many combinations'
 expect_count 2000 "its cash fits, but its shares don't"
+
+# 100 mergers at an awkward ratio, each into a buyer that's already held and with a purchase pending.
+# Both sides had 1,000 of each target, which give 753 shares and 4.00. The fund's 1,007 give 758
+# shares and 6.74.
+start_files
+awk 'BEGIN {
+  for (i = 1; i <= 100; i++) {
+    printf "B%d,%d,\n", i, i + 758 >> "fund.csv"
+    printf "B%d,%d,\n", i, i + 753 >> "custodian.csv"
+    printf "2027-01-05,merger,S%d,B%d,0.7534,1,cash,10,\n", i, i >> "events.csv"
+    printf "T%d,buy,S%d,7,50,2027-01-04,2027-01-07\n", i, i >> "trades.csv"
+  }
+}'
+echo ',,674' >> fund.csv
+echo ',,5400' >> custodian.csv
+expect_exit 0
+expect_count 100 ") hasn't settled"

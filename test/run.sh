@@ -32,3 +32,11 @@ expect_text err 'no such file or folder'
 
 expect_exit 0 --help
 expect_text out usage
+
+# A report that can't be written mustn't pass for a clean one.
+if [ -w /dev/full ]; then
+  code=0
+  "$PROGRAM" --date 2027-01-06 --fund fund.csv --custodian fund.csv > /dev/full 2> err || code=$?
+  [ "$code" = 3 ] || { echo "expected exit code 3 on a full disk, but got $code"; exit 1; }
+  expect_text err 'the report is incomplete'
+fi
