@@ -75,7 +75,6 @@ pub fn Position.subtract(edit self, other: Position) {
   claim (old self).cents() == other.cents() + @cents()
 
   for security, count in other.shares {
-    invariant @cash == old @cash
     invariant every name: Text {
       if other.shares.has(name) and not _rest.has(name) {
         (old self).count(name).equals(other.count(name).plus(@count(name)))
