@@ -34,7 +34,8 @@
 - A missed event whose shares fit is explained even if the cash doesn't.
 - A statement that still lists a renamed or merged identifier has missed that event, even if both
   statements do, or the rest of the shares don't fit. That's no sign if a later event or a later
-  listed trade shows that the identifier is in use again. A split that both sides missed can't be seen.
+  listed trade shows that the identifier is in use again.
+- A split that both sides missed can't be seen.
 - Events in a security that's on neither statement, and has no pending trade, are ignored.
 - A repeated trade id, an event that's listed twice, a trade that settles before it's made, and a
   filled cell that its kind of event doesn't use are all refused.

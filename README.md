@@ -85,9 +85,19 @@ These are left in the unresolved remainder:
   such an amount, the cash doesn't fit, and so no trade explains anything.
 - A missed split, when a later trade in that security has settled and isn't in the list. Add the
   trade to the list, and the split can be found. The trade is then flagged.
-- A missed split in a holding that later merged with another that the fund already had.
-- Cash for a fraction, when neither statement still shows what went into the cash-out.
+- A missed split in a holding that was later *pooled*: merged with another that the fund already
+  had, or bought for cash.
+- Some other pooled holdings: if each side missed a different merger or renaming of that company, if
+  another of its events cashed out a fraction, or if it was short in a cash-out.
+- A missed event whose identifier another company then took, if either holding was also pooled or
+  had a fraction cashed out.
+- Cash for a fraction, or a cent's rounding in a merger's cash, when neither statement still shows
+  what went into the event. If that holding was short, under one new share, partly under another
+  name, or cashed out before, its shares may be left over too.
 - A fraction that a statement has rounded, such as 33.3333 for 33 1/3.
+
+In those cases some other week may happen to give the same shares, and the report then blames an
+event that wasn't missed. Check an explanation against the books before you post it.
 
 The search tries the simplest explanations first, and has a limit. A security with more than about
 15 trades and events can reach it, and if no explanation was found by then, the report says so.
@@ -98,16 +108,42 @@ The cash is tried with each holding's other explanations one at a time, and in 1
 **Proved,** for every call that returns:
 - Converting a holding in a split or a merger makes and loses no share. A kept fraction is exact.
   In a cash-out, the shares received are whole, less than one share is sold, and it's paid for to
-  the nearest cent. The event touches no other holding.
+  the nearest cent.
+- Booking an event leaves nothing under a retired identifier, and adds the new shares to any that
+  were held of the buyer. The cash changes by just what the old shares and the fraction fetch, and
+  no other holding changes. Booking a trade adds just its own shares and cash. Reading an event's
+  terms from the file, and choosing which events a side has booked, are only tested.
+- In each security and in cash, the explanations and the remainder add up to the fund's figure minus
+  the custodian's. That doesn't say that an explanation is the right one, or that any is found.
 - Every trade that's past its settlement date is in the list of overdue trades, which makes the
   outcome need attention, and no other trade is in it.
-- The timeline has every event and trade up to the statement date, in date order, and no later one.
+- The timeline has every event and trade up to the statement date exactly once, in date order, and
+  no later one. A day's events come before its trades, in the order of their list. Dividing the
+  timeline among the securities is only tested.
 
-**Checked on every run,** which stops with no report if the check fails: where a trade is given as an
-explanation, no share of its security is left over, and nor is any cash, except exactly that of
-other trades that are flagged because only their cash fits.
+These proofs stop at the outcome. Printing it and choosing the exit code are only tested.
 
-**Only tested:** reading the files, booking a conversion's shares and cash into a position, grouping
-the timeline by security, finding the explanations, that they and the remainder add up to each
-difference, and the printed report and exit code. The tests include generated funds whose statements
-come from a separate model, damaged files, and the built program on large inputs.
+**Checked on every run,** which stops with no report if a check fails:
+- A trade that's given as an explanation accounts for exactly its own shares and cash, carried
+  through the events after its date. The holding that they join in a cash-out is the search's guess.
+- Beside such a trade, no share of its security is left over, and nor is any cash, except exactly
+  that of other trades that are flagged because only their cash fits.
+- Each trade up to the statement date is an explanation or is flagged as unmatched, exactly once.
+- The remainder is never just the shares and cash of the trades that were refused. This check is
+  skipped if one of them is in a security that has an event.
+
+**Only tested:** reading the files and refusing bad rows, that fractions stay in lowest terms so
+that equal ones compare as equal, finding the explanations, blaming the right side and event, and
+the printed report and exit code.
+
+Besides examples, damaged files and the built program on large inputs, the tests make up funds in a
+separate model (src/fund_model.tests), with every kind of event, reused identifiers, and overdue and
+settled trades. They read each printed report back, and check that:
+- its figures add up, and it flags exactly the overdue trades
+- the model gets the same two statements from the program's story, even after a stray amount of a
+  few shares or cents has been added
+- nothing is left over, and the right side is blamed for the right event, unless a simpler week
+  gives the same statements or the report flags a tie
+
+That last check isn't made for the cases under "What it can't explain", which src/hidden.tests
+defines. A company in the model has at most four events and four trades.

@@ -60,7 +60,7 @@ expect_exit 1
 expect_count 1 'too many combinations'
 expect_count 2000 "its cash fits, but its shares don't"
 
-# 100 mergers at an awkward ratio, each into a buyer that's already held and with a purchase pending.
+# 100 mergers at an awkward ratio, each into a buyer that's already held, with a purchase pending.
 # Both sides had 1,000 of each target, which give 753 shares and 4.00. The fund's 1,007 give 758
 # shares and 6.74.
 start_files
