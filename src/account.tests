@@ -88,3 +88,9 @@ test "it's ambiguous which of two holdings' trades has the wrong cash, if they c
   expect verdicts("5 A, 7 B, -9 cash", "", [], ["buy,A,5,9,05,10", "buy,B,7,9,06,10"])
     == "T1 cash_does_not_fit, ambiguous, T2, ambiguous"
 }
+
+test "a fee isn't put down to a purchase and a sale that happen to differ by it" {
+  rows = ["buy,A,1,1000,06,09", "sell,B,1,1025,06,09", "buy,C,1,400,06,09"]
+  expect verdicts("1 A, 1 C, -400 cash", "1 B", [], rows)
+    == "T1 cash_does_not_fit, T2 cash_does_not_fit, T3 cash_does_not_fit, off by -25.00"
+}
