@@ -94,3 +94,28 @@ test "a fee isn't put down to a purchase and a sale that happen to differ by it"
   expect verdicts("1 A, 1 C, -400 cash", "1 B", [], rows)
     == "T1 cash_does_not_fit, T2 cash_does_not_fit, T3 cash_does_not_fit, off by -25.00"
 }
+
+type Fate = pending | settled | shares_are_off
+type Price = Int where 50 <= it <= 99
+type Fee = Int where -49 <= it <= 49 and it != 0
+data Order { is_sale: Bool, price: Price, fate: Fate }
+
+test "cash that's off by less than any trade is reported, and no trade stands" (
+  orders: [Order; 8],
+  fee: Fee,
+) {
+  var rows = List<Text>(), fund = "{fee} cash", custodian = ""
+  for index, order in orders {
+    (side, sign) = if order.is_sale { ("sell", -1) } else { ("buy", 1) }
+    rows.push("{side},S{index},1,{order.price},06,09")
+    custodian.add(", 10 S{index}")
+    fund.add(match order.fate {
+      :pending => ", {10 + sign} S{index}, {-sign * order.price} cash"
+      :settled => ", 10 S{index}"
+      :shares_are_off => ", 15 S{index}, {-sign * order.price} cash"
+    })
+  }
+
+  words = verdicts(fund, custodian, [], rows.map(row => row[..]))
+  expect words.ends_with("off by {fee}.00") and words.split_text(", ").all(word => word.has(' '))
+}
