@@ -30,6 +30,8 @@
 - The explanation with the fewest missed events and already settled trades wins, if its cash fits.
   All the trades in a security that were due by some day may count as one. However many it takes,
   it beats supposing that some other trade's cash is wrong.
+- A gap in the cash is put down to the trades of one holding at most. If it would take the cash of
+  several, that's taken for chance, and the gap is reported.
 - The pending trades in one security, or in securities that events link, stand or fall together.
 - A missed event whose shares fit is explained even if the cash doesn't.
 - A statement that still lists a renamed or merged identifier has missed that event, even if both

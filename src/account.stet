@@ -91,9 +91,10 @@ fn Case.new(family: Family) -> Case {
 
 // A reading with the same cash as a likelier one could never be chosen.
 fn Case.offer(edit self, take reading: Reading, take cash: Cash, cost: Int) {
-  if reading is not :accepted(_) and @options.any(option => option.cash == cash) { return }
+  is_break = reading is not :accepted(_)
+  if is_break and @options.any(option => option.cash == cash) { return }
   @readings.push(reading)
-  @options.push(Option { cash, cost })
+  @options.push(Option { cash, cost, is_break })
 }
 
 fn Case.account(self, reading: Reading) -> Account {

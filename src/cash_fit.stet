@@ -2,8 +2,8 @@
 import ./cash { Cash }
 import ./subsets { Subsets }
 
-// The cost says how unlikely the option is.
-pub data Option { cash: Cash, cost: Int }
+// The cost says how unlikely the option is. A break is an option that refuses the family's trades.
+pub data Option { cash: Cash, cost: Int, is_break: Bool = false }
 
 pub data Fit {
   choices: List<Size>,   // which option each family takes
@@ -11,7 +11,7 @@ pub data Fit {
 }
 
 // A family takes an option other than its first.
-type Switch { family: Size, choice: Size, extra_cash: Cash, extra_cost: Int }
+type Switch { family: Size, choice: Size, extra_cash: Cash, extra_cost: Int, is_break: Bool }
 
 // Every single switch is tried, and this many combinations of them. More would find sums that
 // match by chance, and then a real error in the cash would pass as explained.
@@ -57,7 +57,8 @@ fn possible_switches(families: [List<Option>]) -> List<Switch> {
     for choice in 1..options.size {
       extra_cash = options[choice].cash.minus(options[0].cash)
       extra_cost = options[choice].cost - options[0].cost
-      switches.push(Switch { family, choice, extra_cash, extra_cost })
+      is_break = options[choice].is_break
+      switches.push(Switch { family, choice, extra_cash, extra_cost, is_break })
     }
   }
 
@@ -65,7 +66,10 @@ fn possible_switches(families: [List<Option>]) -> List<Switch> {
   switches.sorted_by(switch => switch.extra_cost)
 }
 
+// Only one switch may be to a break. Every family with a trade offers one, so that among a dozen
+// trades, some would often add up to a fee or a wrong price by chance.
 fn closes_gap(switches: [Switch], gap: Cash) -> Bool {
   Cash.total(switches.map(switch => switch.extra_cash)) == gap
     and Set.of(switches.map(switch => switch.family)).size == switches.size
+    and switches.count(switch => switch.is_break) <= 1
 }
