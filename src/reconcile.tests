@@ -75,3 +75,27 @@ test "a pending trade is carried through a cash-out into a buyer that was alread
   records = Records { date: january(8), fund, custodian, trades: purchase, events: merger }
   expect not reconcile(records).needs_attention()
 }
+
+test "a trade's wrong cash isn't explained by a sliver of a holding that nobody had" {
+  outcome = reconcile(Records {
+    date: january(8),
+    fund: holding("50 A, -1005 cash"),
+    custodian: holding(""),
+    trades: trades(["buy,A,50,1000,07,09"]),
+    events: events(["03,split,A,,2,1,keep,,", "05,split,A,,1,10,cash,50,"]),
+  })
+
+  expect outcome.remainder == holding("50 A, -1005 cash")
+}
+
+test "a fee isn't explained by each side missing a different split" {
+  outcome = reconcile(Records {
+    date: january(8),
+    fund: holding("100 A, -25 cash"),
+    custodian: holding("100 A"),
+    trades: [],
+    events: events(["03,split,A,,1,10,cash,80,", "05,split,A,,1,10,cash,30,"]),
+  })
+
+  expect outcome.remainder == holding("-25 cash")
+}
