@@ -67,3 +67,22 @@ test "finds the cent that's rounded away when a whole holding is cashed out" {
   family = family_of("", "", ["05,merger,A,B,1,3,cash,1,"], ["buy,A,1,1,03,09"])
   expect stories(family).has("rr mr -0.66") and stories(family).has("rr mr -0.67")
 }
+
+type Term = Int where 1 <= it <= 6
+data Split { new: Term, old: Term, fraction_price: Term? }
+
+fn Split.row(self, day: Int) -> Text {
+  fractions = if @fraction_price is some(price) { "cash,{price}" } else { "keep," }
+  "{day.zero_pad(2)},split,A,,{@new},{@old},{fractions},"
+}
+
+test "where a trade accounts for the shares, earlier splits leave no room in its cash" (
+  first: Split,
+  second: Split,
+  was_held: Bool,
+) {
+  held = if was_held { 3600 } else { 0 }
+  rows: [Str] = [first.row(3), second.row(5)]
+  family = family_of("{held + 50} A", "{held} A", rows, ["buy,A,50,900,07,09"])
+  expect search(family).stories.map(story => "{story.cash}") == ["-900.00"]
+}
