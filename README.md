@@ -94,6 +94,8 @@ These are left in the unresolved remainder:
 - Cash for a fraction, or a cent's rounding in a merger's cash, when neither statement still shows
   what went into the event. If that holding was short, under one new share, partly under another
   name, or cashed out before, its shares may be left over too.
+- A missed event that shows only in the cash, when both sides took the holding through a merger or
+  a cash-out. The amount would rest on a guess at what was held, which could match a fee as well.
 - A fraction that a statement has rounded, such as 33.3333 for 33 1/3.
 
 In those cases some other week may happen to give the same shares, and the report then blames an

@@ -125,6 +125,14 @@ fn has_vanished(week: Week) -> Bool {
     and week.entries.all(entry => entry.action is :event(_, _))
 }
 
+// Whether neither statement shows just what was held before a company's events. A missed event that
+// the shares don't call for is then not looked for in the cash.
+pub fn opening(week: Week) -> Bool {
+  on_both_sides(week, booking => {
+    booking.cash_out() is not none or booking.entry.action is not :event(:split(_) | :rename, _)
+  })
+}
+
 // Whether there may be no story to find for some company's shares.
 pub fn shares(week: Week) -> Bool {
   week.by_company().any(

@@ -40,6 +40,21 @@ pub fn History.replay(self, take opening: Position) -> Position {
   position
 }
 
+// Whether a holding goes through a merger or a cash-out, after which the statement no longer shows
+// just what it was.
+pub fn History.hides(self, opening: Position) -> Bool {
+  var position = copy opening
+  for step in @steps {
+    if step is :event(event) and position.shares.has(event.security) {
+      if event.kind == :merger or event.exchange?.fractions is some(:cashed_out(_)) { return true }
+    }
+
+    step.apply(edit position)
+  }
+
+  false
+}
+
 // Cashing out a fraction loses it, so that a 1-for-n split has n possible openings.
 const max_openings = 2_000
 

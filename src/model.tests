@@ -127,11 +127,20 @@ test "the command prints such a report, and exits with 1 for a flag or a remaind
   })
 }
 
+// Whether the program has found a simpler week that gives one company's shares.
+fn has_simpler_story(week: Week, stories: [Week]) -> Bool {
+  company = company_of(week.entries[0].name)
+  told = stories.filter(story => story.entries.any(entry => company_of(entry.name) == company))
+  told.sum(blame.surprises) < blame.surprises(blame.without_harmless_misses(week))
+}
+
 test "whatever either side missed, nothing is left unresolved" (companies: [Company; 2]) {
   set_time_limit(120s)
   world = World.of(companies)
-  Answer { printed, untold, .. } = world.answer()
-  if not hidden.cash(world.week) { expect printed.remainder.is_empty() }
+  Answer { printed, stories, untold } = world.answer()
+  rests_on_a_guess =
+    world.week.by_company().any(week => hidden.opening(week) and has_simpler_story(week, stories))
+  if not hidden.cash(world.week) and not rests_on_a_guess { expect printed.remainder.is_empty() }
 
   for week in world.week.by_company() {
     company = company_of(week.entries[0].name)

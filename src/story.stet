@@ -35,6 +35,12 @@ pub fn Story.settled_trades(self, family: Family) -> List<Trade> {
   settled
 }
 
+fn Story.has_guessed_opening(self, family: Family) -> Bool {
+  [@marks.fund, @marks.custodian].all(
+    marks => History.new(family.steps[@start..], marks[@start..]).hides(@opening)
+  )
+}
+
 pub data Search {
   stories: List<Story>,  // the simplest for each amount of cash, simplest first
   is_cut_short: Bool,
@@ -64,6 +70,7 @@ const cheap_effort = 20_000
 pub fn search(family: Family, max_effort: Int = default_effort) -> Search {
   (expected, surprises) = (expected_marks(family), possible_surprises(family))
   var stories = Map<Cash, Story>(), fewest: Int? = none, effort = 0
+  var called_for = Set<Size>()  // the surprises in the simplest stories for the shares
   for subset in Subsets.new(surprises.size) {
     is_far_fetched = fewest is some(count) and subset.size > count + extra_surprises
     if is_far_fetched and effort >= cheap_effort { break }
@@ -75,9 +82,17 @@ pub fn search(family: Family, max_effort: Int = default_effort) -> Search {
 
     marks = with_surprises(expected, subset.map(index => surprises[index])) else continue
     if both_miss_a_split(family, marks) { continue }
-    for story in fitting_stories(family, marks, subset.size, edit effort) {
-      fewest = fewest else subset.size
-      keep(edit stories, story)
+    found = fitting_stories(family, marks, subset.size, edit effort)
+    if found.is_empty() { continue }
+    fewest = fewest else subset.size
+    if fewest == subset.size { called_for.extend(subset) }
+
+    // Cash alone shows a missed event only if a statement shows the opening. A guessed one could be
+    // picked to match a fee or a trade's wrong price.
+    rests_on_cash =
+      subset.any(index => surprises[index].mark != :recorded and not called_for.has(index))
+    for story in found {
+      if not (rests_on_cash and story.has_guessed_opening(family)) { keep(edit stories, story) }
     }
   }
 
