@@ -99,3 +99,27 @@ test "a fee isn't explained by each side missing a different split" {
 
   expect outcome.remainder == holding("-25 cash")
 }
+
+test "a purchase that was booked by half isn't blamed on the split of a short holding" {
+  outcome = reconcile(Records {
+    date: january(8),
+    fund: holding("50 A, -500 cash"),
+    custodian: holding(""),
+    trades: trades(["buy,A,100,1000,07,09"]),
+    events: events(["03,split,A,,2,1,keep,,"]),
+  })
+
+  expect outcome.remainder == holding("50 A, -500 cash")
+}
+
+test "a custodian that holds none of a security isn't said to have a purchase of it" {
+  outcome = reconcile(Records {
+    date: january(8),
+    fund: holding(""),
+    custodian: holding(""),
+    trades: trades(["buy,A,100,1000,07,09"]),
+    events: [],
+  })
+
+  expect outcome.accounts[0].unmatched[0].reason == :shares_do_not_fit
+}
