@@ -86,3 +86,24 @@ test "where a trade accounts for the shares, earlier splits leave no room in its
   family = family_of("{held + 50} A", "{held} A", rows, ["buy,A,50,900,07,09"])
   expect search(family).stories.map(story => "{story.cash}") == ["-900.00"]
 }
+
+type Few = Int where 0 <= it <= 6
+
+test "a fund that shows no short holding and only buys is never taken to have been short" (
+  first: Split,
+  at_fund: [Few; 2],
+  at_custodian: [Few; 2],
+  bought: Term,
+) {
+  second = each("05,merger,A,B,1,3,cash,2,", "05,rename,B,A,,,,,", "05,merger,B,A,2,1,keep,,")
+  family = family_of(
+    "{at_fund[0]} A, {at_fund[1]} B",
+    "{at_custodian[0]} A, {at_custodian[1]} B",
+    [first.row(3), second],
+    ["buy,A,{bought},9,{each("02", "04", "06")},09"],
+  )
+
+  for story in search(family).stories {
+    expect story.opening.shares.all((_, count) => count.sign() > 0)
+  }
+}
