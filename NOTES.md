@@ -26,6 +26,8 @@
 - A fraction is cashed out of the whole holding, and not out of each lot or trade.
 - Half a cent rounds away from zero. A fraction's cash and a merger's cash are rounded separately.
 - Negative shares are a short position. It rounds toward zero in a cash-out, and pays the cash.
+- No event is blamed by way of a short holding, unless a statement shows one in that security or a
+  linked one, or a listed sale came first.
 - Identifiers are compared exactly, apart from spaces around them, so `acme` isn't `ACME`.
 - The explanation with the fewest missed events and already settled trades wins, if its cash fits.
   All the trades in a security that were due by some day may count as one. However many it takes,

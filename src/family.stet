@@ -106,6 +106,13 @@ pub fn Family.has_retired_holding(self, statement: Position) -> Bool {
   @steps.any(step => step.retires_holding_in(statement))
 }
 
+// Whether anything suggests a short holding before the step at `index`.
+pub fn Family.has_sign_of_short(self, index: Size) -> Bool {
+  @fund.is_short()
+    or @custodian.is_short()
+    or @steps[..index].any(step => step is :trade(trade) and trade.shares.sign() < 0)
+}
+
 fn Family.is_held_or_traded(self) -> Bool {
   not @fund.is_empty() or not @custodian.is_empty() or @steps.any(step => step is :trade(_))
 }

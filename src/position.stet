@@ -27,6 +27,8 @@ pub fn Position.empty() -> Position { Position { shares: Map(), cash: Cash.zero(
 
 pub fn Position.is_empty(self) -> Bool { @shares.is_empty() and @cash.is_zero() }
 
+pub fn Position.is_short(self) -> Bool { @shares.any((_, count) => count.sign() < 0) }
+
 pub fn Position.held(self, security: Str) -> Fraction {
   claim if @shares.get(security) is some(count) { result == count } else { result.top() == 0 }
 
@@ -139,6 +141,12 @@ pub fn Position.only(self, securities: [Text]) -> Position {
   var part = Position.empty()
   for security in securities { part.set_shares(security, @held(security)) }
   part
+}
+
+pub fn Position.without_shorts(self) -> Position {
+  var long = self
+  long.shares.retain((_, count) => count.sign() > 0)
+  long
 }
 
 // Each amount with its sign, as in "+50 ACME" and "-1000.00 cash".

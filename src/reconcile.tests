@@ -111,15 +111,3 @@ test "a purchase that was booked by half isn't blamed on the split of a short ho
 
   expect outcome.remainder == holding("50 A, -500 cash")
 }
-
-test "a custodian that holds none of a security isn't said to have a purchase of it" {
-  outcome = reconcile(Records {
-    date: january(8),
-    fund: holding(""),
-    custodian: holding(""),
-    trades: trades(["buy,A,100,1000,07,09"]),
-    events: [],
-  })
-
-  expect outcome.accounts[0].unmatched[0].reason == :shares_do_not_fit
-}

@@ -212,7 +212,10 @@ fn fitting_stories(family: Family, marks: Marks, surprises: Int, edit effort: In
     custodian.rewind(family.custodian, left_by_fund) + fund.rewind(family.fund, left_by_custodian)
   effort += family.steps.size + 2 * openings.size * (family.steps.size - start)
 
-  openings.filter_map(opening => {
+  // A missed event would explain many a wrong purchase, if it could act on a made-up short holding.
+  may_be_short = not marks.blame_an_event(family) or family.has_sign_of_short(start)
+  openings.filter_map(rewound => {
+    opening = if may_be_short { rewound } else { rewound.without_shorts() }
     at_fund = fund.replay(opening)
     if at_fund.shares != family.fund.shares { return none }
     at_custodian = custodian.replay(opening)
@@ -238,6 +241,16 @@ fn left_behind(family: Family, statement: Position, marks: [Mark]) -> Position {
 fn keep(edit stories: Map<Cash, Story>, story: Story) {
   edit earlier = stories.get_or_insert(story.cash, story)
   if earlier.rivals(story) { earlier.has_rival = true }
+}
+
+fn Marks.blame_an_event(self, family: Family) -> Bool {
+  for index, step in family.steps {
+    if step is :event(_) and (@fund[index] != :recorded or @custodian[index] != :recorded) {
+      return true
+    }
+  }
+
+  false
 }
 
 // Which steps each side lacks, whichever way it lacks them.

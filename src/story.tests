@@ -1,3 +1,4 @@
+import ./explanation { explain }
 import ./samples { family_of }
 
 // Shows each story as the fund's marks, the custodian's and the cash. A mark is its first letter.
@@ -89,7 +90,7 @@ test "where a trade accounts for the shares, earlier splits leave no room in its
 
 type Few = Int where 0 <= it <= 6
 
-test "a fund that shows no short holding and only buys is never taken to have been short" (
+test "no event is blamed by way of a short holding, if the fund only buys and none is shown" (
   first: Split,
   at_fund: [Few; 2],
   at_custodian: [Few; 2],
@@ -104,6 +105,13 @@ test "a fund that shows no short holding and only buys is never taken to have be
   )
 
   for story in search(family).stories {
-    expect story.opening.shares.all((_, count) => count.sign() > 0)
+    if explain(family, story).any(explanation => not explanation.is_trade()) {
+      expect story.opening.shares.all((_, count) => count.sign() > 0)
+    }
   }
+}
+
+test "a purchase that went into a cash merger needs no short holding before it" {
+  events = ["03,rename,A,B,,,,,", "05,merger,B,,,,,,1"]
+  expect stories(family_of("1 A", "", events, ["buy,B,5,9,04,09"]))[0] == "mrr rmr -5.00"
 }
