@@ -115,3 +115,10 @@ test "a purchase that went into a cash merger needs no short holding before it" 
   events = ["03,rename,A,B,,,,,", "05,merger,B,,,,,,1"]
   expect stories(family_of("1 A", "", events, ["buy,B,5,9,04,09"]))[0] == "mrr rmr -5.00"
 }
+
+test "a story with a guessed opening is still a rival to one with the same cash" {
+  // The fund missed the first split and either of the others. Only the second has a cash-out.
+  events = ["03,split,A,,1,3,cash,2,", "05,split,A,,2,1,cash,2,", "06,split,A,,2,1,keep,,"]
+  expect stories(family_of("16 A", "20 A", events, ["buy,A,4,9,04,04"]))
+    .has("mrmr rrrr -0.67 or another")
+}
