@@ -69,13 +69,15 @@ const cheap_effort = 20_000
 
 pub fn search(family: Family, max_effort: Int = default_effort) -> Search {
   (expected, surprises) = (expected_marks(family), possible_surprises(family))
-  var stories = Map<Cash, Story>(), fewest: Int? = none, effort = 0
+  var stories = Map<Cash, Story>(), fewest: Int? = none, effort = 0, is_cut_short = false
   var called_for = Set<Size>()  // the surprises in the simplest stories for the shares
+  var credible_cash = Set<Cash>()
   for subset in Subsets.new(surprises.size) {
     is_far_fetched = fewest is some(count) and subset.size > count + extra_surprises
     if is_far_fetched and effort >= cheap_effort { break }
     if effort >= max_effort {
-      return Search { stories: stories.values(), is_cut_short: true }
+      is_cut_short = true
+      break
     }
 
     effort += subset.size
@@ -92,11 +94,13 @@ pub fn search(family: Family, max_effort: Int = default_effort) -> Search {
     rests_on_cash =
       subset.any(index => surprises[index].mark != :recorded and not called_for.has(index))
     for story in found {
-      if not (rests_on_cash and story.has_guessed_opening(family)) { keep(edit stories, story) }
+      keep(edit stories, story)
+      if not (rests_on_cash and story.has_guessed_opening(family)) { credible_cash.add(story.cash) }
     }
   }
 
-  Search { stories: stories.values(), is_cut_short: false }
+  stories.retain((cash, _) => credible_cash.has(cash))
+  Search { stories: stories.values(), is_cut_short }
 }
 
 fn expected_marks(family: Family) -> Marks {
