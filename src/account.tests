@@ -119,3 +119,9 @@ test "cash that's off by less than any trade is reported, and no trade stands" (
   words = verdicts(fund, custodian, [], rows.map(row => row[..]))
   expect words.ends_with("off by {fee}.00") and words.split_text(", ").all(word => word.has(' '))
 }
+
+test "an old renaming isn't blamed for the company that now has the identifier" {
+  renaming = "01,rename,A,B,,,,,"
+  expect verdicts("150 A, -500 cash", "100 A", [renaming], ["buy,A,50,500,07,09"]) == "T1"
+  expect verdicts("100 A", "200 A", [renaming, "05,split,A,,2,1,keep,,"], []) == "fund missed split"
+}
