@@ -125,3 +125,33 @@ test "an old renaming isn't blamed for the company that now has the identifier" 
   expect verdicts("150 A, -500 cash", "100 A", [renaming], ["buy,A,50,500,07,09"]) == "T1"
   expect verdicts("100 A", "200 A", [renaming, "05,split,A,,2,1,keep,,"], []) == "fund missed split"
 }
+
+type Lots = Int where 1 <= it <= 1000
+
+test "an event that retired an identifier changes no verdict on the company that has it now" (
+  lots: Lots,
+) {
+  retirement = each(
+    "01,rename,A,Z,,,,,",
+    "01,split,A,Z,1,3,cash,7,",
+    "01,merger,A,Z,2,1,keep,,7",
+    "01,merger,A,,,,,,7",
+  )
+
+  held = 10 * lots
+  (event, after) = each(
+    ("05,split,A,,2,1,keep,,", "{2 * held} A"),
+    ("05,rename,A,B,,,,,", "{held} B"),
+    ("05,merger,A,B,3,1,keep,,", "{3 * held} B"),
+    ("05,merger,A,,,,,,1", "{held} cash"),
+  )
+
+  stray = each("", ", 1/7 A")
+  (fund, custodian) = each(("{held} A{stray}", after), (after, "{held} A{stray}"))
+  expect verdicts(fund, custodian, [retirement, event], [])
+    == verdicts(fund, custodian, [event], [])
+
+  (bought, purchase) = ("{held + 5} A, -9 cash{stray}", ["buy,A,5,9,07,09"])
+  expect verdicts(bought, "{held} A", [retirement], purchase)
+    == verdicts(bought, "{held} A", [], purchase)
+}
