@@ -45,10 +45,7 @@ pub fn explain_retired_holdings(family: Family) -> List<Explanation> {
     var position = copy (if side == :fund { family.fund } else { family.custodian })
     for index, step in family.steps {
       :event(event) = step else continue
-      if not event.retires_holding_in(position)
-          or is_reused(event.security, family.steps[index + 1..]) {
-        continue
-      }
+      if not family.shows_as_missed(index, position) { continue }
 
       before = copy position
       event.apply(edit position)
@@ -57,16 +54,6 @@ pub fn explain_retired_holdings(family: Family) -> List<Explanation> {
   }
 
   explanations
-}
-
-// A trade names its security as it was on the trade date, so a later one is in another company.
-fn is_reused(security: Str, later_steps: [Step]) -> Bool {
-  later_steps.any(step => match step {
-    :event(event) => event.retires_identifier()
-      and event.exchange is some(exchange)
-      and exchange.security == security
-    :trade(trade) => trade.security == security
-  })
 }
 
 // `correction` is what recording the event would add to that side's statement.

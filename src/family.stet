@@ -106,6 +106,23 @@ pub fn Family.has_retired_holding(self, statement: Position) -> Bool {
   @steps.any(step => step.retires_holding_in(statement))
 }
 
+// Whether the statement lists an identifier that the step at `index` retired for good.
+pub fn Family.shows_as_missed(self, index: Size, statement: Position) -> Bool {
+  @steps[index] is :event(event)
+    and event.retires_holding_in(statement)
+    and not @steps[index + 1..].any(later => later.reuses_identifier_of(event))
+}
+
+// A step names its security as it was on its date, so a later one is about another company. But two
+// events of one day may both be listed under the old name.
+fn Step.reuses_identifier_of(self, retirement: Event) -> Bool {
+  match self {
+    :trade(trade) => trade.security == retirement.security
+    :event(event) if event.security == retirement.security => event.date > retirement.date
+    :event(event) => event.exchange is some(exchange) and exchange.security == retirement.security
+  }
+}
+
 // Whether anything suggests a short holding before the step at `index`.
 pub fn Family.has_sign_of_short(self, index: Size) -> Bool {
   @fund.is_short()

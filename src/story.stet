@@ -183,9 +183,10 @@ fn both_miss_a_split(family: Family, marks: Marks) -> Bool {
 // The first step that isn't on both sides, or whose retired identifier is still on a statement.
 // Trades that settled since aren't known, so it's best to rewind no further than that.
 fn first_step_in_question(family: Family, marks: Marks) -> Size {
-  for index, step in family.steps {
+  for index in 0..family.steps.size {
     if marks.fund[index] != :recorded or marks.custodian[index] != :recorded { return index }
-    if step.retires_holding_in(family.fund) or step.retires_holding_in(family.custodian) {
+    if family.shows_as_missed(index, family.fund)
+        or family.shows_as_missed(index, family.custodian) {
       return index
     }
   }
