@@ -111,3 +111,24 @@ test "a purchase that was booked by half isn't blamed on the split of a short ho
 
   expect outcome.remainder == holding("50 A, -500 cash")
 }
+
+fn left_over(fund: Str, custodian: Str, event_rows: [Str]) -> Position {
+  reconcile(Records {
+    date: january(8),
+    fund: holding(fund),
+    custodian: holding(custodian),
+    trades: [],
+    events: events(event_rows),
+  }).remainder
+}
+
+test "the shares of a missed merger go through the buyer's split, even if the rest don't fit" {
+  rows = ["03,merger,A,B,1,1,keep,,", "05,split,B,,2,1,keep,,"]
+  expect left_over("100 A, 20 B", "120 B", rows) == holding("100 B")
+  expect left_over("100 A", "199 B", rows) == holding("1 B")
+}
+
+test "a missed holding isn't left under a name that another company then took" {
+  rows = ["02,rename,A,B,,,,,", "03,rename,B,C,,,,,", "04,rename,D,B,,,,,"]
+  expect left_over("100 A", "99 C", rows) == holding("1 C")
+}
