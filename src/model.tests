@@ -251,14 +251,42 @@ test "stray shares are never explained, and no trade in them stands" (
   expect printed.accepted_trades().is_empty()
 }
 
+// The last name that the first company took, which is where stray shares go.
+fn World.last_name(self) -> Text {
+  names = @week.entries.filter_map(entry => if entry.action is :event(_, to) { to } else { none })
+  names.last_where(each => each.starts_with("C0")) else "C0"
+}
+
+test "after a missed merger, stray shares are all that's left over" (
+  drawn: Company,
+  terms: Terms,
+  is_missed_by_fund: Bool,
+) {
+  set_time_limit(120s)
+  var company = Company { ..drawn, newcomer: none }
+  for edit turn in company.turns {
+    (turn.missed, turn.deal) = (:by_neither, none)
+
+    // The stray shares need an identifier that's still in use.
+    if turn.change is some(:cash_merger(_)) { turn.change = none }
+  }
+
+  company.turns[0].change = Change.merger(terms, 1, 0)
+  company.turns[0].missed = if is_missed_by_fund { :by_fund } else { :by_custodian }
+  var world = World.of([company])
+  name = world.last_name()
+  edit books = if is_missed_by_fund { world.custodian } else { world.fund }
+  books.add(name, stray_amount * parts_per_share)
+  sign = if is_missed_by_fund { "-" } else { "+" }
+  expect "{world.reconciled().remainder}" == "{sign}{stray_amount} {name}"
+}
+
 type FewShares = Int where -4 <= it <= 4 and it != 0
 type FewDollars = Int where -500 <= it <= 500 and it != 0
 type Stray = shares(FewShares) | cents(FewDollars)
 
-// Stray shares go under the last name that the first company took.
 fn World.spoil(edit self, side: Side, stray: Stray) {
-  names = @week.entries.filter_map(entry => if entry.action is :event(_, to) { to } else { none })
-  name = names.last_where(each => each.starts_with("C0")) else "C0"
+  name = @last_name()
   edit books = if side == :fund { @fund } else { @custodian }
   match stray {
     :shares(count) => books.add(name, count * parts_per_share)
