@@ -39,6 +39,8 @@
 - A statement that still lists a renamed or merged identifier has missed that event, even if both
   statements do, or the rest of the shares don't fit. That's no sign if a later event or a later
   listed trade shows that the identifier is in use again.
+- If the rest don't fit, those shares are still carried through the later events. While they've only
+  been renamed they skip splits, which may have been booked under the old name.
 - A split that both sides missed can't be seen.
 - Events in a security that's on neither statement, and has no pending trade, are ignored.
 - A repeated trade id, an event that's listed twice, a trade that settles before it's made, and a

@@ -59,16 +59,24 @@ pub fn knock_on_events(week: Week) -> List<Text> {
   events
 }
 
-// The events that would have taken the shares that a side left under a retired identifier.
+// The events that would have taken the shares that a side left under a retired identifier. A split
+// counts only after a merger, since the side may have booked it under a name that it kept.
 pub fn events_downstream(week: Week) -> List<Text> {
   var events = List<Text>()
   for side in Side.all {
-    var names = Set<Text>()
+    var names = Set<Text>(), merged = Set<Text>()
     for entry in week.entries {
       :event(change, new_name) = entry.action else continue
-      if change is not :split(_) and (entry.lacking.has(side) or names.has(entry.name)) {
+      is_downstream = if change is :split(_) {
+        merged.has(entry.name)
+      } else {
+        entry.lacking.has(side) or names.has(entry.name)
+      }
+
+      if is_downstream {
         events.push("the {side.name} missed {entry.title()}")
         _ = names.add(new_name)
+        if change is :merger(_, _, _) or merged.has(entry.name) { _ = merged.add(new_name) }
       }
     }
   }

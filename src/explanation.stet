@@ -1,6 +1,7 @@
 // Breaks a story down into its causes, each with its part of the difference.
 import ./event { Event }
 import ./family { Family, Step }
+import ./fraction { Fraction }
 import ./history { History, Mark }
 import ./position { Position }
 import ./story { Side, Story }
@@ -38,22 +39,54 @@ pub fn explain(family: Family, story: Story) -> List<Explanation> {
 }
 
 // For a family that no story fits. A statement that still lists a retired identifier shows by
-// itself that the event was missed, so that much can be explained. A split leaves no such sign.
+// itself that the event was missed, so that holding can be carried through the events from then on.
 pub fn explain_retired_holdings(family: Family) -> List<Explanation> {
   var explanations = List<Explanation>()
   for side in Side.all {
-    var position = copy (if side == :fund { family.fund } else { family.custodian })
+    var statement = copy (if side == :fund { family.fund } else { family.custodian })
+    var stranded = Stranded { renamed: Position.empty(), exchanged: Position.empty() }
     for index, step in family.steps {
       :event(event) = step else continue
-      if not family.shows_as_missed(index, position) { continue }
+      if family.shows_as_missed(index, statement) {
+        move_shares(event.security, edit statement, edit stranded.renamed)
+      }
 
-      before = copy position
-      event.apply(edit position)
-      explanations.push(missed(side, event, position.minus(before)))
+      correction = stranded.record(event)
+      if not correction.is_empty() { explanations.push(missed(side, event, correction)) }
     }
   }
 
   explanations
+}
+
+// What has become of the shares that a side left under retired identifiers.
+type Stranded {
+  renamed: Position,    // it may have booked their splits under the old name, so they take none
+  exchanged: Position,  // it never had these, so they take every later event
+}
+
+// Returns what that changes.
+fn Stranded.record(edit self, event: Event) -> Position {
+  before = @total()
+  if event.kind == :rename {
+    event.apply(edit @renamed)
+  } else if event.retires_identifier() {
+    move_shares(event.security, edit @renamed, edit @exchanged)
+  }
+
+  event.apply(edit @exchanged)
+  @total().minus(before)
+}
+
+fn Stranded.total(self) -> Position {
+  var total = @renamed
+  total.add(@exchanged)
+  total
+}
+
+fn move_shares(security: Str, edit from: Position, edit to: Position) {
+  to.add_shares(security, from.held(security))
+  from.set_shares(security, Fraction.zero())
 }
 
 // `correction` is what recording the event would add to that side's statement.
