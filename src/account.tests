@@ -155,3 +155,9 @@ test "an event that retired an identifier changes no verdict on the company that
   expect verdicts(bought, "{held} A", [retirement], purchase)
     == verdicts(bought, "{held} A", [], purchase)
 }
+
+test "a tie is flagged even if the first account that's tried fits" {
+  rows = ["buy,A,5,100,06,09", "buy,A,5,101,06,09", "buy,B,5,51,06,09", "buy,B,5,50,06,09"]
+  expect verdicts("10 A, 10 B, -151 cash", "5 A, 5 B", [], rows)
+    == "T2, T1 already_settled, ambiguous, T4, T3 already_settled, ambiguous"
+}
