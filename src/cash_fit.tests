@@ -35,22 +35,31 @@ test "a single switch is found among any number" {
 }
 
 type Amount = Int where -4 <= it <= 4
+type Cost = Int where 0 <= it <= 2
+data Drawn { amount: Amount, cost: Cost, is_break: Bool }
 
-test "agrees with trying everything" (amounts: [[Amount; 3]; 3], difference: Amount) {
-  var costs = List<Int>()
-  for a in 0..3 {
-    for b in 0..3 {
-      for c in 0..3 {
-        if amounts[0][a] + amounts[1][b] + amounts[2][c] == difference { costs.push(a + b + c) }
-      }
+test "agrees with trying everything" (drawn: [[Drawn; 3]; 3]) {
+  difference = each(-4..=4)
+  families = drawn.map(row => {
+    row
+      .map(one => Option { cash: cents(one.amount), cost: one.cost, is_break: one.is_break })
+      .sorted_by(option => option.cost)
+  })
+
+  var costs = Map<List<Size>, Int>()
+  for number in 0..27 {
+    choices: List<Size> = [number / 9, number / 3 % 3, number % 3]
+    taken = List.filled_by(3, family => families[family][choices[family]])
+    breaks = [0, 1, 2].count(family => choices[family] > 0 and taken[family].is_break)
+    if breaks <= 1 and Cash.total(taken.map(option => option.cash)) == cents(difference) {
+      costs[choices] = taken.sum(option => option.cost)
     }
   }
 
-  fit = fit_cash(amounts.map(row => options(row.map(amount => Int(amount)))), cents(difference))
-  expect fit.map(found => found.choices.sum()) == costs.min()
+  (fit, lowest) = (fit_cash(families, cents(difference)), costs.values().min())
+  expect (fit is none) == costs.is_empty()
   if fit is some(found) {
-    [a, b, c] = found.choices else panic("three families")
-    expect amounts[0][a] + amounts[1][b] + amounts[2][c] == difference
-    expect found.ambiguous.is_empty() == (costs.count(cost => cost == a + b + c) == 1)
+    expect costs.get(found.choices) == lowest
+    expect found.ambiguous.is_empty() == (costs.count((_, cost) => cost == lowest) == 1)
   }
 }
