@@ -20,10 +20,6 @@ const max_combinations = 10_000
 // Each family's first option has to be its cheapest. Returns none if nothing that was tried fits.
 pub fn fit_cash(families: [List<Option>], difference: Cash) -> Fit? {
   gap = gap_with_first_options(families, difference)
-  if gap.is_zero() {
-    return Fit { choices: List.filled(families.size, Size(0)), ambiguous: Set() }
-  }
-
   switches = possible_switches(families)
   var best: Fit? = none, lowest_cost = Int.max_value(), tried = 0
   for subset in Subsets.new(switches.size) {
