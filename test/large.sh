@@ -8,10 +8,16 @@ start_files() {
   echo 'date,event,security,new_security,new_shares,old_shares,fractions,fraction_price,cash_per_share' > events.csv
 }
 
+# No case needs more than a second or two, so a run is killed after 20 seconds of CPU time.
+run() (
+  ulimit -t 20
+  "$PROGRAM" --date 2027-01-06 --fund fund.csv --custodian custodian.csv \
+    --trades trades.csv --events events.csv
+)
+
 expect_exit() {
   code=0
-  "$PROGRAM" --date 2027-01-06 --fund fund.csv --custodian custodian.csv \
-    --trades trades.csv --events events.csv > out || code=$?
+  run > out || code=$?
   [ "$code" = "$1" ] || { echo "expected exit code $1, but got $code"; tail out; exit 1; }
 }
 
@@ -76,3 +82,15 @@ echo ',,674' >> fund.csv
 echo ',,5400' >> custodian.csv
 expect_exit 0
 expect_count 100 ") hasn't settled"
+
+# Both statements list an identifier from before two large reverse splits.
+start_files
+printf 'S0,5,\nS2,7,\n,,0\n' >> fund.csv
+printf 'S0,6,\nS2,9,\n,,0\n' >> custodian.csv
+cat >> events.csv <<END
+2027-01-02,split,S0,S1,1,2000,cash,5,
+2027-01-03,split,S1,S2,1,2000,cash,5,
+2027-01-04,split,S2,,2,1,keep,,
+2027-01-05,split,S2,,3,1,keep,,
+END
+expect_exit 1
