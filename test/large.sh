@@ -94,3 +94,18 @@ cat >> events.csv <<END
 2027-01-05,split,S2,,3,1,keep,,
 END
 expect_exit 1
+
+# The search's limit has to hold for any chain of cash-outs that no story fits.
+for kind in split merger; do
+  for old_shares in 2 50 2000; do
+    start_files
+    printf 'S0,5,\nS12,7,\n,,0\n' >> fund.csv
+    printf 'S0,6,\nS12,9,\n,,0\n' >> custodian.csv
+    for i in $(seq 12); do
+      echo "2027-01-04,$kind,S$((i - 1)),S$i,1,$old_shares,cash,5," >> events.csv
+    done
+    echo 'T1,buy,S0,1/7,5,2027-01-03,2027-01-07' >> trades.csv
+    expect_exit 1
+    expect_count 1 'too many combinations'
+  done
+done
