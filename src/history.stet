@@ -60,14 +60,23 @@ const max_openings = 2_000
 
 // Returns openings whose replay has the statement's shares. Their cash means nothing. A merger
 // hides how much of a holding came through it, so this tries all of it, none of it, and as much as
-// `other_statement` still shows under the old name.
-pub fn History.rewind(self, statement: Position, other_statement: Position) -> List<Position> {
+// `other_statement` still shows under the old name. Each step that's undone for a position counts
+// toward `effort`, even if it leads nowhere.
+pub fn History.rewind(
+  self,
+  statement: Position,
+  other_statement: Position,
+  edit effort: Int,
+) -> List<Position> {
   var positions: List<Position> = [statement]
   for reversal in reverse @name_reversals { positions = undo(reversal, positions, other_statement) }
   first_trade = @steps.find_where(step => step is :trade(_)) else @steps.size
   for index, step in reverse @steps {
+    effort += positions.size
     match step {
       :event(event) => {
+        // No holding can have led to these, so don't try thousands for each.
+        positions.retain(position => not event.retires_holding_in(position))
         var earlier = undo(event, positions, other_statement)
         if index > first_trade { add_other_fractions(event, positions, edit earlier) }
         positions = earlier

@@ -59,7 +59,7 @@ fn Story.rivals(self, other: Story) -> Bool {
 type Surprise { side: Side, steps: List<Size>, mark: Mark }
 
 // The stories double with each step, so the search has to stop somewhere. This counts the steps
-// that are replayed for one family.
+// that are rewound or replayed for one family.
 pub const default_effort = 1_000_000
 
 // The simplest story for the shares may have the wrong cash, so the search goes on for at least
@@ -213,9 +213,9 @@ fn fitting_stories(family: Family, marks: Marks, surprises: Int, edit effort: In
     (Position.empty(), Position.empty())
   }
 
-  openings =
-    custodian.rewind(family.custodian, left_by_fund) + fund.rewind(family.fund, left_by_custodian)
-  effort += family.steps.size + 2 * openings.size * (family.steps.size - start)
+  openings = custodian.rewind(family.custodian, left_by_fund, edit effort)
+    + fund.rewind(family.fund, left_by_custodian, edit effort)
+  effort += family.steps.size + openings.size * (family.steps.size - start)
 
   // A missed event would explain many a wrong purchase, if it could act on a made-up short holding.
   may_be_short = not marks.blame_an_event(family) or family.has_sign_of_short(start)
