@@ -43,6 +43,10 @@ expect_exit 0
 expect_count 1000 'the fund missed the 2-for-1 split'
 expect_count 20000 ") hasn't settled"
 
+# That report is too large for a pipe to hold, so it's lost if the reader goes away.
+{ run 2> err || echo $? > code; } | true
+[ "$(cat code)" = 3 ] || { echo "expected exit code 3 on a closed pipe, but got $(cat code)"; exit 1; }
+
 # With one stray cent, the splits still stand, and no trade does.
 echo ',,0.01' >> custodian.csv
 expect_exit 1
