@@ -49,7 +49,7 @@ fn main() -> u8 {
   }
 
   outcome = reconcile(records)
-  io.with_stdout(print => print(report.write(records, outcome))) catch e {
+  io.write_stdout(report.write(records, outcome)) catch e {
     return io.report(3, "holdings: the report is incomplete: {e}")
   }
 
