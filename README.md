@@ -117,6 +117,7 @@ The cash is tried with each holding's other explanations one at a time, and in 1
   terms from the file, and choosing which events a side has booked, are only tested.
 - In each security and in cash, the explanations and the remainder add up to the fund's figure minus
   the custodian's. That doesn't say that an explanation is the right one, or that any is found.
+- Any share or cent in the remainder makes the outcome need attention.
 - Every trade that's past its settlement date is in the list of overdue trades, which makes the
   outcome need attention, and no other trade is in it.
 - The timeline has every event and trade up to the statement date exactly once, in date order, and

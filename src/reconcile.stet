@@ -27,6 +27,12 @@ pub data Outcome {
 }
 
 pub fn Outcome.needs_attention(self) -> Bool {
+  // A share or a cent that's left over never passes as clean.
+  claim if @remainder.cents() != 0 { result }
+  claim every name: Text {
+    if @remainder.count(name).top != 0 { result }
+  }
+
   not @remainder.is_empty()
     or not @overdue.is_empty()
     or @accounts.any(account => account.is_ambiguous or not account.unmatched.is_empty())
