@@ -8,6 +8,18 @@
   whose shares don't fit. Those are flagged, and the rest stand.
 - **Is a trade that's due on the statement date "past" its settlement date?** We say no. It's
   flagged from the next day on.
+- **Could the command also take the last agreed statement, and the trades that settled since?** The
+  spec gives only the closing statements, so we work backward from them. That's the cause of most of
+  README.md's "What it can't explain". Without more input, solving for the unknown holding would
+  explain any break at all, so we leave those weeks unresolved.
+- **May rounding be excused?** We say no. So 33.3333 isn't 33 1/3, and a trade across a merger at
+  9.505 a share can be a cent off, which refuses every trade. A tolerance would hide small errors.
+- **How should one day's events in a security combine?** We take them one by one, in the file's
+  order. So a split that's listed under the old name after the renaming does nothing, two
+  identifiers that swap are pooled unless one goes by way of a spare name, and a split that's listed
+  twice with different terms counts twice. We could refuse such files instead.
+- **Should a missed event make the exit code 1?** We say no, since it's explained. But an event can
+  be blamed by coincidence, and a script that reads only the code wouldn't look.
 
 ## Rules that must always hold
 1. No share is made or lost in a split or a merger. A fraction is kept exactly, or is paid for in

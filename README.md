@@ -99,10 +99,14 @@ These are left in the unresolved remainder:
 - A fraction that a statement has rounded, such as 33.3333 for 33 1/3.
 
 In those cases some other week may happen to give the same shares, and the report then blames an
-event that wasn't missed. Check an explanation against the books before you post it.
+event that wasn't missed. And if a missed split was followed by a cash-out, its cash can be any of
+several amounts, so a fee or a trade's error that matches one is counted with it. Check an
+explanation against the books before you post it.
+
+A listed trade that neither side has booked looks like one that both have, and is flagged as that.
 
 The search tries the simplest explanations first, and has a limit. A security with more than about
-15 trades and events can reach it, and if no explanation was found by then, the report says so.
+15 trades and events can reach it, and if nothing has fitted its shares by then, the report says so.
 The cash is tried with each holding's other explanations one at a time, and in 10,000 combinations.
 10,000 holdings with 20,000 pending trades take under a second.
 
@@ -130,7 +134,8 @@ These proofs stop at the outcome. Printing it and choosing the exit code are onl
 - A trade that's given as an explanation accounts for exactly its own shares and cash, carried
   through the events after its date. The holding that they join in a cash-out is the search's guess.
 - Beside such a trade, no share of its security is left over, and nor is any cash, except exactly
-  that of other trades that are flagged because only their cash fits.
+  that of other trades that are flagged because only their cash fits. What's put down to a missed
+  event doesn't count as left over, and that it really was missed is only tested.
 - Each trade up to the statement date is an explanation or is flagged as unmatched, exactly once.
 - The remainder is never just the shares and cash of the trades that were refused. This check is
   skipped if one of them is in a security that has an event.
