@@ -2,7 +2,8 @@
 import server/scenarios { CommandResult, run_command, write_file }
 import ./samples { event_header, trade_header }
 
-const statements = "--date 2027-01-06 --fund fund.csv --custodian custodian.csv"
+const statement_files = "--fund fund.csv --custodian custodian.csv"
+const statements = "--date 2027-01-06 {statement_files}"
 
 // Starts a machine on which the two statements have these rows.
 fn with_statements(fund: Str, custodian: Str, scene: fn()) {
@@ -81,10 +82,10 @@ test "a trade is overdue from the day after its settlement date" with scenarios 
 }
 
 // Runs the command with these rows of trades and events too.
-fn run_with(trades: Str, events: Str) -> CommandResult {
+fn run_with(trades: Str, events: Str, date: Str = "2027-01-06") -> CommandResult {
   write_file("trades.csv", "{trade_header}\n{trades}")
   write_file("events.csv", "{event_header}\n{events}")
-  run_command("{statements} --trades trades.csv --events events.csv")
+  run_command("--date {date} {statement_files} --trades trades.csv --events events.csv")
 }
 
 test "every difference is explained" with scenarios {
@@ -168,6 +169,31 @@ test "a guess between two splits is flagged" with scenarios {
     result = run_with("", "2027-01-04,split,A,,2,1,keep,,\n2027-01-05,split,A,,2,1,keep,,")
     expect result.exit_code == 1
     expect result.stdout.contains("Flags\n  AMBIGUOUS: another account of A fits just as well\n")
+  })
+}
+
+test "a missed event is flagged even though it explains the difference" with scenarios {
+  with_statements("AAA,100,\n,,0.00\n", "AAA,200,\n,,0.00\n", () => {
+    stdout = """
+      Holdings against the custodian on 2027-01-15
+      A difference is the fund's figure minus the custodian's.
+
+      Shares
+        AAA: fund 100, custodian 200, difference -100
+          -100 AAA: the fund missed the 2-for-1 split of AAA on 2019-01-12
+
+      Cash
+        fund 0.00, custodian 0.00, difference 0.00
+
+      Flags
+        MISSED: the fund missed the 2-for-1 split of AAA on 2019-01-12
+
+      Unresolved remainder
+        none
+
+      """
+    expect run_with("", "2019-01-12,split,AAA,,2,1,keep,,", "2027-01-15")
+      == CommandResult { exit_code: 1, stdout }
   })
 }
 
