@@ -33,6 +33,13 @@ pub fn Outcome.needs_attention(self) -> Bool {
     if @remainder.count(name).top != 0 { result }
   }
 
+  // Nor does an event that's blamed on either side.
+  claim every account in @accounts {
+    every explanation in account.explanations {
+      if explanation.cause is :missed(_, _) { result }
+    }
+  }
+
   not @remainder.is_empty()
     or not @overdue.is_empty()
     or @accounts.any(account => account.is_ambiguous or not account.unmatched.is_empty())

@@ -61,7 +61,8 @@ fn short_cause(cause: Str) -> Text {
   "{trade} hasn't settled"
 }
 
-// Expects that no difference between the two statements has disappeared from any section.
+// Expects that no difference between the two statements has disappeared from any section, and that
+// no blame has gone unflagged.
 pub fn Report.read(text: Str, fund: Position, custodian: Position) -> Report {
   check_comparisons(text, fund, custodian)
   share_lines = amount_lines(section(text, "Shares"), "")
@@ -76,7 +77,15 @@ pub fn Report.read(text: Str, fund: Position, custodian: Position) -> Report {
       Line { amount: holding("{line.amount.cash} cash"), cause: short_cause(line.cause) }
     })
 
-  Report { explanations, flags: section(text, "Flags"), remainder }
+  report = Report { explanations, flags: section(text, "Flags"), remainder }
+  report.check_missed_flags()
+  report
+}
+
+// Each line that blames an event has its flag. They come last, in the order of those lines.
+fn Report.check_missed_flags(self) {
+  others = @flags.filter(flag => not flag.starts_with("MISSED"))
+  expect @flags == others + @blames().map(blame => "MISSED: {blame}")
 }
 
 // The causes that are trades.
