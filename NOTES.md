@@ -18,8 +18,6 @@
   order. So a split that's listed under the old name after the renaming does nothing, two
   identifiers that swap are pooled unless one goes by way of a spare name, and a split that's listed
   twice with different terms counts twice. We could refuse such files instead.
-- **Should a missed event make the exit code 1?** We say no, since it's explained. But an event can
-  be blamed by coincidence, and a script that reads only the code wouldn't look.
 
 ## Rules that must always hold
 1. No share is made or lost in a split or a merger. A fraction is kept exactly, or is paid for in
@@ -30,6 +28,7 @@
    remainder add up to the fund's figure minus the custodian's.
 5. Events take effect in date order, however the file is sorted.
 6. A row that can't be understood stops the run. It's never skipped or guessed at.
+7. The exit code is 0 only if no event is blamed, nothing is flagged and nothing is left over.
 
 ## Other rules
 - An event takes effect at the start of its date, so a trade on that date is in the new shares.

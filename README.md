@@ -36,6 +36,9 @@ Cash
 
 Flags
   OVERDUE: trade T2 (sell 200 BOLT for 3000.00 on 2026-12-30, due 2027-01-04) is 2 days past its settlement date
+  MISSED: the fund missed the 2-for-1 split of ACME on 2027-01-04
+  MISSED: the fund missed the renaming of CRUX to CRXN on 2027-01-04
+  MISSED: the fund missed the 1-for-3 split of CRXN on 2027-01-05
 
 Unresolved remainder
   +5 DYNA
@@ -45,7 +48,7 @@ Unresolved remainder
 
 | Exit code | Meaning |
 |-|-|
-| 0 | Every difference is explained, and nothing is flagged. There may still be a missed event to book. |
+| 0 | No event is blamed, nothing is flagged and nothing is left over. |
 | 1 | Something is unresolved or flagged. |
 | 2 | A file or an option is wrong. The message says where, and there's no report. |
 | 3 | The report couldn't be written. |
@@ -55,6 +58,7 @@ Unresolved remainder
 | OVERDUE | The trade's settlement date is before the statement date. |
 | UNMATCHED | The trade explains nothing. The line says whether its shares or its cash are at fault. |
 | AMBIGUOUS | The report shows one explanation, but another fits just as well. |
+| MISSED | A line under Shares says that a side missed an event. Either there's an entry to book, or the match is a coincidence. These come last, in the order of those lines. |
 
 ## The files
 Each is a CSV in UTF-8, like those in example/. Its header needs every column below, in any order,
@@ -121,7 +125,8 @@ The cash is tried with each holding's other explanations one at a time, and in 1
   terms from the file, and choosing which events a side has booked, are only tested.
 - In each security and in cash, the explanations and the remainder add up to the fund's figure minus
   the custodian's. That doesn't say that an explanation is the right one, or that any is found.
-- Any share or cent in the remainder makes the outcome need attention.
+- Any share or cent in the remainder makes the outcome need attention, and so does any event that's
+  blamed on a side.
 - Every trade that's past its settlement date is in the list of overdue trades, which makes the
   outcome need attention, and no other trade is in it.
 - The timeline has every event and trade up to the statement date exactly once, in date order, and
@@ -147,7 +152,7 @@ the printed report and exit code.
 Besides examples, damaged files and the built program on large inputs, the tests make up funds in a
 separate model (src/fund_model.tests), with every kind of event, reused identifiers, and overdue and
 settled trades. They read each printed report back, and check that:
-- its figures add up, and it flags exactly the overdue trades
+- its figures add up, and it flags exactly the overdue trades and the events that it blames
 - the model gets the same two statements from the program's story, even after a stray amount of a
   few shares or cents has been added
 - nothing is left over, and the right side is blamed for the right event, unless a simpler week

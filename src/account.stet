@@ -26,6 +26,12 @@ pub data Account {
   is_cut_short: Bool,          // the search stopped before it found a story
 }
 
+pub fn Account.is_flagged(self) -> Bool {
+  @is_ambiguous
+    or not @unmatched.is_empty()
+    or @explanations.any(explanation => not explanation.is_trade())
+}
+
 pub data Accounts {
   list: List<Account>,
   cash_gap: Cash?,  // if the cash doesn't fit, what the likeliest account would leave over

@@ -11,7 +11,7 @@ import ./statement
 import ./trade
 
 // Reconciles a fund's records with its custodian's statement. Each file is a CSV.
-// Exits with 0 if all is explained, 1 if something is unresolved or flagged, and 2 for bad input.
+// Exits with 0 if all is clean, 1 if something is unresolved or flagged, and 2 for bad input.
 data Options {
   date: time.Date,      // the day whose close both statements show
   fund: cli.File,       // the fund's statement: security, shares, cash

@@ -119,11 +119,16 @@ test "every difference is explained" with scenarios {
         the 5-for-1 split of A on 2027-01-07
         trade T2 (sell 1 A for 9.00 on 2027-01-07, due 2027-01-08)
 
+      Flags
+        MISSED: the fund missed the 2-for-1 split of A on 2027-01-04
+        MISSED: the fund missed the renaming of OLD to NEW on 2027-01-04
+        MISSED: the fund missed the 1-for-3 split of NEW on 2027-01-05
+
       Unresolved remainder
         none
 
       """
-    expect run_with(trades, events) == CommandResult { stdout }
+    expect run_with(trades, events) == CommandResult { exit_code: 1, stdout }
   })
 }
 

@@ -40,9 +40,7 @@ pub fn Outcome.needs_attention(self) -> Bool {
     }
   }
 
-  not @remainder.is_empty()
-    or not @overdue.is_empty()
-    or @accounts.any(account => account.is_ambiguous or not account.unmatched.is_empty())
+  not @remainder.is_empty() or not @overdue.is_empty() or @accounts.any(Account.is_flagged)
 }
 
 fn effects(accounts: [Account]) -> List<Position> {

@@ -121,6 +121,12 @@ fn flag_lines(records: Records, outcome: Outcome) -> List<Text> {
     }
   }
 
+  for account in outcome.accounts {
+    for explanation in account.explanations {
+      if explanation.cause is :missed(_, _) { lines.push("MISSED: {explanation.cause}") }
+    }
+  }
+
   lines
 }
 

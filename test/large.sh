@@ -26,6 +26,12 @@ expect_count() {
   [ "$count" = "$1" ] || { echo "expected '$2' $1 times, but found it $count times"; exit 1; }
 }
 
+# Each has a line under Shares and a flag.
+expect_missed_splits() {
+  expect_count $(($1 * 2)) 'the fund missed the 2-for-1 split'
+  expect_count "$1" 'MISSED: the fund missed the 2-for-1 split'
+}
+
 # 10,000 holdings, each with two pending purchases. The fund missed a split of every tenth.
 start_files
 awk 'BEGIN {
@@ -39,9 +45,12 @@ awk 'BEGIN {
 }'
 echo ',,0' >> fund.csv
 echo ',,3000000' >> custodian.csv
-expect_exit 0
-expect_count 1000 'the fund missed the 2-for-1 split'
+expect_exit 1
+expect_missed_splits 1000
 expect_count 20000 ") hasn't settled"
+expect_count 0 UNMATCHED
+expect_count 0 AMBIGUOUS
+expect_count 0 unresolved
 
 # That report is too large for a pipe to hold, so it's lost if the reader goes away.
 { run 2> err || echo $? > code; } | true
@@ -50,7 +59,7 @@ expect_count 20000 ") hasn't settled"
 # With one stray cent, the splits still stand, and no trade does.
 echo ',,0.01' >> custodian.csv
 expect_exit 1
-expect_count 1000 'the fund missed the 2-for-1 split'
+expect_missed_splits 1000
 expect_count 20000 "its shares fit, but its cash doesn't"
 
 # 2,000 pending purchases of one security, across a split.
