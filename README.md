@@ -125,15 +125,18 @@ The cash is tried with each holding's other explanations one at a time, and in 1
   terms from the file, and choosing which events a side has booked, are only tested.
 - In each security and in cash, the explanations and the remainder add up to the fund's figure minus
   the custodian's. That doesn't say that an explanation is the right one, or that any is found.
-- Any share or cent in the remainder makes the outcome need attention, and so does any event that's
-  blamed on a side.
+- Any share or cent in the remainder makes the outcome need attention, and so does a blamed event,
+  an unmatched trade or a tie that was found.
+- Files that are accepted are always reconciled, and an outcome that needs attention never exits
+  with 0.
 - Every trade that's past its settlement date is in the list of overdue trades, which makes the
   outcome need attention, and no other trade is in it.
 - The timeline has every event and trade up to the statement date exactly once, in date order, and
   no later one. A day's events come before its trades, in the order of their list. Dividing the
   timeline among the securities is only tested.
 
-These proofs stop at the outcome. Printing it and choosing the exit code are only tested.
+These proofs stop at the outcome. Printing it is only tested, and so is the rest about exit codes,
+such as that a clean report exits with 0.
 
 **Checked on every run,** which stops with no report if a check fails:
 - A trade that's given as an explanation accounts for exactly its own shares and cash, carried
@@ -147,7 +150,7 @@ These proofs stop at the outcome. Printing it and choosing the exit code are onl
 
 **Only tested:** reading the files and refusing bad rows, that fractions stay in lowest terms so
 that equal ones compare as equal, finding the explanations, blaming the right side and event, and
-the printed report and exit code.
+the printed report.
 
 Besides examples, damaged files and the built program on large inputs, the tests make up funds in a
 separate model (src/fund_model.tests), with every kind of event, reused identifiers, and overdue and

@@ -43,6 +43,14 @@ fn read_records(options: Options) -> Records {
 }
 
 fn main() -> u8 {
+  // An outcome that needs attention never exits with 0.
+  claim every reconcile(_) returned outcome {
+    if outcome.needs_attention() { result != 0 }
+  }
+
+  // Records that were read are always reconciled.
+  claim after read_records(_) returned _ { reconcile called }
+
   options = cli.read<Options>("holdings", reject_repeats: true) catch e { return cli.report(e) }
   records = read_records(options) catch e {
     return io.report(2, "holdings: {system.unquoted_line(e.message)}")

@@ -40,6 +40,12 @@ pub fn Outcome.needs_attention(self) -> Bool {
     }
   }
 
+  // Nor does anything else that the report flags.
+  claim if @overdue.size > 0 { result }
+  claim every account in @accounts {
+    if account.is_ambiguous or account.unmatched.size > 0 { result }
+  }
+
   not @remainder.is_empty() or not @overdue.is_empty() or @accounts.any(Account.is_flagged)
 }
 
