@@ -217,6 +217,61 @@ test "bad input stops the run, and says where it is" with scenarios {
   })
 }
 
+test "an event that's listed again with other terms stops the run" with scenarios {
+  with_statements("AAA,100,\n,,0.00\n", ",,1025.00\n", () => {
+    events = "2027-01-12,merger,AAA,,,,,,10.00\n2027-01-12,merger,AAA,,,,,,10.25"
+    expect run_with("", events, "2027-01-15")
+      == refusal("events.csv:3: AAA was already retired on this date, by line 2")
+
+    write_file("custodian.csv", "security,shares,cash\nAAA,400,\n,,0.00\n")
+    splits = """
+      2027-01-12,split,AAA,,2,1,keep,,
+      2027-01-11,rename,CCC,DDD,,,,,
+      2027-01-12,split,AAA,,2,1,cash,10.00,
+      """
+    expect run_with("", splits, "2027-01-15") == refusal(
+      "events.csv:4: AAA was already split on this date, by line 2. "
+        + "One split has to lower the number of shares, and the other raise it"
+    )
+  })
+}
+
+test "a split under the old name stops the run, whatever the date or the holdings" with scenarios {
+  with_statements(each("AAA,100,\n,,0.00\n", ",,0\n"), each("BBB,200,\n,,0.00\n", ",,0\n"), () => {
+    events = "2027-01-12,rename,AAA,BBB,,,,,\n2027-01-12,split,AAA,,2,1,keep,,"
+    expect run_with("", events, each("2027-01-15", "2027-01-11"))
+      == refusal("events.csv:3: AAA was already retired on this date, by line 2")
+  })
+}
+
+test "a reverse split and a forward split may share a date" with scenarios {
+  with_statements("AAA,250,\n,,0.00\n", "AAA,200,\n,,500.00\n", () => {
+    events = "2027-01-12,split,AAA,,1,100,cash,1000.00,\n2027-01-12,split,AAA,,100,1,keep,,"
+    stdout = """
+      Holdings against the custodian on 2027-01-15
+      A difference is the fund's figure minus the custodian's.
+
+      Shares
+        AAA: fund 250, custodian 200, difference +50
+          +248 AAA, -500.00 cash: the fund missed the 1-for-100 split of AAA on 2027-01-12
+          -198 AAA: the fund missed the 100-for-1 split of AAA on 2027-01-12
+
+      Cash
+        fund 0.00, custodian 500.00, difference -500.00
+          -500.00: the fund missed the 1-for-100 split of AAA on 2027-01-12
+
+      Flags
+        MISSED: the fund missed the 1-for-100 split of AAA on 2027-01-12
+        MISSED: the fund missed the 100-for-1 split of AAA on 2027-01-12
+
+      Unresolved remainder
+        none
+
+      """
+    expect run_with("", events, "2027-01-15") == CommandResult { exit_code: 1, stdout }
+  })
+}
+
 // Changes one byte of one file, or cuts the file short there.
 test "damaged input gives a report or a refusal" (which: u8, position: u16, new_byte: u8?)
     with scenarios {
