@@ -83,6 +83,17 @@ security and the shares as they were on the trade date.
 | `fraction_price` | with `cash`: the price of one new share | the same | |
 | `cash_per_share` | | any cash for each old share | |
 
+Events take effect in date order, and one date's events in the file's order. So **if one company
+takes the identifier that another gives up that day, list the one that gives it up first.** The other
+way round is accepted too, but it pools the two holdings.
+
+Within one date, these are refused, even if the date is after the statement or nobody holds the
+security. The message gives the row's line, and that of an earlier row that it clashes with.
+- A second split of the same `security`, unless one of the two lowers the number of shares and the
+  other raises it.
+- A row whose `security` an earlier row retired, by a merger, a renaming or a split to a new
+  identifier, unless a row between them has it as its `new_security`.
+
 ## What it can't explain
 These are left in the unresolved remainder:
 - Fees, dividends and other cash that isn't a trade's or an event's. Until you add a cash row for

@@ -1,5 +1,7 @@
 // Reads the list of splits, mergers and identifier changes.
+import time { Date }
 import ./event { Event, Exchange, Fractions, Kind }
+import ./event_day { EventDay }
 import ./fraction { Fraction }
 import ./row { Row, read_rows }
 
@@ -12,11 +14,12 @@ const terms: [Str] = ["new_shares", "old_shares", "fractions", "fraction_price"]
 
 // Returns the events in the file's order.
 pub fn read(text: Str) -> List<Event> {
-  var events = List<Event>(), lines = Map<Event, Int>()
+  var events = List<Event>(), lines = Map<Event, Int>(), days = Map<Date, EventDay>()
   for row in read_rows(text, columns) {
     event = read_event(row)
     if lines.get(event) is some(line) { fail row.problem("this repeats the event on line {line}") }
     lines[event] = row.line
+    days.get_or_insert_by(event.date, EventDay.new).add(event, row)
     events.push(event)
   }
 

@@ -42,3 +42,29 @@ test "refuses an event that's incomplete or contradicts itself" {
   )
   expect outcome(row).starts_with(start)
 }
+
+// Each row is on the same date.
+fn refused_line(rows: [Str]) -> Int? {
+  _ = read_rows_only(rows.map(row => "2027-01-05,{row}").join("\n")) catch e { return e.line }
+  none
+}
+
+test "a second split has to go the other way" {
+  (up, down) = ("split,A,,2,1,keep,,", "split,A,,1,3,keep,,")
+  expect refused_line([up, down]) is none and refused_line([down, "split,A,B,2,1,keep,,"]) is none
+  expect refused_line([up, each("split,A,A,3,1,keep,,", "split,A,B,3,1,keep,,")]) == 3
+  expect refused_line([each(up, down), "split,A,,1,1,keep,,"]) == 3
+  expect refused_line([up, down, "split,A,,5,1,keep,,"]) == 4
+
+  // The rule goes by the identifier, and not by the company that has it.
+  expect refused_line([up, "rename,A,B,,,,,", "split,B,,2,1,keep,,"]) is none
+  expect refused_line([up, "rename,A,B,,,,,", "rename,C,A,,,,,", "split,A,,3,1,keep,,"]) == 5
+}
+
+test "a retired identifier can be used again once a later row brings it back" {
+  retirement = each("rename,A,B,,,,,", "split,A,B,1,2,keep,,", "merger,A,,,,,,5")
+  (arrival, use) = (each("rename,C,A,,,,,", "merger,C,A,1,1,keep,,"), "split,A,,2,1,keep,,")
+  expect refused_line([retirement, arrival, use]) is none
+  expect refused_line([arrival, retirement, use]) == 4
+  expect refused_line([retirement, arrival, "rename,A,D,,,,,", use]) == 5
+}

@@ -113,14 +113,12 @@ pub fn Family.shows_as_missed(self, index: Size, statement: Position) -> Bool {
     and not @steps[index + 1..].any(later => later.reuses_identifier_of(event))
 }
 
-// A step names its security as it was on its date, so a later one is about another company. But two
-// events of one day may both be listed under the old name.
+// A step names its security as it was on its date, so a later one is about another company.
 fn Step.reuses_identifier_of(self, retirement: Event) -> Bool {
-  match self {
-    :trade(trade) => trade.security == retirement.security
-    :event(event) if event.security == retirement.security => event.date > retirement.date
-    :event(event) => event.exchange is some(exchange) and exchange.security == retirement.security
-  }
+  if @security() == retirement.security { return true }
+  self is :event(event)
+    and event.exchange is some(exchange)
+    and exchange.security == retirement.security
 }
 
 // Whether anything suggests a short holding before the step at `index`.

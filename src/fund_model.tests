@@ -128,13 +128,19 @@ table sides(missed: Missed) -> List<Side> {
   :by_custodian => [:custodian]
 }
 
+// The program refuses a second split on one day, unless one lowers the shares and one raises them.
+fn Entry.rules_out(self, later: Entry) -> Bool {
+  (:event(:split(first), _), :event(:split(second), _)) = (@action, later.action) else return false
+  are_opposite = (first.new - first.old) * (second.new - second.old) < 0
+  @day == later.day and @name == later.name and not are_opposite
+}
+
 // Returns the company's name afterward, or none if it has been bought for cash.
 fn Week.add_event(edit self, day: Int, name: Str, change: Change, missed: Missed) -> Text? {
   new_name: Text = if change is :split(_) | :cash_merger(_) { name } else { "{name}x" }
   entry = Entry { day, name, action: :event(change, new_name), lacking: sides(missed) }
 
-  // The program refuses an event that's listed twice.
-  if not @entries.any(other => other.title() == entry.title()) { @entries.push(entry) }
+  if not @entries.any(other => other.rules_out(entry)) { @entries.push(entry) }
   if change is :merger(_, _, shares) { @opening.add(new_name, shares * parts_per_share) }
   if change is :cash_merger(_) { none } else { new_name }
 }
