@@ -272,6 +272,48 @@ test "a reverse split and a forward split may share a date" with scenarios {
   })
 }
 
+test "identifiers that swap stop the run, whatever the date or the holdings" with scenarios {
+  statement = each("AAA,200,\nBBB,100,\n,,0.00\n", ",,0\n")
+  with_statements(statement, statement, () => {
+    events = "2027-01-12,rename,AAA,BBB,,,,,\n2027-01-12,rename,BBB,AAA,,,,,"
+    expect run_with("", events, each("2027-01-15", "2027-01-11")) == refusal(
+      "events.csv:3: this brings shares back to AAA, which they left on this date, by line 2. "
+        + "To swap two identifiers, go by way of a spare identifier"
+    )
+  })
+}
+
+test "a buyer may take its target's name, and a swap may go by way of a spare" with scenarios {
+  swapped = "CCC,200,\nDDD,100,\n"
+  with_statements("AAA,60,\n{swapped},,4000.00\n", "AAA,50,\n{swapped},,5000.00\n", () => {
+    events = """
+      2027-01-12,merger,AAA,BBB,1,2,keep,,
+      2027-01-12,rename,BBB,AAA,,,,,
+      2027-01-12,rename,CCC,SPARE,,,,,
+      2027-01-12,rename,DDD,CCC,,,,,
+      2027-01-12,rename,SPARE,DDD,,,,,
+      """
+    stdout = """
+      Holdings against the custodian on 2027-01-15
+      A difference is the fund's figure minus the custodian's.
+
+      Shares
+        AAA: fund 60, custodian 50, difference +10
+          +10 AAA, -1000.00 cash: trade T1 (buy 10 AAA for 1000.00 on 2027-01-14, due 2027-01-15) hasn't settled
+
+      Cash
+        fund 4000.00, custodian 5000.00, difference -1000.00
+          -1000.00: trade T1 hasn't settled
+
+      Unresolved remainder
+        none
+
+      """
+    expect run_with("T1,buy,AAA,10,1000.00,2027-01-14,2027-01-15", events, "2027-01-15")
+      == CommandResult { stdout }
+  })
+}
+
 // Changes one byte of one file, or cuts the file short there.
 test "damaged input gives a report or a refusal" (which: u8, position: u16, new_byte: u8?)
     with scenarios {
