@@ -58,11 +58,27 @@ fn Listing.retires(self, name: Name) -> Bool {
   @security == name and @deed is not :split(_, _) and @new_security() != name
 }
 
+// A split to a new identifier counts as a renaming, and a merger doesn't.
+fn Listing.renames_to(self) -> Name? {
+  if @deed is :rename(name) | :split_to(name, _) and name != @security { name } else { none }
+}
+
+// Whether renamings alone take the shares that left in `first` to the row that brings them back.
+fn brings_back(first: Listing, between: [Listing], row: Listing) -> Bool {
+  var name = first.renames_to() else return false
+  for other in between {
+    if other.retires(name) { name = other.renames_to() else return false }
+  }
+
+  row.security == name and row.renames_to() == first.security
+}
+
 // The rules for two rows of one date, in the owner's words.
 fn is_clash(earlier: Listing, between: [Listing], row: Listing) -> Bool {
   ways = [earlier.way(), row.way()]
   is_second_split = earlier.security == row.security and ways.all(way => way is not none)
   earlier == row
+    or brings_back(earlier, between, row)
     or (is_second_split and not (ways.has(Way.lowers) and ways.has(Way.raises)))
     or (earlier.retires(row.security)
       and not between.any(other => other.new_security() == row.security))
@@ -85,7 +101,8 @@ fn quoted_line(message: Str) -> Int {
   rest.split_in(ascii_set(" .,")).first()?.to_int() else panic("no number: {message}")
 }
 
-test "a row is refused just if it clashes, and the message has both lines" (drawn: [Listing; 30]) {
+// Lists each row that doesn't clash with those before it, and expects the others to be refused.
+fn check_each_row(drawn: [Listing]) {
   var listed = List<Listing>()
   for index, row in drawn {
     if not row.is_valid() { continue }
@@ -105,6 +122,23 @@ test "a row is refused just if it clashes, and the message has both lines" (draw
 
     expect is_refused
   }
+}
+
+test "a row is refused just if it clashes, and the message has both lines" (drawn: [Listing; 30]) {
+  check_each_row(drawn)
+}
+
+type Move = Int where 0 <= it <= 3
+
+// It takes several renamings on one date to bring shares back by a long way.
+test "the same holds of a date that's full of renamings" (moves: [(Name, Name, Move); 30]) {
+  check_each_row(moves.map(((security, to, move)) => {
+    Listing {
+      is_next_day: false,
+      security,
+      deed: if move == 3 { :merger(to) } else { :rename(to) },
+    }
+  }))
 }
 
 // As many of the rows as the program will take for one date.
@@ -141,4 +175,19 @@ test "one date's splits never take a holding further than one of them would" (
 
   for event in accepted_events(drawn) { event.apply(edit position) }
   expect ["300", "450", "600", "900"].has("{position.held("a")}")
+}
+
+test "accepted renamings never take a share through one identifier twice" (
+  moves: [(Name, Name); 12],
+) {
+  drawn = moves.map(((security, to)) => Listing { is_next_day: false, security, deed: :rename(to) })
+  start = each(Name.all).name
+  var position = holding("1 {start}"), visited: List<Text> = [start]
+  for event in accepted_events(drawn) {
+    event.apply(edit position)
+    visited.push(position.shares.keys()[0])
+  }
+
+  visited.dedup()
+  expect visited.size == Set.of(visited).size
 }
