@@ -14,9 +14,6 @@
   explain any break at all, so we leave those weeks unresolved.
 - **May rounding be excused?** We say no. So 33.3333 isn't 33 1/3, and a trade across a merger at
   9.505 a share can be a cent off, which refuses every trade. A tolerance would hide small errors.
-- **How should one day's events in a security combine?** We take them one by one, in the file's
-  order. So two identifiers that swap are pooled unless one goes by way of a spare name. We could
-  refuse such files instead.
 
 ## Rules that must always hold
 1. No share is made or lost in a split or a merger. A fraction is kept exactly, or is paid for in
@@ -31,9 +28,10 @@
 
 ## Other rules
 - An event takes effect at the start of its date, so a trade on that date is in the new shares.
-- Events on the same date take effect in the file's order.
+- Events on the same date take effect in the file's order, unless README.md says they're refused.
 - The rule against a second split on one date goes by the identifier, even if another company has
   taken it in between. A 1-for-1 split neither lowers nor raises, so it can't be one of a pair.
+- Shares that went through a merger may then be renamed to any identifier that they left before it.
 - Events and trades that are dated after the statement are listed, and not counted.
 - A fraction is cashed out of the whole holding, and not out of each lot or trade.
 - Half a cent rounds away from zero. A fraction's cash and a merger's cash are rounded separately.

@@ -93,6 +93,11 @@ security. The message gives the row's line, and that of an earlier row that it c
   other raises it.
 - A row whose `security` an earlier row retired, by a merger, a renaming or a split to a new
   identifier, unless a row between them has it as its `new_security`.
+- Renamings that bring shares back to an identifier that they left on that date, in any number of
+  steps. A split to a new identifier counts as a renaming. A merger doesn't, since a buyer may take
+  its target's name. To swap two identifiers, go by way of a spare one: AAA to SPARE, BBB to AAA,
+  and then SPARE to BBB. Do the same for a ring of three or more, which in some orders would be
+  accepted and pooled.
 
 ## What it can't explain
 These are left in the unresolved remainder:
@@ -174,3 +179,6 @@ settled trades. They read each printed report back, and check that:
 
 That last check isn't made for the cases under "What it can't explain", which src/hidden.tests
 defines. A company in the model has at most four events and four trades.
+
+Other tests make up events files with four identifiers and two dates (src/clash.tests), and check
+against a slow model that just the rows that clash are refused, with the right lines.

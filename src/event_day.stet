@@ -10,9 +10,14 @@ type Split { line: Int, direction: Int }
 pub type EventDay {
   splits: Map<Text, List<Split>>,
   retired: Map<Text, Int>,  // the line that retired it, unless a later one brought it back into use
+
+  // The identifiers that its shares have been renamed from, each with the line where they left it.
+  former_names: Map<Text, Map<Text, Int>>,
 }
 
-pub fn EventDay.new() -> EventDay { EventDay { splits: Map(), retired: Map() } }
+pub fn EventDay.new() -> EventDay {
+  EventDay { splits: Map(), retired: Map(), former_names: Map() }
+}
 
 // Takes the date's events in the file's order, each with the row that it was read from.
 pub fn EventDay.add(edit self, event: Event, row: Row) {
@@ -20,7 +25,11 @@ pub fn EventDay.add(edit self, event: Event, row: Row) {
     fail row.problem("{event.security} was already retired on this date, by line {line}")
   }
 
-  if event.retires_identifier() { @retired[event.security] = row.line }
+  if event.retires_identifier() {
+    @retired[event.security] = row.line
+    @follow_shares(event, row)
+  }
+
   exchange = event.exchange else return
   _ = @retired.swap_remove(exchange.security)
   if event.kind == :split { @add_split(event.security, exchange.ratio, row) }
@@ -38,4 +47,26 @@ fn EventDay.add_split(edit self, security: Str, ratio: Fraction, row: Row) {
   }
 
   splits.push(Split { line: row.line, direction })
+}
+
+// Carries the shares' former names to their new identifier. A merger ends that trail, since a buyer
+// may take its target's name.
+fn EventDay.follow_shares(edit self, event: Event, row: Row) {
+  var names = @former_names.swap_remove(event.security) else Map()
+  if event.kind == :merger { return }
+
+  new_name = event.exchange?.security else panic("only a merger can pay just cash")
+  if names.get(new_name) is some(line) {
+    fail row.problem(
+      "this brings shares back to {new_name}, which they left on this date, by line {line}. "
+        + "To swap two identifiers, go by way of a spare identifier"
+    )
+  }
+
+  names[event.security] = row.line
+
+  // Copying only the smaller map keeps a long chain of renamings quick.
+  edit pooled = @former_names.get_or_insert(new_name, Map())
+  if pooled.size < names.size { swap(edit pooled, edit names) }
+  for name, line in names { pooled[name] = line }
 }

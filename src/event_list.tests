@@ -68,3 +68,18 @@ test "a retired identifier can be used again once a later row brings it back" {
   expect refused_line([arrival, retirement, use]) == 4
   expect refused_line([retirement, arrival, "rename,A,D,,,,,", use]) == 5
 }
+
+test "renamings can't bring shares back in any number of steps, but a merger ends the trail" {
+  (out, on, back) = ("rename,A,B,,,,,", "rename,B,C,,,,,", "rename,C,A,,,,,")
+  expect refused_line([out, on, back]) == 4
+  expect refused_line(["split,A,B,1,9,keep,,", "split,B,A,9,1,keep,,"]) == 3
+  expect refused_line([on, out, back]) is none
+  expect refused_line([out, "merger,B,A,1,1,keep,,"]) is none
+  expect refused_line([out, "merger,B,C,1,1,keep,,", back]) is none
+  expect refused_line([out, "merger,B,,,,,,5", "rename,D,B,,,,,", on, back]) is none
+
+  // Shares that join them, before or after, don't hide where they came from.
+  joining = each("rename,D,B,,,,,", "merger,D,B,1,1,keep,,")
+  expect refused_line([out, joining, on, back]) == 5
+  expect refused_line([joining, out, on, back]) == 5
+}

@@ -122,3 +122,14 @@ for kind in split merger; do
     expect_count 1 'too many combinations'
   done
 done
+
+# 100,000 renamings in a chain on one date, and then one that brings the shares back.
+start_files
+echo ',,0' | tee -a fund.csv >> custodian.csv
+awk 'BEGIN {
+  for (i = 1; i <= 100000; i++) printf "2027-01-04,rename,S%d,S%d,,,,,\n", i, i + 1
+}' >> events.csv
+expect_exit 0
+echo '2027-01-04,rename,S100001,S1,,,,,' >> events.csv
+expect_exit 2 2> err
+grep -q 'events.csv:100002: .* line 2\.' err || { echo "wrong refusal: $(cat err)"; exit 1; }
