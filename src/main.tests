@@ -202,6 +202,40 @@ test "a missed event is flagged even though it explains the difference" with sce
   })
 }
 
+test "a trade that nobody booked doesn't point at the custodian" with scenarios {
+  with_statements("BBB,110,\nCCC,300,\n,,4000.00\n", "BBB,100,\nCCC,100,\n,,5000.00\n", () => {
+    trades = """
+      T1,buy,AAA,50,700.00,2027-01-14,2027-01-18
+      T2,buy,BBB,10,1000.00,2027-01-13,2027-01-14
+      """
+    stdout = """
+      Holdings against the custodian on 2027-01-15
+      A difference is the fund's figure minus the custodian's.
+
+      Shares
+        BBB: fund 110, custodian 100, difference +10
+          +10 BBB, -1000.00 cash: trade T2 (buy 10 BBB for 1000.00 on 2027-01-13, due 2027-01-14) hasn't settled
+        CCC: fund 300, custodian 100, difference +200
+          +200 CCC: the custodian missed the 3-for-1 split of CCC on 2027-01-12
+
+      Cash
+        fund 4000.00, custodian 5000.00, difference -1000.00
+          -1000.00: trade T2 hasn't settled
+
+      Flags
+        OVERDUE: trade T2 (buy 10 BBB for 1000.00 on 2027-01-13, due 2027-01-14) is 1 day past its settlement date
+        UNMATCHED: trade T1 (buy 50 AAA for 700.00 on 2027-01-14, due 2027-01-18): both sides seem to have booked its shares, or neither has
+        MISSED: the custodian missed the 3-for-1 split of CCC on 2027-01-12
+
+      Unresolved remainder
+        none
+
+      """
+    expect run_with(trades, "2027-01-12,split,CCC,,3,1,keep,,", "2027-01-15")
+      == CommandResult { exit_code: 1, stdout }
+  })
+}
+
 fn refusal(message: Str) -> CommandResult {
   CommandResult { exit_code: 2, stderr: "holdings: {message}\n" }
 }
