@@ -9,7 +9,7 @@ pub const parts_per_share = 10_077_696
 pub const statement_day = 8
 
 type Small = Int where 1 <= it <= 3
-type Count = Int where 0 <= it <= 200
+pub type Count = Int where 0 <= it <= 200
 type Cents = Int where 1 <= it <= 100_000
 type Delay = Int where 0 <= it <= 5
 

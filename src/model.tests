@@ -5,8 +5,8 @@ import ./blame
 import ./cash { Cash }
 import ./event_list
 import ./fund_model {
-  Books, Change, Company, Deal, Newcomer, Side, Terms, Week, company_of, dollars, parts_per_share,
-  statement_day,
+  Books, Change, Company, Count, Deal, Newcomer, Side, Terms, Turn, Week, company_of, dollars,
+  parts_per_share, statement_day,
 }
 import ./hidden
 import ./main
@@ -183,9 +183,27 @@ test "the right side is blamed for the right event" (companies: [Company; 2]) {
   expect printed.blames().all(each => missed.has(each) or knock_on.has(each))
   expect blame.are_enough(printed.blames(), truth)
   if printed.remainder.is_empty() {
-    expect printed.flagged("UNMATCHED") == blame.settled_trades(truth)
-      .map(trade => { "{trade}: the custodian seems to have its shares already" })
+    expect printed.flagged("UNMATCHED") == blame.settled_trades(truth).map(both_or_neither)
   }
+}
+
+fn both_or_neither(trade: Text) -> Text {
+  "{trade}: both sides seem to have booked its shares, or neither has"
+}
+
+test "a trade that both sides booked, or neither, isn't put down to one of them" (
+  opening_shares: Count,
+  deal: Deal,
+  is_booked: Bool,
+  has_stray_cash: Bool,
+) {
+  idle = Turn { is_same_day: false, change: none, missed: :by_neither, deal: none }
+  turns = [Turn { ..idle, deal }, idle, idle]
+  var week = Week.of([Company { opening_shares, turns, newcomer: none }])
+  week.entries[0].lacking = if is_booked { [] } else { [:fund, :custodian] }
+  var world = World { fund: week.statement(:fund), custodian: week.statement(:custodian), week }
+  if has_stray_cash { world.custodian.cents += stray_amount }
+  expect world.reconciled().flagged("UNMATCHED") == world.trade_titles().map(both_or_neither)
 }
 
 test "a side that missed nothing isn't blamed" (drawn: Company) {
