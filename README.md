@@ -123,7 +123,7 @@ event that wasn't missed. And if a missed split was followed by a cash-out, its 
 several amounts, so a fee or a trade's error that matches one is counted with it. Check an
 explanation against the books before you post it.
 
-A listed trade that neither side has booked looks like one that both have, and is flagged as that.
+A listed trade that neither side has booked looks like one that both have, and its flag says so.
 
 The search tries the simplest explanations first, and has a limit. A security with more than about
 15 trades and events can reach it, and if nothing has fitted its shares by then, the report says so.

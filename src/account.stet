@@ -11,7 +11,7 @@ pub table Reason    | message: Str {
   cash_does_not_fit | "its shares fit, but its cash doesn't"
   only_cash_fits    | "its cash fits, but its shares don't"
   shares_do_not_fit | "its shares don't fit"
-  already_settled   | "the custodian seems to have its shares already"
+  already_settled   | "both sides seem to have booked its shares, or neither has"
 }
 
 pub data Unmatched { trade: Trade, reason: Reason }
