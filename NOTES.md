@@ -1,19 +1,7 @@
 # Notes
 
 ## Open questions about the spec
-- **When does a trade's cash "fit"?** A statement has one cash balance, so a stray fee looks just
-  like a trade with the wrong amount. We take the strict reading: the cash has to come out to the
-  cent. Until it does, no trade explains anything, and the report says by how much it's off. The one
-  allowance is for cash that's left over because it's exactly that of another holding's trades,
-  whose shares don't fit. Those are flagged, and the rest stand.
-- **Is a trade that's due on the statement date "past" its settlement date?** We say no. It's
-  flagged from the next day on.
-- **Could the command also take the last agreed statement, and the trades that settled since?** The
-  spec gives only the closing statements, so we work backward from them. That's the cause of most of
-  README.md's "What it can't explain". Without more input, solving for the unknown holding would
-  explain any break at all, so we leave those weeks unresolved.
-- **May rounding be excused?** We say no. So 33.3333 isn't 33 1/3, and a trade across a merger at
-  9.505 a share can be a cent off, which refuses every trade. A tolerance would hide small errors.
+None.
 
 ## Rules that must always hold
 1. No share is made or lost in a split or a merger. A fraction is kept exactly, or is paid for in
@@ -27,6 +15,14 @@
 7. The exit code is 0 only if no event is blamed, nothing is flagged and nothing is left over.
 
 ## Other rules
+- The cash has to fit to the cent. Until it does, no trade explains anything, and the report says by
+  how much it's off. The one allowance is for cash that's left over because it's exactly that of
+  another holding's trades, whose shares don't fit. Those are flagged, and the rest stand.
+- No rounding is excused, in cash or shares. So 33.3333 isn't 33 1/3, and a trade across a merger at
+  9.505 a share can be a cent off, which refuses every trade.
+- A trade that's due on the statement date isn't overdue. It's flagged from the next day on.
+- The command takes no earlier statement. It works backward from the closing ones, and leaves
+  unresolved what they no longer show.
 - An event takes effect at the start of its date, so a trade on that date is in the new shares.
 - Events on the same date take effect in the file's order, unless README.md says they're refused.
 - The rule against a second split on one date goes by the identifier, even if another company has
