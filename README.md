@@ -84,8 +84,8 @@ security and the shares as they were on the trade date.
 | `cash_per_share` | | any cash for each old share | |
 
 Events take effect in date order, and one date's events in the file's order. So **if one company
-takes the identifier that another gives up that day, list the one that gives it up first.** The other
-way round is accepted too, but it pools the two holdings.
+takes the identifier that another gives up that day, list the one that gives it up first.** The
+other way round is accepted too, but it pools the two holdings.
 
 Within one date, these are refused, even if the date is after the statement or nobody holds the
 security. The message gives the row's line, and that of an earlier row that it clashes with.
