@@ -1,7 +1,9 @@
 # Notes
 
 ## Open questions about the spec
-None.
+- Should a renaming stop a dividend's shares from being worked back? One into an identifier that the
+  fund already held pools two holdings, but the closing statement looks the same either way. For now
+  it's taken for pooling only if an earlier listed trade or event shows that identifier in use.
 
 ## Rules that must always hold
 1. No share is made or lost in a split or a merger. A fraction is kept exactly, or is paid for in
@@ -13,11 +15,17 @@ None.
 5. Events take effect in date order, however the file is sorted.
 6. A row that can't be understood stops the run. It's never skipped or guessed at.
 7. The exit code is 0 only if no event is blamed, nothing is flagged and nothing is left over.
+8. A trade made before the ex-date counts toward the dividend, settled or not. A later listed trade
+   or split never changes its amount.
+9. A dividend or an item explains exactly its own amount, once at most, and never a share.
+10. At most one dividend is blamed in a run, and only if the cash then fits.
 
 ## Other rules
-- The cash has to fit to the cent. Until it does, no trade explains anything, and the report says by
-  how much it's off. The one allowance is for cash that's left over because it's exactly that of
-  another holding's trades, whose shares don't fit. Those are flagged, and the rest stand.
+- Items, and dividends that aren't due, stand even if the cash doesn't fit. The rest of the cash has
+  to fit to the cent. Until it does, no trade explains anything, no dividend is blamed, and the
+  report says by how much it's off. The one allowance is for cash that's left over because it's
+  exactly that of another holding's trades, whose shares don't fit. Those are flagged, and the rest
+  stand.
 - No rounding is excused, in cash or shares. So 33.3333 isn't 33 1/3, and a trade across a merger at
   9.505 a share can be a cent off, which refuses every trade.
 - A trade that's due on the statement date isn't overdue. It's flagged from the next day on.
@@ -28,7 +36,8 @@ None.
 - The rule against a second split on one date goes by the identifier, even if another company has
   taken it in between. A 1-for-1 split neither lowers nor raises, so it can't be one of a pair.
 - Shares that went through a merger may then be renamed to any identifier that they left before it.
-- Events and trades that are dated after the statement are listed, and not counted.
+- Events, trades and items that are dated after the statement are listed, and not counted. So is a
+  dividend whose ex-date is after it, whatever its shares.
 - A fraction is cashed out of the whole holding, and not out of each lot or trade.
 - Half a cent rounds away from zero. A fraction's cash and a merger's cash are rounded separately.
 - Negative shares are a short position. It rounds toward zero in a cash-out, and pays the cash.
@@ -37,7 +46,13 @@ None.
 - Identifiers are compared exactly, apart from spaces around them, so `acme` isn't `ACME`.
 - The explanation with the fewest missed events and already settled trades wins, if its cash fits.
   All the trades in a security that were due by some day may count as one. However many it takes,
-  it beats supposing that some other trade's cash is wrong.
+  it beats supposing that some other trade's cash is wrong. A missed dividend is one missed event.
+- Among equal explanations, one that blames no dividend wins, and then the dividend that's first in
+  its file. Either way the tie is flagged.
+- A dividend's shares follow from the events that the fund is blamed for. So its amount can settle
+  which of two splits was missed.
+- A fund that missed a renaming still holds the shares under the old identifier. A later dividend on
+  the new one doesn't count them.
 - A gap in the cash is put down to the trades of one holding at most. If it would take the cash of
   several, that's taken for chance, and the gap is reported.
 - The pending trades in one security, or in securities that events link, stand or fall together.
@@ -48,6 +63,8 @@ None.
 - If the rest don't fit, those shares are still carried through the later events. While they've only
   been renamed they skip splits, which may have been booked under the old name.
 - A split that both sides missed can't be seen.
-- Events in a security that's on neither statement, and has no pending trade, are ignored.
+- Events in a security that's on neither statement, and has no pending trade, are ignored,
+  except that they can stop a dividend's shares from being worked back.
 - A repeated trade id, an event that's listed twice, a trade that settles before it's made, and a
   filled cell that its kind of event doesn't use are all refused.
+- An item needs a description. Its id may be the same as a trade's.
