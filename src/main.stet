@@ -4,6 +4,7 @@ import io
 import system
 import time
 import ./event_list
+import ./item
 import ./reconcile { Records, reconcile }
 import ./report
 import ./row { BadInput }
@@ -18,6 +19,7 @@ data Options {
   custodian: cli.File,  // the custodian's statement, with the same columns
   trades: cli.File?,    // the trades that haven't settled
   events: cli.File?,    // the splits, mergers and identifier changes
+  items: cli.File?,     // the fees and other cash that only one side has booked
 }
 
 Options is cli.Cli { date as "--date YYYY-MM-DD" }
@@ -39,6 +41,7 @@ fn read_records(options: Options) -> Records {
     custodian: read_file(options.custodian, statement.read),
     trades: if options.trades is some(file) { read_file(file, trade.read_list) } else { [] },
     events: if options.events is some(file) { read_file(file, event_list.read) } else { [] },
+    items: if options.items is some(file) { read_file(file, item.read_list) } else { [] },
   }
 }
 

@@ -25,6 +25,12 @@ pub spec fn total_count(parts: [Position], security: Str) -> Exact {
 
 pub fn Position.empty() -> Position { Position { shares: Map(), cash: Cash.zero() } }
 
+pub fn Position.of_cash(take cash: Cash) -> Position {
+  claim result.shares.is_empty() and result.cash == cash
+
+  Position { shares: Map(), cash }
+}
+
 pub fn Position.is_empty(self) -> Bool { @shares.is_empty() and @cash.is_zero() }
 
 pub fn Position.is_short(self) -> Bool { @shares.any((_, count) => count.sign() < 0) }

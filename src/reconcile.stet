@@ -4,6 +4,7 @@ import ./account { Account, settle_accounts }
 import ./cash { Cash }
 import ./event { Event }
 import ./family { families, timeline }
+import ./item { Item }
 import ./position { Position }
 import ./trade { Trade }
 import ./trade_check { trades_are_answered, trades_fit }
@@ -14,6 +15,7 @@ pub data Records {
   custodian: Position,
   trades: List<Trade>,
   events: List<Event>,
+  items: List<Item> = [],
 }
 
 // The trades that count, since they were made by the statement date.
@@ -23,6 +25,7 @@ pub data Outcome {
   accounts: List<Account>,
   cash_gap: Cash?,  // as in Accounts
   overdue: List<Trade>,
+  items: List<Item>,    // those up to the statement date
   remainder: Position,  // the fund's figures minus the custodian's, less what's explained
 }
 
@@ -41,12 +44,15 @@ pub fn Outcome.needs_attention(self) -> Bool {
   }
 
   // Nor does anything else that the report flags.
-  claim if @overdue.size > 0 { result }
+  claim if @overdue.size > 0 or @items.size > 0 { result }
   claim every account in @accounts {
     if account.is_ambiguous or account.unmatched.size > 0 { result }
   }
 
-  not @remainder.is_empty() or not @overdue.is_empty() or @accounts.any(Account.is_flagged)
+  not @remainder.is_empty()
+    or not @overdue.is_empty()
+    or not @items.is_empty()
+    or @accounts.any(Account.is_flagged)
 }
 
 fn effects(accounts: [Account]) -> List<Position> {
@@ -56,6 +62,10 @@ fn effects(accounts: [Account]) -> List<Position> {
   }
 
   accounts.flat_map(account => account.explanations.map(explanation => explanation.effect))
+}
+
+fn cash_effects(items: [Item]) -> List<Position> {
+  items.map(item => Position.of_cash(item.effect()))
 }
 
 pub fn reconcile(records: Records) -> Outcome {
@@ -68,8 +78,12 @@ pub fn reconcile(records: Records) -> Outcome {
 
   claim every trade in result.overdue { trade.settlement_date < records.date }
 
+  // Each item up to the statement date stands once, whatever else fits.
+  claim result.items == records.items.filter(item => item.date <= records.date)
+
   // No difference disappears: the explanations and the remainder add up to it.
-  claim records.fund.minus(records.custodian).is_made_of(effects(result.accounts), result.remainder)
+  claim records.fund.minus(records.custodian)
+    .is_made_of(effects(result.accounts) + cash_effects(result.items), result.remainder)
 
   // The search isn't proved. These hold because its answer is checked below.
   claim trades_fit(result.accounts, result.remainder)
@@ -77,8 +91,10 @@ pub fn reconcile(records: Records) -> Outcome {
 
   difference = records.fund.minus(records.custodian)
   steps = timeline(records.events, records.trades, records.date)
-  accounts = settle_accounts(families(records.fund, records.custodian, steps), difference.cash)
-  remainder = difference.minus_all(effects(accounts.list))
+  items = records.items.filter(item => item.date <= records.date)
+  cash_to_explain = difference.cash.minus(Cash.total(items.map(Item.effect)))
+  accounts = settle_accounts(families(records.fund, records.custodian, steps), cash_to_explain)
+  remainder = difference.minus_all(effects(accounts.list) + cash_effects(items))
   if not trades_fit(accounts.list, remainder) { panic("a trade that doesn't fit was accepted") }
   if not trades_are_answered(records.trades_made(), accounts.list, remainder) {
     panic("a trade was lost, repeated or refused for no reason")
@@ -88,6 +104,7 @@ pub fn reconcile(records: Records) -> Outcome {
     accounts: accounts.list,
     cash_gap: accounts.cash_gap,
     overdue: records.trades.filter(trade => trade.is_overdue(records.date)),
+    items,
     remainder,
   }
 }

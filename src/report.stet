@@ -2,6 +2,7 @@
 import time
 import ./account { Account }
 import ./explanation { Explanation }
+import ./item { Item }
 import ./position { Position, signed }
 import ./reconcile { Outcome, Records }
 
@@ -82,6 +83,8 @@ fn cash_lines(records: Records, outcome: Outcome) -> List<Text> {
     }
   }
 
+  for item in outcome.items { lines.push("  {signed(item.effect())}: {item_cause(item)}") }
+
   if outcome.remainder.cash.is_zero() and outcome.cash_gap is none { return lines }
   lines.push("  {signed(outcome.remainder.cash)}: unresolved")
   if outcome.cash_gap is some(gap) and gap != outcome.remainder.cash {
@@ -99,9 +102,12 @@ fn short_cause(explanation: Explanation) -> Text {
   }
 }
 
+fn item_cause(item: Item) -> Text { "only the {item.booked_by.name} has booked {item}" }
+
 fn future_lines(records: Records) -> List<Text> {
   records.events.filter(event => event.date > records.date).map(event => "{event}")
     + records.trades.filter(trade => trade.trade_date > records.date).map(trade => "{trade}")
+    + records.items.filter(item => item.date > records.date).map(item => "{item}")
 }
 
 fn flag_lines(records: Records, outcome: Outcome) -> List<Text> {
@@ -126,6 +132,8 @@ fn flag_lines(records: Records, outcome: Outcome) -> List<Text> {
       if explanation.cause is :missed(_, _) { lines.push("MISSED: {explanation.cause}") }
     }
   }
+
+  for item in outcome.items { lines.push("UNBOOKED: {item_cause(item)}") }
 
   lines
 }
