@@ -3,6 +3,7 @@ import cli
 import io
 import system
 import time
+import ./dividend
 import ./event_list
 import ./item
 import ./reconcile { Records, reconcile }
@@ -14,12 +15,13 @@ import ./trade
 // Reconciles a fund's records with its custodian's statement. Each file is a CSV.
 // Exits with 0 if all is clean, 1 if something is unresolved or flagged, and 2 for bad input.
 data Options {
-  date: time.Date,      // the day whose close both statements show
-  fund: cli.File,       // the fund's statement: security, shares, cash
-  custodian: cli.File,  // the custodian's statement, with the same columns
-  trades: cli.File?,    // the trades that haven't settled
-  events: cli.File?,    // the splits, mergers and identifier changes
-  items: cli.File?,     // the fees and other cash that only one side has booked
+  date: time.Date,       // the day whose close both statements show
+  fund: cli.File,        // the fund's statement: security, shares, cash
+  custodian: cli.File,   // the custodian's statement, with the same columns
+  trades: cli.File?,     // the trades that haven't settled
+  events: cli.File?,     // the splits, mergers and identifier changes
+  dividends: cli.File?,  // the dividends, whether or not they've been paid
+  items: cli.File?,      // the fees and other cash that only one side has booked
 }
 
 Options is cli.Cli { date as "--date YYYY-MM-DD" }
@@ -41,6 +43,11 @@ fn read_records(options: Options) -> Records {
     custodian: read_file(options.custodian, statement.read),
     trades: if options.trades is some(file) { read_file(file, trade.read_list) } else { [] },
     events: if options.events is some(file) { read_file(file, event_list.read) } else { [] },
+    dividends: if options.dividends is some(file) {
+      read_file(file, dividend.read_list)
+    } else {
+      []
+    },
     items: if options.items is some(file) { read_file(file, item.read_list) } else { [] },
   }
 }

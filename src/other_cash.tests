@@ -1,10 +1,18 @@
 // Runs the real main on items and dividends, and compares the whole report.
 import server/scenarios { CommandResult, run_command, write_file }
 import ./main
-import ./samples { event_header, item_header, trade_header }
+import ./report_reader { section }
+import ./samples { dividend_header, event_header, item_header, trade_header }
 
 // The rows of each file. One that has none isn't passed to the command.
-data Files { fund: Str, custodian: Str, trades: Str = "", events: Str = "", items: Str = "" }
+data Files {
+  fund: Str,
+  custodian: Str,
+  trades: Str = "",
+  events: Str = "",
+  dividends: Str = "",
+  items: Str = "",
+}
 
 fn Files.run(self) -> CommandResult {
   var result = CommandResult {}
@@ -14,6 +22,7 @@ fn Files.run(self) -> CommandResult {
       file_option("custodian", "security,shares,cash", @custodian),
       file_option("trades", trade_header, @trades),
       file_option("events", event_header, @events),
+      file_option("dividends", dividend_header, @dividends),
       file_option("items", item_header, @items),
     ]
     result = run_command("--date 2027-01-15{options.join("")}")
@@ -88,4 +97,100 @@ test "an item after the statement date needs no attention, but has to make sense
   stderr = "holdings: items.csv:2: amount should be above or below zero, but is \"0\"\n"
   expect Files { ..files, items: "F1,2027-01-16,fund,0,fee" }.run()
     == CommandResult { exit_code: 2, stderr }
+}
+
+test "a dividend whose shares can't be worked out explains nothing" with scenarios {
+  files = Files {
+    fund: "AAA,33,\nCCC,10,\n,,5110.50",
+    custodian: "AAA,33,\nCCC,10,\n,,5000.00",
+    events: """
+      2027-01-11,split,AAA,,1,3,cash,30.00,
+      2027-01-12,merger,BBB,,,,,,12.00
+      2027-01-12,split,CCC,,1,10,cash,80.00,
+      """,
+    dividends: """
+      AAA,2027-01-08,2027-01-29,0.50,
+      BBB,2027-01-08,2027-01-29,0.30,200
+      CCC,2026-12-14,2027-01-04,0.10,
+      """,
+  }
+
+  stdout = """
+    Holdings against the custodian on 2027-01-15
+    A difference is the fund's figure minus the custodian's.
+
+    Shares
+      Every holding agrees.
+
+    Cash
+      fund 5110.50, custodian 5000.00, difference +110.50
+        +60.00: the dividend on 200 BBB (ex 2027-01-08, due 2027-01-29) hasn't been paid
+        +50.50: unresolved
+
+    Flags
+      UNMATCHED: the dividend on AAA (ex 2027-01-08, due 2027-01-29): its shares can't be worked out
+
+    Unresolved remainder
+      +50.50 cash
+
+    """
+  expect files.run() == CommandResult { exit_code: 1, stdout }
+}
+
+test "a repeated dividend stops the run" with scenarios {
+  files = Files {
+    fund: "AAA,100,\n,,5050.00",
+    custodian: "AAA,100,\n,,5000.00",
+    dividends: """
+      AAA,2027-01-08,2027-01-29,0.50,
+      BBB,2027-01-08,2027-01-29,0.30,
+      AAA,2027-01-08,2027-01-29,0.52,
+      """,
+  }
+
+  stderr = "holdings: dividends.csv:4: this repeats the dividend on line 2\n"
+  expect files.run() == CommandResult { exit_code: 2, stderr }
+}
+
+// The lines under Cash that explain something or are left over, and then the flags.
+fn Files.findings(self) -> List<Text> {
+  result = @run()
+  (cash, flags) = (section(result.stdout, "Cash"), section(result.stdout, "Flags"))
+  is_clean = flags.is_empty() and section(result.stdout, "Unresolved remainder") == ["none"]
+  expect result.exit_code == if is_clean { 0 } else { 1 }
+  cash[1..].map(line => "{line.trim()}") + flags
+}
+
+test "a dividend is unpaid from its ex-date until the day before its pay date" with scenarios {
+  dividends = """
+    AAA,2027-01-16,2027-01-29,1,1
+    BBB,2027-01-15,2027-01-16,1,2
+    CCC,2027-01-04,2027-01-15,1,4
+    DDD,2027-01-15,2027-01-15,1,8
+    EEE,2027-01-04,9999-12-31,1,16
+    FFF,2027-01-04,2027-01-29,0.004,1
+    """
+  expect Files { fund: ",,18", custodian: ",,0", dividends }.findings() == [
+    "+2.00: the dividend on 2 BBB (ex 2027-01-15, due 2027-01-16) hasn't been paid",
+    "+16.00: the dividend on 16 EEE (ex 2027-01-04, due 9999-12-31) hasn't been paid",
+  ]
+}
+
+test "what isn't counted is listed as events, trades, dividends and then items" with scenarios {
+  files = Files {
+    fund: ",,0",
+    custodian: ",,0",
+    trades: "T1,buy,A,5,50,2027-01-23,2027-01-25",
+    events: "2027-01-24,split,A,,2,1,keep,,",
+    dividends: "B,2027-01-22,2027-01-29,1,7\nA,2027-01-21,2027-01-29,1,",
+    items: "F1,2027-01-20,custodian,-25,fee",
+  }
+
+  expect section(files.run().stdout, "After the statement date, so not counted") == [
+    "the 2-for-1 split of A on 2027-01-24",
+    "trade T1 (buy 5 A for 50.00 on 2027-01-23, due 2027-01-25)",
+    "the dividend on B (ex 2027-01-22, due 2027-01-29)",
+    "the dividend on A (ex 2027-01-21, due 2027-01-29)",
+    "item F1 (fee, on 2027-01-20)",
+  ]
 }

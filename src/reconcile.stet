@@ -2,6 +2,7 @@
 import time { Date }
 import ./account { Account, settle_accounts }
 import ./cash { Cash }
+import ./dividend { Dividend, Payout }
 import ./event { Event }
 import ./family { families, timeline }
 import ./item { Item }
@@ -15,16 +16,24 @@ pub data Records {
   custodian: Position,
   trades: List<Trade>,
   events: List<Event>,
+  dividends: List<Dividend> = [],
   items: List<Item> = [],
 }
 
 // The trades that count, since they were made by the statement date.
 fn Records.trades_made(self) -> List<Trade> { @trades.filter(trade => trade.trade_date <= @date) }
 
+fn Records.payouts(self) -> List<Payout> {
+  @dividends
+    .filter(dividend => dividend.ex_date <= @date)
+    .map(dividend => Payout { dividend, is_due: dividend.is_due(@date) })
+}
+
 pub data Outcome {
   accounts: List<Account>,
   cash_gap: Cash?,  // as in Accounts
   overdue: List<Trade>,
+  payouts: List<Payout>,
   items: List<Item>,    // those up to the statement date
   remainder: Position,  // the fund's figures minus the custodian's, less what's explained
 }
@@ -45,12 +54,17 @@ pub fn Outcome.needs_attention(self) -> Bool {
 
   // Nor does anything else that the report flags.
   claim if @overdue.size > 0 or @items.size > 0 { result }
+  claim every payout in @payouts {
+    if payout.shares() is none and not payout.is_due { result }
+  }
+
   claim every account in @accounts {
     if account.is_ambiguous or account.unmatched.size > 0 { result }
   }
 
   not @remainder.is_empty()
     or not @overdue.is_empty()
+    or @payouts.any(Payout.is_unmatched)
     or not @items.is_empty()
     or @accounts.any(Account.is_flagged)
 }
@@ -64,8 +78,8 @@ fn effects(accounts: [Account]) -> List<Position> {
   accounts.flat_map(account => account.explanations.map(explanation => explanation.effect))
 }
 
-fn cash_effects(items: [Item]) -> List<Position> {
-  items.map(item => Position.of_cash(item.effect()))
+fn cash_effects(payouts: [Payout], items: [Item]) -> List<Position> {
+  (payouts.map(Payout.effect) + items.map(Item.effect)).map(cash => Position.of_cash(cash))
 }
 
 pub fn reconcile(records: Records) -> Outcome {
@@ -82,8 +96,10 @@ pub fn reconcile(records: Records) -> Outcome {
   claim result.items == records.items.filter(item => item.date <= records.date)
 
   // No difference disappears: the explanations and the remainder add up to it.
-  claim records.fund.minus(records.custodian)
-    .is_made_of(effects(result.accounts) + cash_effects(result.items), result.remainder)
+  claim records.fund.minus(records.custodian).is_made_of(
+    effects(result.accounts) + cash_effects(result.payouts, result.items),
+    result.remainder,
+  )
 
   // The search isn't proved. These hold because its answer is checked below.
   claim trades_fit(result.accounts, result.remainder)
@@ -92,9 +108,10 @@ pub fn reconcile(records: Records) -> Outcome {
   difference = records.fund.minus(records.custodian)
   steps = timeline(records.events, records.trades, records.date)
   items = records.items.filter(item => item.date <= records.date)
-  cash_to_explain = difference.cash.minus(Cash.total(items.map(Item.effect)))
+  payouts = records.payouts()
+  cash_to_explain = difference.minus_all(cash_effects(payouts, items)).cash
   accounts = settle_accounts(families(records.fund, records.custodian, steps), cash_to_explain)
-  remainder = difference.minus_all(effects(accounts.list) + cash_effects(items))
+  remainder = difference.minus_all(effects(accounts.list) + cash_effects(payouts, items))
   if not trades_fit(accounts.list, remainder) { panic("a trade that doesn't fit was accepted") }
   if not trades_are_answered(records.trades_made(), accounts.list, remainder) {
     panic("a trade was lost, repeated or refused for no reason")
@@ -104,6 +121,7 @@ pub fn reconcile(records: Records) -> Outcome {
     accounts: accounts.list,
     cash_gap: accounts.cash_gap,
     overdue: records.trades.filter(trade => trade.is_overdue(records.date)),
+    payouts,
     items,
     remainder,
   }

@@ -83,6 +83,11 @@ fn cash_lines(records: Records, outcome: Outcome) -> List<Text> {
     }
   }
 
+  for payout in outcome.payouts {
+    effect = payout.effect()
+    if not effect.is_zero() { lines.push("  {signed(effect)}: {payout} hasn't been paid") }
+  }
+
   for item in outcome.items { lines.push("  {signed(item.effect())}: {item_cause(item)}") }
 
   if outcome.remainder.cash.is_zero() and outcome.cash_gap is none { return lines }
@@ -107,6 +112,7 @@ fn item_cause(item: Item) -> Text { "only the {item.booked_by.name} has booked {
 fn future_lines(records: Records) -> List<Text> {
   records.events.filter(event => event.date > records.date).map(event => "{event}")
     + records.trades.filter(trade => trade.trade_date > records.date).map(trade => "{trade}")
+    + records.dividends.filter(each => each.ex_date > records.date).map(each => "{each}")
     + records.items.filter(item => item.date > records.date).map(item => "{item}")
 }
 
@@ -130,6 +136,12 @@ fn flag_lines(records: Records, outcome: Outcome) -> List<Text> {
   for account in outcome.accounts {
     for explanation in account.explanations {
       if explanation.cause is :missed(_, _) { lines.push("MISSED: {explanation.cause}") }
+    }
+  }
+
+  for payout in outcome.payouts {
+    if payout.is_unmatched() {
+      lines.push("UNMATCHED: {payout}: its shares can't be worked out")
     }
   }
 

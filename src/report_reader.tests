@@ -7,7 +7,7 @@ pub data Line { amount: Position, cause: Text }
 
 pub data Report { explanations: List<Line>, flags: List<Text>, remainder: Position }
 
-fn section(text: Str, title: Str) -> List<Text> {
+pub fn section(text: Str, title: Str) -> List<Text> {
   for part in text.split_text("\n\n") {
     lines = part.lines()
     if lines[0] == title { return lines[1..].map(line => line.trim_prefix("  ")) }

@@ -32,6 +32,8 @@ pub const event_header =
 
 pub const trade_header = "id,side,security,shares,cash,trade_date,settlement_date"
 
+pub const dividend_header = "security,ex_date,pay_date,per_share,shares"
+
 pub const item_header = "id,date,booked_by,amount,description"
 
 // Each row is as in the file, but its date is just a day in January 2027, such as 05.

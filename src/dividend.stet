@@ -1,0 +1,69 @@
+// Dividends, which the fund books on the ex-date and the custodian on the pay date.
+import time { Date }
+import ./cash { Cash }
+import ./fraction { Fraction }
+import ./row { Row, read_rows }
+
+pub data Dividend {
+  security: Text,
+  ex_date: Date,
+  pay_date: Date,
+  per_share: Fraction,
+  shares: Fraction?,  // none if the file leaves them to be worked out
+}
+
+pub fn Dividend.is_due(self, statement_date: Date) -> Bool { @pay_date <= statement_date }
+
+fn Dividend.dates(self) -> Text { "(ex {@ex_date}, due {@pay_date})" }
+
+pub Dividend is Shown {
+  fn text(self) -> Text { "the dividend on {@security} {@dates()}" }
+}
+
+// A dividend whose ex-date has come, as it stands on the statement date.
+pub data Payout { dividend: Dividend, is_due: Bool }
+
+// Returns none if they can't be worked out.
+pub fn Payout.shares(self) -> Fraction? { @dividend.shares }
+
+// What the dividend adds to the fund's cash minus the custodian's.
+pub fn Payout.effect(self) -> Cash {
+  shares = @shares() else return Cash.zero()
+  if @is_due { Cash.zero() } else { Cash.value_of(shares, @dividend.per_share) }
+}
+
+pub fn Payout.is_unmatched(self) -> Bool { @shares() is none and not @is_due }
+
+pub Payout is Shown {
+  fn text(self) -> Text {
+    shares = @shares() else return "{@dividend}"
+    "the dividend on {shares} {@dividend.security} {@dividend.dates()}"
+  }
+}
+
+const columns: [Str] = ["security", "ex_date", "pay_date", "per_share", "shares"]
+
+pub fn read_list(text: Str) -> List<Dividend> {
+  var dividends = List<Dividend>(), lines = Map<(Text, Date, Date), Int>()
+  for row in read_rows(text, columns) {
+    dividend = read_dividend(row)
+    key = (dividend.security, dividend.ex_date, dividend.pay_date)
+    if lines.get(key) is some(line) { fail row.problem("this repeats the dividend on line {line}") }
+    lines[key] = row.line
+    dividends.push(dividend)
+  }
+
+  dividends
+}
+
+fn read_dividend(row: Row) -> Dividend {
+  (ex_date, pay_date) = (row.date("ex_date"), row.date("pay_date"))
+  if pay_date < ex_date { fail row.problem("the dividend is paid before its ex-date") }
+  Dividend {
+    security: row.name("security"),
+    ex_date,
+    pay_date,
+    per_share: row.positive_number("per_share"),
+    shares: if row.has("shares") { row.number("shares") } else { none },
+  }
+}
