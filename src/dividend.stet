@@ -21,10 +21,14 @@ pub Dividend is Shown {
 }
 
 // A dividend whose ex-date has come, as it stands on the statement date.
-pub data Payout { dividend: Dividend, is_due: Bool }
+pub data Payout {
+  dividend: Dividend,
+  is_due: Bool,
+  worked_back: Fraction?,  // what the fund's books held on the ex-date, unless that's hidden
+}
 
 // Returns none if they can't be worked out.
-pub fn Payout.shares(self) -> Fraction? { @dividend.shares }
+pub fn Payout.shares(self) -> Fraction? { @dividend.shares else @worked_back }
 
 // What the dividend adds to the fund's cash minus the custodian's.
 pub fn Payout.effect(self) -> Cash {

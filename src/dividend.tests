@@ -1,6 +1,8 @@
 fn amounts(rows: Str) -> Text {
   dividends = read_list("{columns.join(",")}\n{rows}") catch e { return e.message }
-  dividends.map(dividend => "{Payout { dividend, is_due: false }.effect()}").join(", ")
+  dividends
+    .map(dividend => "{Payout { dividend, is_due: false, worked_back: none }.effect()}")
+    .join(", ")
 }
 
 test "half a cent rounds away from zero, and a short holding pays" {

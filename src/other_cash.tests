@@ -194,3 +194,99 @@ test "what isn't counted is listed as events, trades, dividends and then items" 
     "item F1 (fee, on 2027-01-20)",
   ]
 }
+
+test "a dividend's shares are worked back through the listed trades" with scenarios {
+  files = Files {
+    fund: "AAA,800,\nBBB,-101,\nCCC,400,\n,,14348.62",
+    custodian: "AAA,1000,\nBBB,-101,\nCCC,400,\n,,10000.00",
+    trades: """
+      T1,buy,AAA,100,2000.00,2027-01-13,2027-01-15
+      T2,sell,AAA,300,6100.00,2027-01-14,2027-01-18
+      """,
+    dividends: """
+      BBB,2027-01-15,2027-02-01,0.125,
+      AAA,2027-01-14,2027-01-29,0.2375,
+      CCC,2027-01-04,2027-01-15,0.40,
+      ZZZ,2027-01-11,2027-01-25,1.00,
+      CCC,2027-01-20,2027-02-03,0.40,
+      """,
+  }
+
+  stdout = """
+    Holdings against the custodian on 2027-01-15
+    A difference is the fund's figure minus the custodian's.
+
+    Shares
+      AAA: fund 800, custodian 1000, difference -200
+        +100 AAA, -2000.00 cash: trade T1 (buy 100 AAA for 2000.00 on 2027-01-13, due 2027-01-15) hasn't settled
+        -300 AAA, +6100.00 cash: trade T2 (sell 300 AAA for 6100.00 on 2027-01-14, due 2027-01-18) hasn't settled
+
+    Cash
+      fund 14348.62, custodian 10000.00, difference +4348.62
+        -2000.00: trade T1 hasn't settled
+        +6100.00: trade T2 hasn't settled
+        -12.63: the dividend on -101 BBB (ex 2027-01-15, due 2027-02-01) hasn't been paid
+        +261.25: the dividend on 1100 AAA (ex 2027-01-14, due 2027-01-29) hasn't been paid
+
+    After the statement date, so not counted
+      the dividend on CCC (ex 2027-01-20, due 2027-02-03)
+
+    Unresolved remainder
+      none
+
+    """
+  expect files.run() == CommandResult { stdout }
+}
+
+test "items and unpaid dividends stand even if the cash doesn't fit" with scenarios {
+  files = Files {
+    fund: "AAA,150,\nBBB,300,\nCCC,90,\n,,4018.00",
+    custodian: "AAA,100,\nBBB,300,\nCCC,90,\n,,5088.00",
+    trades: "T1,buy,AAA,50,1000.00,2027-01-14,2027-01-18",
+    dividends: """
+      AAA,2027-01-04,2027-01-14,0.50,
+      BBB,2027-01-04,2027-01-12,0.21,
+      CCC,2027-01-08,2027-01-29,0.20,
+      """,
+    items: "F1,2027-01-12,custodian,-25.00,custody fee",
+  }
+
+  stdout = """
+    Holdings against the custodian on 2027-01-15
+    A difference is the fund's figure minus the custodian's.
+
+    Shares
+      AAA: fund 150, custodian 100, difference +50
+        +50 AAA: unresolved
+
+    Cash
+      fund 4018.00, custodian 5088.00, difference -1070.00
+        +18.00: the dividend on 90 CCC (ex 2027-01-08, due 2027-01-29) hasn't been paid
+        +25.00: only the custodian has booked item F1 (custody fee, on 2027-01-12)
+        -1113.00: unresolved
+          counting the pending trades' cash would leave -113.00
+
+    Flags
+      UNMATCHED: trade T1 (buy 50 AAA for 1000.00 on 2027-01-14, due 2027-01-18): its shares fit, but its cash doesn't
+      UNBOOKED: only the custodian has booked item F1 (custody fee, on 2027-01-12)
+
+    Unresolved remainder
+      +50 AAA
+      -1113.00 cash
+
+    """
+  expect files.run() == CommandResult { exit_code: 1, stdout }
+}
+
+test "a holding that has been bought for cash isn't taken for none" with scenarios {
+  files = Files {
+    fund: ",,0",
+    custodian: ",,0",
+    events: "2027-01-12,merger,BBB,,,,,,12.00",
+    dividends: "BBB,2027-01-08,2027-01-29,0.30,",
+  }
+
+  expect files.findings() == [
+    "UNMATCHED: the dividend on BBB (ex 2027-01-08, due 2027-01-29): its shares can't be worked out",
+  ]
+}

@@ -4,7 +4,8 @@ import ./account { Account, settle_accounts }
 import ./cash { Cash }
 import ./dividend { Dividend, Payout }
 import ./event { Event }
-import ./family { families, timeline }
+import ./ex_date { work_back }
+import ./family { Step, families, timeline }
 import ./item { Item }
 import ./position { Position }
 import ./trade { Trade }
@@ -23,10 +24,14 @@ pub data Records {
 // The trades that count, since they were made by the statement date.
 fn Records.trades_made(self) -> List<Trade> { @trades.filter(trade => trade.trade_date <= @date) }
 
-fn Records.payouts(self) -> List<Payout> {
-  @dividends
-    .filter(dividend => dividend.ex_date <= @date)
-    .map(dividend => Payout { dividend, is_due: dividend.is_due(@date) })
+fn Records.payouts(self, steps: [Step]) -> List<Payout> {
+  counted = @dividends.filter(dividend => dividend.ex_date <= @date)
+  shares = work_back(counted, @fund, steps)
+  List.filled_by(counted.size, index => Payout {
+    dividend: counted[index],
+    is_due: counted[index].is_due(@date),
+    worked_back: shares[index],
+  })
 }
 
 pub data Outcome {
@@ -108,7 +113,7 @@ pub fn reconcile(records: Records) -> Outcome {
   difference = records.fund.minus(records.custodian)
   steps = timeline(records.events, records.trades, records.date)
   items = records.items.filter(item => item.date <= records.date)
-  payouts = records.payouts()
+  payouts = records.payouts(steps)
   cash_to_explain = difference.minus_all(cash_effects(payouts, items)).cash
   accounts = settle_accounts(families(records.fund, records.custodian, steps), cash_to_explain)
   remainder = difference.minus_all(effects(accounts.list) + cash_effects(payouts, items))
