@@ -2,7 +2,9 @@
 // one cash balance, so the cash has to be judged for all families together.
 import ./cash { Cash }
 import ./cash_fit { Option, fit_cash, gap_with_first_options }
-import ./explanation { Explanation, explain, explain_retired_holdings }
+import ./dividend { Payout, total_effect }
+import ./ex_date { payouts_as_booked }
+import ./explanation { Explanation, explain, explain_retired_holdings, fund_marks_in }
 import ./family { Family }
 import ./story { Search, Story, search }
 import ./trade { Trade }
@@ -22,6 +24,7 @@ pub data Account {
   story: Story?,  // what the explanations were drawn from, unless no story fits the shares
   explanations: List<Explanation>,
   unmatched: List<Unmatched>,  // the trades that explain nothing
+  payouts: List<Payout>,       // the family's, with the shares that follow from the explanations
   is_ambiguous: Bool,          // another account fits just as well
   is_cut_short: Bool,          // the search stopped before it found a story
 }
@@ -44,13 +47,20 @@ type Case {
   family: Family,
   search: Search,
   missed_events: List<Explanation>,  // what stands even if the trades don't
+  payouts: List<Payout>,             // what follows from those events
   readings: List<Reading> = [],
   options: List<Option> = [],  // each reading's cash and cost
 }
 
-pub fn settle_accounts(families: [Family], cash_difference: Cash) -> Accounts {
+// `other_payouts` are those whose shares don't depend on any family's reading.
+pub fn settle_accounts(
+  families: [Family],
+  cash_difference: Cash,
+  other_payouts: [Payout] = [],
+) -> Accounts {
   cases = families.map(Case.new)
-  options = cases.map(case => case.options)
+  var options = cases.map(case => case.options)
+  options.push([Option { cash: total_effect(other_payouts), cost: 0 }])
   fit = fit_cash(options, cash_difference) else {
     list = cases.map(case => case.account(:trades_moved_no_cash))
     return Accounts { list, cash_gap: gap_with_first_options(options, cash_difference) }
@@ -79,7 +89,13 @@ fn Case.new(family: Family) -> Case {
     explain_retired_holdings(family)
   }
 
-  var case = Case { family, search: found, missed_events }
+  payouts = if simplest is some(story) {
+    story.payouts
+  } else {
+    payouts_as_booked(family, fund_marks_in(family, missed_events))
+  }
+
+  var case = Case { family, search: found, missed_events, payouts }
   for story in found.stories { case.offer(:accepted(story), story.cash, story.surprises) }
 
   // The other two readings explain no trade, but they keep one family's break from casting doubt on
@@ -96,7 +112,9 @@ fn Case.new(family: Family) -> Case {
 }
 
 // A reading with the same cash as a likelier one could never be chosen.
-fn Case.offer(edit self, take reading: Reading, take cash: Cash, cost: Int) {
+fn Case.offer(edit self, take reading: Reading, cash_before_dividends: Cash, cost: Int) {
+  payouts: [Payout] = if reading is :accepted(story) { story.payouts } else { @payouts }
+  cash = cash_before_dividends.plus(total_effect(payouts))
   is_break = reading is not :accepted(_)
   if is_break and @options.any(option => option.cash == cash) { return }
   @readings.push(reading)
@@ -109,6 +127,7 @@ fn Case.account(self, reading: Reading) -> Account {
     story: @search.stories.first(),
     explanations: @missed_events,
     unmatched: @refused_trades(has_moved_cash: reading is :trades_moved_only_cash),
+    payouts: @payouts,
     is_ambiguous: @search.is_tied(),
     is_cut_short: @search.is_cut_short and @search.stories.is_empty(),
   }
@@ -119,6 +138,7 @@ fn Case.account(self, reading: Reading) -> Account {
     explanations: explain(@family, story),
     unmatched: story.settled_trades(@family)
       .map(trade => Unmatched { trade, reason: :already_settled }),
+    payouts: story.payouts,
     is_ambiguous: story.has_rival,
     is_cut_short: false,
   }

@@ -22,6 +22,7 @@ pub Dividend is Shown {
 
 // A dividend whose ex-date has come, as it stands on the statement date.
 pub data Payout {
+  index: Size,  // its place among the payouts, which are in the file's order
   dividend: Dividend,
   is_due: Bool,
   worked_back: Fraction?,  // what the fund's books held on the ex-date, unless that's hidden
@@ -30,11 +31,16 @@ pub data Payout {
 // Returns none if they can't be worked out.
 pub fn Payout.shares(self) -> Fraction? { @dividend.shares else @worked_back }
 
+// Whether the shares depend on which events the fund is blamed for missing.
+pub fn Payout.is_worked_back(self) -> Bool { @dividend.shares is none and @worked_back is not none }
+
 // What the dividend adds to the fund's cash minus the custodian's.
 pub fn Payout.effect(self) -> Cash {
   shares = @shares() else return Cash.zero()
   if @is_due { Cash.zero() } else { Cash.value_of(shares, @dividend.per_share) }
 }
+
+pub fn total_effect(payouts: [Payout]) -> Cash { Cash.total(payouts.map(Payout.effect)) }
 
 pub fn Payout.is_unmatched(self) -> Bool { @shares() is none and not @is_due }
 

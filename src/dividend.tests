@@ -1,7 +1,7 @@
 fn amounts(rows: Str) -> Text {
   dividends = read_list("{columns.join(",")}\n{rows}") catch e { return e.message }
   dividends
-    .map(dividend => "{Payout { dividend, is_due: false, worked_back: none }.effect()}")
+    .map(dividend => "{Payout { index: 0, dividend, is_due: false, worked_back: none }.effect()}")
     .join(", ")
 }
 

@@ -38,6 +38,30 @@ pub fn explain(family: Family, story: Story) -> List<Explanation> {
   explanations
 }
 
+// The fund's marks, for just the events that `explain` blames it for. A story may also have it miss
+// an event to no effect, and a dividend mustn't rest on what the report doesn't say.
+pub fn blamed_fund_marks(family: Family, story: Story) -> List<Mark> {
+  var marks = List.filled(family.steps.size, Mark.recorded)
+  if story.marks.fund == marks { return marks }
+
+  var fund = Books.new(family.steps[story.start..], story.marks.fund[story.start..], story.opening)
+  for index in 0..fund.steps.size {
+    mark = fund.marks[index]
+    if not fund.record(index).is_empty() { marks[story.start + index] = mark }
+  }
+
+  marks
+}
+
+// The same, for a family that no story fits.
+pub fn fund_marks_in(family: Family, explanations: [Explanation]) -> List<Mark> {
+  causes = Set.of(explanations.map(explanation => explanation.cause))
+  family.steps.map(step => match step {
+    :event(event) if causes.has(:missed(:fund, event)) => Mark.missed
+    else => Mark.recorded
+  })
+}
+
 // For a family that no story fits. A statement that still lists a retired identifier shows by
 // itself that the event was missed, so that holding can be carried through the events from then on.
 pub fn explain_retired_holdings(family: Family) -> List<Explanation> {

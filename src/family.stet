@@ -1,6 +1,7 @@
 // Groups the securities that events link, since each group can be reconciled by itself.
 import graph
 import time { Date }
+import ./dividend { Payout }
 import ./event { Event }
 import ./position { Position }
 import ./trade { Trade }
@@ -92,7 +93,14 @@ pub fn timeline(events: [Event], trades: [Trade], statement_date: Date) -> List<
 
 // One security, or several that became one another. The two statements' cash isn't divided among
 // families, so `fund` and `custodian` have only shares.
-pub data Family { securities: List<Text>, fund: Position, custodian: Position, steps: List<Step> }
+pub data Family {
+  securities: List<Text>,
+  fund: Position,
+  custodian: Position,
+  steps: List<Step>,
+  // those whose shares are worked back, as if the fund had missed nothing
+  payouts: List<Payout> = [],
+}
 
 pub fn Family.trades(self) -> List<Trade> {
   @steps.filter_map(step => if step is :trade(trade) { trade } else { none })
@@ -134,7 +142,12 @@ fn Family.is_held_or_traded(self) -> Bool {
 
 // Returns the families in order of name. One that nobody holds or trades is left out, since its
 // events could only explain cash by way of a holding that there's no sign of.
-pub fn families(fund: Position, custodian: Position, steps: [Step]) -> List<Family> {
+pub fn families(
+  fund: Position,
+  custodian: Position,
+  steps: [Step],
+  payouts: [Payout] = [],
+) -> List<Family> {
   var names = Set.of(fund.shares.keys() + custodian.shares.keys()), links = List<(Text, Text)>()
   for step in steps {
     names.add(step.security())
@@ -160,6 +173,12 @@ pub fn families(fund: Position, custodian: Position, steps: [Step]) -> List<Fami
   for step in steps {
     index = family_of.get(step.security()) else panic("every step's security has a family")
     all[index].steps.push(step)
+  }
+
+  for payout in payouts {
+    if payout.is_worked_back() and family_of.get(payout.dividend.security) is some(index) {
+      all[index].payouts.push(payout)
+    }
   }
 
   all.retain(family => family.is_held_or_traded())

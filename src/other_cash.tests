@@ -290,3 +290,105 @@ test "a holding that has been bought for cash isn't taken for none" with scenari
     "UNMATCHED: the dividend on BBB (ex 2027-01-08, due 2027-01-29): its shares can't be worked out",
   ]
 }
+
+test "shares aren't worked back through a split that the fund missed" with scenarios {
+  files = Files {
+    fund: "AAX,200,\nBBB,110,\nCCC,200,\nDDD,50,\n,,5278.00",
+    custodian: "AAX,200,\nBBB,330,\nCCC,200,\nDDD,100,\n,,5000.00",
+    events: """
+      2027-01-11,split,AAA,,2,1,keep,,
+      2027-01-12,rename,AAA,AAX,,,,,
+      2027-01-11,split,BBB,,3,1,keep,,
+      2027-01-08,split,CCC,,2,1,keep,,
+      2027-01-06,split,DDD,,2,1,keep,,
+      """,
+    dividends: """
+      AAA,2027-01-08,2027-01-29,0.50,
+      BBB,2027-01-08,2027-01-29,0.30,
+      CCC,2027-01-08,2027-01-29,0.70,
+      DDD,2027-01-08,2027-01-29,1.10,
+      """,
+  }
+
+  stdout = """
+    Holdings against the custodian on 2027-01-15
+    A difference is the fund's figure minus the custodian's.
+
+    Shares
+      BBB: fund 110, custodian 330, difference -220
+        -220 BBB: the fund missed the 3-for-1 split of BBB on 2027-01-11
+      DDD: fund 50, custodian 100, difference -50
+        -50 DDD: the fund missed the 2-for-1 split of DDD on 2027-01-06
+
+    Cash
+      fund 5278.00, custodian 5000.00, difference +278.00
+        +50.00: the dividend on 100 AAA (ex 2027-01-08, due 2027-01-29) hasn't been paid
+        +33.00: the dividend on 110 BBB (ex 2027-01-08, due 2027-01-29) hasn't been paid
+        +140.00: the dividend on 200 CCC (ex 2027-01-08, due 2027-01-29) hasn't been paid
+        +55.00: the dividend on 50 DDD (ex 2027-01-08, due 2027-01-29) hasn't been paid
+
+    Flags
+      MISSED: the fund missed the 3-for-1 split of BBB on 2027-01-11
+      MISSED: the fund missed the 2-for-1 split of DDD on 2027-01-06
+
+    Unresolved remainder
+      none
+
+    """
+  expect files.run() == CommandResult { exit_code: 1, stdout }
+}
+
+const on_aaa = "AAA,2027-01-08,2027-01-29,1,"
+
+fn unpaid(shares: Int) -> Text {
+  "+{shares}.00: the dividend on {shares} AAA (ex 2027-01-08, due 2027-01-29) hasn't been paid"
+}
+
+test "a fund that missed a renaming has the shares under the old name" with scenarios {
+  // It missed the later split too, or booked it and the trade, or the rest don't fit.
+  (fund, custodian, trades) = each(
+    ("AAA,100,\n,,100", "BBB,200,\n,,0", ""),
+    ("AAA,230,\n,,100", "BBB,200,\n,,60", "T1,buy,BBB,30,60,2027-01-14,2027-01-18"),
+    ("AAA,100,\nBBB,30,\n,,100", "BBB,200,\n,,60", "T1,buy,BBB,30,60,2027-01-14,2027-01-18"),
+    ("AAA,100,\n,,100", "BBB,7,\n,,0", ""),
+  )
+  events = "2027-01-{each("06", "11")},rename,AAA,BBB,,,,,\n2027-01-12,split,BBB,,2,1,keep,,"
+  dividends = "{on_aaa}\nBBB,2027-01-13,2027-01-29,1,"
+  lines = Files { fund, custodian, trades, events, dividends }.findings()
+  expect lines.filter(line => line.contains("dividend")) == [unpaid(100)]
+  expect not lines.any(line => line.contains("unresolved"))
+}
+
+test "the dividend shows which of two splits the fund missed" with scenarios {
+  (shares, day) = each((50, "05"), (100, "11"))
+  files = Files {
+    fund: "AAA,100,\n,,{shares}",
+    custodian: "AAA,200,\n,,0",
+    events: "2027-01-05,split,AAA,,2,1,keep,,\n2027-01-11,split,AAA,,2,1,keep,,",
+    dividends: on_aaa,
+  }
+
+  expect files.findings()
+    == [unpaid(shares), "MISSED: the fund missed the 2-for-1 split of AAA on 2027-01-{day}"]
+}
+
+test "a merger, or another holding in the fund's books, hides the shares whoever booked it"
+    with scenarios {
+  (fund, custodian, events) = each(
+    ("AAA,100,", "BBB,100,", "2027-01-11,merger,AAA,BBB,1,1,keep,,"),
+    ("AAA,100,\nBBB,5,", "AAA,105,", "2027-01-11,rename,BBB,AAA,,,,,"),
+    (
+      "AAA,105,",
+      "AAA,5,\nBBB,100,",
+      "2027-01-11,rename,AAA,BBB,,,,,\n2027-01-12,rename,CCC,AAA,,,,,",
+    ),
+    (
+      "BBB,105,",
+      "BBB,100,\nCCC,5,",
+      "2027-01-06,rename,BBB,CCC,,,,,\n2027-01-12,rename,AAA,BBB,,,,,",
+    ),
+  )
+  files = Files { fund: "{fund}\n,,0", custodian: "{custodian}\n,,0", events, dividends: on_aaa }
+  expect files.findings().last()
+    == "UNMATCHED: the dividend on AAA (ex 2027-01-08, due 2027-01-29): its shares can't be worked out"
+}

@@ -1,6 +1,6 @@
 // Reconciles the two statements.
 import time { Date }
-import ./account { Account, settle_accounts }
+import ./account { Account, Accounts, settle_accounts }
 import ./cash { Cash }
 import ./dividend { Dividend, Payout }
 import ./event { Event }
@@ -24,10 +24,12 @@ pub data Records {
 // The trades that count, since they were made by the statement date.
 fn Records.trades_made(self) -> List<Trade> { @trades.filter(trade => trade.trade_date <= @date) }
 
+// The dividends that count, with their shares as if the fund had missed nothing.
 fn Records.payouts(self, steps: [Step]) -> List<Payout> {
   counted = @dividends.filter(dividend => dividend.ex_date <= @date)
   shares = work_back(counted, @fund, steps)
   List.filled_by(counted.size, index => Payout {
+    index,
     dividend: counted[index],
     is_due: counted[index].is_due(@date),
     worked_back: shares[index],
@@ -87,6 +89,15 @@ fn cash_effects(payouts: [Payout], items: [Item]) -> List<Position> {
   (payouts.map(Payout.effect) + items.map(Item.effect)).map(cash => Position.of_cash(cash))
 }
 
+fn as_settled(expected: [Payout], accounts: Accounts) -> List<Payout> {
+  var payouts = copy expected
+  for account in accounts.list {
+    for payout in account.payouts { payouts[payout.index].worked_back = payout.worked_back }
+  }
+
+  payouts
+}
+
 pub fn reconcile(records: Records) -> Outcome {
   // A trade that's past its settlement date is always flagged, and no other is called overdue.
   claim every trade in records.trades {
@@ -113,9 +124,14 @@ pub fn reconcile(records: Records) -> Outcome {
   difference = records.fund.minus(records.custodian)
   steps = timeline(records.events, records.trades, records.date)
   items = records.items.filter(item => item.date <= records.date)
-  payouts = records.payouts(steps)
-  cash_to_explain = difference.minus_all(cash_effects(payouts, items)).cash
-  accounts = settle_accounts(families(records.fund, records.custodian, steps), cash_to_explain)
+  expected = records.payouts(steps)
+  accounts = settle_accounts(
+    families(records.fund, records.custodian, steps, expected),
+    difference.cash.minus(Cash.total(items.map(Item.effect))),
+    expected.filter(payout => not payout.is_worked_back()),
+  )
+
+  payouts = as_settled(expected, accounts)
   remainder = difference.minus_all(effects(accounts.list) + cash_effects(payouts, items))
   if not trades_fit(accounts.list, remainder) { panic("a trade that doesn't fit was accepted") }
   if not trades_are_answered(records.trades_made(), accounts.list, remainder) {

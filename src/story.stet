@@ -5,7 +5,11 @@
 // from which each side's history gives exactly the shares on its statement.
 import time { Date }
 import ./cash { Cash }
+import ./dividend { Payout }
+import ./ex_date { payouts_as_booked }
+import ./explanation { blamed_fund_marks }
 import ./family { Family }
+import ./fraction { Fraction }
 import ./history { History, Mark }
 import ./position { Position }
 import ./subsets { Subsets }
@@ -20,9 +24,17 @@ pub data Story {
   marks: Marks,
   start: Size,        // the steps before this one are the same on both sides
   opening: Position,  // what both sides held before that step
-  cash: Cash,         // the difference in cash that the story leads to
+  cash: Cash,         // the difference in cash that the story leads to, apart from dividends
   surprises: Int,
-  has_rival: Bool = false,  // a different story is as simple, and has the same cash
+  payouts: List<Payout> = [],  // the family's, with the shares that the story gives them
+  has_rival: Bool = false,     // a different story is as simple, and has the same amounts
+}
+
+// All that the cash balance can tell two stories apart by.
+type Amounts { cash: Cash, dividend_shares: List<Fraction?> }
+
+fn Story.amounts(self) -> Amounts {
+  Amounts { cash: @cash, dividend_shares: @payouts.map(Payout.shares) }
 }
 
 // The listed trades that the custodian has recorded after all.
@@ -42,7 +54,7 @@ fn Story.has_guessed_opening(self, family: Family) -> Bool {
 }
 
 pub data Search {
-  stories: List<Story>,  // the simplest for each amount of cash, simplest first
+  stories: List<Story>,  // the simplest for each set of amounts, simplest first
   is_cut_short: Bool,
 }
 
@@ -69,9 +81,9 @@ const cheap_effort = 20_000
 
 pub fn search(family: Family, max_effort: Int = default_effort) -> Search {
   (expected, surprises) = (expected_marks(family), possible_surprises(family))
-  var stories = Map<Cash, Story>(), fewest: Int? = none, effort = 0, is_cut_short = false
+  var stories = Map<Amounts, Story>(), fewest: Int? = none, effort = 0, is_cut_short = false
   var called_for = Set<Size>()  // the surprises in the simplest stories for the shares
-  var credible_cash = Set<Cash>()
+  var credible = Set<Amounts>()
   for subset in Subsets.new(surprises.size) {
     is_far_fetched = fewest is some(count) and subset.size > count + extra_surprises
     if is_far_fetched and effort >= cheap_effort { break }
@@ -95,11 +107,11 @@ pub fn search(family: Family, max_effort: Int = default_effort) -> Search {
       subset.any(index => surprises[index].mark != :recorded and not called_for.has(index))
     for story in found {
       keep(edit stories, story)
-      if not (rests_on_cash and story.has_guessed_opening(family)) { credible_cash.add(story.cash) }
+      if not (rests_on_cash and story.has_guessed_opening(family)) { credible.add(story.amounts()) }
     }
   }
 
-  stories.retain((cash, _) => credible_cash.has(cash))
+  stories.retain((amounts, _) => credible.has(amounts))
   Search { stories: stories.values(), is_cut_short }
 }
 
@@ -225,7 +237,19 @@ fn fitting_stories(family: Family, marks: Marks, surprises: Int, edit effort: In
     if at_fund.shares != family.fund.shares { return none }
     at_custodian = custodian.replay(opening)
     if at_custodian.shares != family.custodian.shares { return none }
-    Story { marks, start, opening, cash: at_fund.cash.minus(at_custodian.cash), surprises }
+    var story = Story {
+      marks,
+      start,
+      opening,
+      cash: at_fund.cash.minus(at_custodian.cash),
+      surprises,
+    }
+
+    if not family.payouts.is_empty() {
+      story.payouts = payouts_as_booked(family, blamed_fund_marks(family, story))
+    }
+
+    story
   })
 }
 
@@ -243,8 +267,8 @@ fn left_behind(family: Family, statement: Position, marks: [Mark]) -> Position {
   statement.only(securities)
 }
 
-fn keep(edit stories: Map<Cash, Story>, story: Story) {
-  edit earlier = stories.get_or_insert(story.cash, story)
+fn keep(edit stories: Map<Amounts, Story>, story: Story) {
+  edit earlier = stories.get_or_insert(story.amounts(), story)
   if earlier.rivals(story) { earlier.has_rival = true }
 }
 
