@@ -1,12 +1,12 @@
 // Decides which explanations stand. A family's shares suggest its stories, but the statements have
 // one cash balance, so the cash has to be judged for all families together.
 import ./cash { Cash }
-import ./cash_fit { Option, fit_cash, gap_with_first_options }
+import ./cash_fit { Miss, Option, fit_cash, gap_with_first_options }
 import ./dividend { Payout, total_effect }
 import ./ex_date { payouts_as_booked }
 import ./explanation { Explanation, explain, explain_retired_holdings, fund_marks_in }
 import ./family { Family }
-import ./story { Search, Story, search }
+import ./story { Search, Side, Story, search }
 import ./trade { Trade }
 
 pub table Reason    | message: Str {
@@ -38,6 +38,8 @@ pub fn Account.is_flagged(self) -> Bool {
 pub data Accounts {
   list: List<Account>,
   cash_gap: Cash?,  // if the cash doesn't fit, what the likeliest account would leave over
+  miss: Miss? = none,  // the dividend that's blamed
+  has_rival_miss: Bool = false,  // as in Fit
 }
 
 // One way to read a family. Its trades stand or fall together.
@@ -60,7 +62,9 @@ pub fn settle_accounts(
 ) -> Accounts {
   cases = families.map(Case.new)
   var options = cases.map(case => case.options)
-  options.push([Option { cash: total_effect(other_payouts), cost: 0 }])
+  options.push([
+    Option { cash: total_effect(other_payouts), cost: 0, misses: possible_misses(other_payouts) },
+  ])
   fit = fit_cash(options, cash_difference) else {
     list = cases.map(case => case.account(:trades_moved_no_cash))
     return Accounts { list, cash_gap: gap_with_first_options(options, cash_difference) }
@@ -73,7 +77,16 @@ pub fn settle_accounts(
     list.push(account)
   }
 
-  Accounts { list, cash_gap: none }
+  Accounts { list, cash_gap: none, miss: fit.miss, has_rival_miss: fit.has_rival_miss }
+}
+
+// A miss has to show in the cash. So the custodian can't miss a dividend that isn't due, and nobody
+// can miss one that comes to nothing, or whose shares are hidden.
+fn possible_misses(payouts: [Payout]) -> List<Miss> {
+  payouts.flat_map(payout => Side.all.filter_map(side => {
+    extra_cash = Payout { ..payout, missed_by: side }.effect().minus(payout.effect())
+    if extra_cash.is_zero() { none } else { Miss { payout: payout.index, side, extra_cash } }
+  }))
 }
 
 // Refusing trades whose shares fit leaves them unexplained, so it costs more than any number of
@@ -117,8 +130,9 @@ fn Case.offer(edit self, take reading: Reading, cash_before_dividends: Cash, cos
   cash = cash_before_dividends.plus(total_effect(payouts))
   is_break = reading is not :accepted(_)
   if is_break and @options.any(option => option.cash == cash) { return }
+  misses = possible_misses(payouts)
   @readings.push(reading)
-  @options.push(Option { cash, cost, is_break })
+  @options.push(Option { cash, cost, is_break, misses })
 }
 
 fn Case.account(self, reading: Reading) -> Account {

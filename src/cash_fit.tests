@@ -63,3 +63,57 @@ test "agrees with trying everything" (drawn: [[Drawn; 3]; 3]) {
     expect found.ambiguous.is_empty() == (costs.count((_, cost) => cost == lowest) == 1)
   }
 }
+
+fn miss(payout: Size, amount: Int) -> Miss {
+  Miss { payout, side: :fund, extra_cash: cents(amount) }
+}
+
+test "any number of dividends leaves the combinations for the families" {
+  misses = List.filled_by(max_combinations, index => miss(index, 1_000 * (index + 1)))
+  families = [options([0, 1]), options([0, 2]), [Option { cash: cents(0), cost: 0, misses }]]
+  expect fit_cash(families, cents(3))?.choices == [1, 1, 0]
+  expect fit_cash(families, cents(1_000 * max_combinations + 3))?.miss == misses.last()
+}
+
+// Each family has two dividends. Their amounts depend on its option, and the file interleaves them.
+test "with dividends, agrees with trying everything" (drawn: [[(Drawn, [Amount; 2]); 2]; 3]) {
+  difference = each(-4..=4)
+  families = List.filled_by(3, family => {
+    drawn[family]
+      .map(((one, amounts)) => Option {
+        cash: cents(one.amount),
+        cost: one.cost,
+        is_break: one.is_break,
+        misses: [miss(family, amounts[0]), miss(5 - family, amounts[1])].filter(
+          each => not each.extra_cash.is_zero()
+        ),
+      })
+      .sorted_by(option => option.cost)
+  })
+
+  var fits = List<(Int, List<Size>, Miss?)>()
+  for number in 0..8 {
+    choices: List<Size> = [number / 4, number / 2 % 2, number % 2]
+    taken = List.filled_by(3, family => families[family][choices[family]])
+    if [0, 1, 2].count(family => choices[family] > 0 and taken[family].is_break) > 1 { continue }
+    left = cents(difference).minus(Cash.total(taken.map(option => option.cash)))
+    cost = taken.sum(option => option.cost)
+    if left.is_zero() { fits.push((cost, choices, none)) }
+    for each in taken.flat_map(option => option.misses) {
+      if each.extra_cash == left { fits.push((cost + 1, choices, each)) }
+    }
+  }
+
+  lowest = fits.map(each => each.0).min()
+  fits.retain(each => each.0 == lowest)
+  found = fit_cash(families, cents(difference))
+  expect (found is none) == fits.is_empty()
+  if found is some(fit) {
+    expect fits.any(each => each.1 == fit.choices and each.2 == fit.miss)
+    expect fits.all(each => (each.2?.payout else -1) >= (fit.miss?.payout else -1))
+    expect fit.has_rival_miss == fits.any(each => each.2 != fit.miss)
+    expect fit.ambiguous.keys().sorted() == List<Size>
+      .filled_by(3, family => family)
+      .filter(family => fits.any(each => each.1[family] != fit.choices[family]))
+  }
+}

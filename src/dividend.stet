@@ -3,6 +3,7 @@ import time { Date }
 import ./cash { Cash }
 import ./fraction { Fraction }
 import ./row { Row, read_rows }
+import ./story { Side }
 
 pub data Dividend {
   security: Text,
@@ -26,6 +27,8 @@ pub data Payout {
   dividend: Dividend,
   is_due: Bool,
   worked_back: Fraction?,  // what the fund's books held on the ex-date, unless that's hidden
+  missed_by: Side? = none,
+  is_ambiguous: Bool = false,  // it's blamed, but another account fits just as well
 }
 
 // Returns none if they can't be worked out.
@@ -37,12 +40,19 @@ pub fn Payout.is_worked_back(self) -> Bool { @dividend.shares is none and @worke
 // What the dividend adds to the fund's cash minus the custodian's.
 pub fn Payout.effect(self) -> Cash {
   shares = @shares() else return Cash.zero()
-  if @is_due { Cash.zero() } else { Cash.value_of(shares, @dividend.per_share) }
+  amount = Cash.value_of(shares, @dividend.per_share)
+  at_fund = if @missed_by is some(:fund) { Cash.zero() } else { amount }
+  at_custodian = if @is_due and @missed_by is not some(:custodian) { amount } else { Cash.zero() }
+  at_fund.minus(at_custodian)
 }
 
 pub fn total_effect(payouts: [Payout]) -> Cash { Cash.total(payouts.map(Payout.effect)) }
 
 pub fn Payout.is_unmatched(self) -> Bool { @shares() is none and not @is_due }
+
+pub fn Payout.is_flagged(self) -> Bool {
+  @is_unmatched() or @missed_by is not none or @is_ambiguous
+}
 
 pub Payout is Shown {
   fn text(self) -> Text {

@@ -392,3 +392,121 @@ test "a merger, or another holding in the fund's books, hides the shares whoever
   expect files.findings().last()
     == "UNMATCHED: the dividend on AAA (ex 2027-01-08, due 2027-01-29): its shares can't be worked out"
 }
+
+test "the fund missed a dividend that's due" with scenarios {
+  files = Files {
+    fund: "AAA,150,\nBBB,300,\n,,4000.00",
+    custodian: "AAA,100,\nBBB,300,\n,,5050.00",
+    trades: "T1,buy,AAA,50,1000.00,2027-01-14,2027-01-18",
+    dividends: """
+      BBB,2027-01-04,2027-01-12,0.21,
+      AAA,2027-01-04,2027-01-14,0.50,
+      """,
+  }
+
+  stdout = """
+    Holdings against the custodian on 2027-01-15
+    A difference is the fund's figure minus the custodian's.
+
+    Shares
+      AAA: fund 150, custodian 100, difference +50
+        +50 AAA, -1000.00 cash: trade T1 (buy 50 AAA for 1000.00 on 2027-01-14, due 2027-01-18) hasn't settled
+
+    Cash
+      fund 4000.00, custodian 5050.00, difference -1050.00
+        -1000.00: trade T1 hasn't settled
+        -50.00: the fund missed the dividend on 100 AAA (ex 2027-01-04, due 2027-01-14)
+
+    Flags
+      MISSED: the fund missed the dividend on 100 AAA (ex 2027-01-04, due 2027-01-14)
+
+    Unresolved remainder
+      none
+
+    """
+  expect files.run() == CommandResult { exit_code: 1, stdout }
+}
+
+test "the custodian missed a dividend that's due" with scenarios {
+  files = Files {
+    fund: "AAA,60,\nBBB,300,\n,,6005.00",
+    custodian: "AAA,100,\nBBB,300,\n,,4975.00",
+    trades: "T1,sell,AAA,40,900.00,2027-01-11,2027-01-13",
+    dividends: "BBB,2026-12-21,2027-01-11,0.21,500",
+    items: "F1,2027-01-12,custodian,-25.00,custody fee",
+  }
+
+  stdout = """
+    Holdings against the custodian on 2027-01-15
+    A difference is the fund's figure minus the custodian's.
+
+    Shares
+      AAA: fund 60, custodian 100, difference -40
+        -40 AAA, +900.00 cash: trade T1 (sell 40 AAA for 900.00 on 2027-01-11, due 2027-01-13) hasn't settled
+
+    Cash
+      fund 6005.00, custodian 4975.00, difference +1030.00
+        +900.00: trade T1 hasn't settled
+        +105.00: the custodian missed the dividend on 500 BBB (ex 2026-12-21, due 2027-01-11)
+        +25.00: only the custodian has booked item F1 (custody fee, on 2027-01-12)
+
+    Flags
+      OVERDUE: trade T1 (sell 40 AAA for 900.00 on 2027-01-11, due 2027-01-13) is 2 days past its settlement date
+      MISSED: the custodian missed the dividend on 500 BBB (ex 2026-12-21, due 2027-01-11)
+      UNBOOKED: only the custodian has booked item F1 (custody fee, on 2027-01-12)
+
+    Unresolved remainder
+      none
+
+    """
+  expect files.run() == CommandResult { exit_code: 1, stdout }
+}
+
+test "a missed dividend that isn't due has a flag, and no line under Cash" with scenarios {
+  // No story may have the fund miss the renaming unseen, and so hold none of AAA.
+  files = Files {
+    fund: "BBB,100,\n,,0",
+    custodian: "BBB,100,\n,,0",
+    events: "2027-01-11,rename,AAA,BBB,,,,,",
+    dividends: on_aaa,
+  }
+
+  expect files.findings()
+    == ["MISSED: the fund missed the dividend on 100 AAA (ex 2027-01-08, due 2027-01-29)"]
+
+  // The custodian can't have missed it, so it doesn't count twice.
+  expect Files { ..files, fund: "BBB,100,\n,,200" }.findings()
+    == [unpaid(100), "+100.00: unresolved"]
+}
+
+test "among equal dividends the first in the file is blamed, and never two" with scenarios {
+  statement = "AAA,50,\nBBB,100,\n"
+  files = Files {
+    fund: "{statement},,0",
+    custodian: "{statement},,50",
+    dividends: "BBB,2027-01-05,2027-01-14,0.50,{each("", "100")}\nAAA,2027-01-04,2027-01-12,1,",
+  }
+
+  first = "the dividend on 100 BBB (ex 2027-01-05, due 2027-01-14)"
+  expect files.findings() == [
+    "-50.00: the fund missed {first}",
+    "AMBIGUOUS: another account of {first} fits just as well",
+    "MISSED: the fund missed {first}",
+  ]
+
+  expect Files { ..files, custodian: "{statement},,100" }.findings() == ["-100.00: unresolved"]
+}
+
+test "a missed dividend is as likely as one missed event" with scenarios {
+  // The custodian missed the split, or the fund missed the reverse split and held half as much.
+  files = Files {
+    fund: "AAA,200,\n,,200",
+    custodian: "AAA,100,\n,,0",
+    events: "2027-01-05,split,AAA,,2,1,keep,,\n2027-01-11,split,AAA,,1,2,keep,,",
+    dividends: "{on_aaa}\nBBB,2027-01-04,2027-01-12,1,200",
+  }
+
+  // The first would need the fund to have missed BBB's dividend as well.
+  expect files.findings()
+    == [unpaid(200), "MISSED: the fund missed the 1-for-2 split of AAA on 2027-01-11"]
+}

@@ -9,7 +9,7 @@ import ./family { Step, families, timeline }
 import ./item { Item }
 import ./position { Position }
 import ./trade { Trade }
-import ./trade_check { trades_are_answered, trades_fit }
+import ./trade_check { blame_fits, trades_are_answered, trades_fit }
 
 pub data Records {
   date: Date,
@@ -65,13 +65,17 @@ pub fn Outcome.needs_attention(self) -> Bool {
     if payout.shares() is none and not payout.is_due { result }
   }
 
+  claim every payout in @payouts {
+    if payout.missed_by is not none or payout.is_ambiguous { result }
+  }
+
   claim every account in @accounts {
     if account.is_ambiguous or account.unmatched.size > 0 { result }
   }
 
   not @remainder.is_empty()
     or not @overdue.is_empty()
-    or @payouts.any(Payout.is_unmatched)
+    or @payouts.any(Payout.is_flagged)
     or not @items.is_empty()
     or @accounts.any(Account.is_flagged)
 }
@@ -93,6 +97,11 @@ fn as_settled(expected: [Payout], accounts: Accounts) -> List<Payout> {
   var payouts = copy expected
   for account in accounts.list {
     for payout in account.payouts { payouts[payout.index].worked_back = payout.worked_back }
+  }
+
+  if accounts.miss is some(miss) {
+    payouts[miss.payout].missed_by = miss.side
+    payouts[miss.payout].is_ambiguous = accounts.has_rival_miss
   }
 
   payouts
@@ -119,6 +128,7 @@ pub fn reconcile(records: Records) -> Outcome {
 
   // The search isn't proved. These hold because its answer is checked below.
   claim trades_fit(result.accounts, result.remainder)
+  claim blame_fits(result.payouts, result.accounts, result.remainder)
   claim trades_are_answered(records.trades_made(), result.accounts, result.remainder)
 
   difference = records.fund.minus(records.custodian)
@@ -134,6 +144,7 @@ pub fn reconcile(records: Records) -> Outcome {
   payouts = as_settled(expected, accounts)
   remainder = difference.minus_all(effects(accounts.list) + cash_effects(payouts, items))
   if not trades_fit(accounts.list, remainder) { panic("a trade that doesn't fit was accepted") }
+  if not blame_fits(payouts, accounts.list, remainder) { panic("a dividend was wrongly blamed") }
   if not trades_are_answered(records.trades_made(), accounts.list, remainder) {
     panic("a trade was lost, repeated or refused for no reason")
   }

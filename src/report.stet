@@ -1,6 +1,7 @@
 // Writes the outcome for a person to read.
 import time
 import ./account { Account }
+import ./dividend { Payout }
 import ./explanation { Explanation }
 import ./item { Item }
 import ./position { Position, signed }
@@ -85,7 +86,7 @@ fn cash_lines(records: Records, outcome: Outcome) -> List<Text> {
 
   for payout in outcome.payouts {
     effect = payout.effect()
-    if not effect.is_zero() { lines.push("  {signed(effect)}: {payout} hasn't been paid") }
+    if not effect.is_zero() { lines.push("  {signed(effect)}: {payout_cause(payout)}") }
   }
 
   for item in outcome.items { lines.push("  {signed(item.effect())}: {item_cause(item)}") }
@@ -105,6 +106,11 @@ fn short_cause(explanation: Explanation) -> Text {
     :unsettled(trade) => "trade {trade.id} hasn't settled"
     :missed(_, _) => "{explanation.cause}"
   }
+}
+
+fn payout_cause(payout: Payout) -> Text {
+  side = payout.missed_by else return "{payout} hasn't been paid"
+  "the {side.name} missed {payout}"
 }
 
 fn item_cause(item: Item) -> Text { "only the {item.booked_by.name} has booked {item}" }
@@ -143,6 +149,12 @@ fn flag_lines(records: Records, outcome: Outcome) -> List<Text> {
     if payout.is_unmatched() {
       lines.push("UNMATCHED: {payout}: its shares can't be worked out")
     }
+
+    if payout.is_ambiguous {
+      lines.push("AMBIGUOUS: another account of {payout} fits just as well")
+    }
+
+    if payout.missed_by is not none { lines.push("MISSED: {payout_cause(payout)}") }
   }
 
   for item in outcome.items { lines.push("UNBOOKED: {item_cause(item)}") }

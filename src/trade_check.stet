@@ -1,7 +1,8 @@
-// The last check of what's said about the pending trades. The search isn't proved, so this works
-// from the trades themselves, and shares none of its reasoning.
+// The last check of what's said about the pending trades and a missed dividend. The search isn't
+// proved, so this works from the trades themselves, and shares none of its reasoning.
 import ./account { Account }
 import ./cash { Cash }
+import ./dividend { Payout }
 import ./event { Event }
 import ./fraction { Fraction }
 import ./position { Position }
@@ -15,6 +16,12 @@ pub fn trades_fit(accounts: [Account], remainder: Position) -> Bool {
 // Whether no trade has been dropped, counted twice or altered, or refused when it plainly fits.
 pub fn trades_are_answered(listed: [Trade], accounts: [Account], remainder: Position) -> Bool {
   has_one_verdict_each(listed, accounts) and not is_just_refused_trades(remainder, accounts)
+}
+
+// Whether at most one dividend is blamed, and only where the cash then fits as it must for a trade.
+pub fn blame_fits(payouts: [Payout], accounts: [Account], remainder: Position) -> Bool {
+  blamed = payouts.count(payout => payout.missed_by is not none)
+  blamed == 0 or (blamed == 1 and remainder.cash == flagged_cash(accounts))
 }
 
 // Each listed trade is either an explanation or flagged as unmatched, and no other trade is.
@@ -116,19 +123,24 @@ fn Conversion.proceeds(self) -> Position {
 // Where a trade is given as an explanation, no share of its family is left over. Nor is any cash,
 // except exactly that of other trades, which are flagged because only their cash fits.
 fn leave_nothing_over(accounts: [Account], remainder: Position) -> Bool {
-  var has_accepted_trade = false, flagged_cash = Cash.zero()
+  var has_accepted_trade = false
   for account in accounts {
     if account.explanations.any(explanation => explanation.is_trade()) {
       has_accepted_trade = true
       if account.family.securities.any(security => remainder.shares.has(security)) { return false }
     }
+  }
 
+  not has_accepted_trade or remainder.cash == flagged_cash(accounts)
+}
+
+fn flagged_cash(accounts: [Account]) -> Cash {
+  var total = Cash.zero()
+  for account in accounts {
     for unmatched in account.unmatched {
-      if unmatched.reason == :only_cash_fits {
-        flagged_cash = flagged_cash.plus(unmatched.trade.cash)
-      }
+      if unmatched.reason == :only_cash_fits { total = total.plus(unmatched.trade.cash) }
     }
   }
 
-  not has_accepted_trade or remainder.cash == flagged_cash
+  total
 }

@@ -1,7 +1,8 @@
 // Each test spoils a right answer, to see that the check notices.
 import ./account { Unmatched }
+import ./dividend { Dividend }
 import ./reconcile { Outcome, Records, reconcile }
-import ./samples { events, holding, january, trades }
+import ./samples { events, holding, january, number, trades }
 
 fn reconciled(fund: Str, custodian: Str, trade_rows: [Str], event_rows: [Str] = []) -> Outcome {
   reconcile(Records {
@@ -95,4 +96,20 @@ test "refusing trades that fit doesn't pass" {
   // With no trade accepted, the other check has nothing to object to.
   expect trades_fit(accounts, remainder) == (refused_count == 2)
   expect not trades_are_answered(listed, accounts, remainder)
+}
+
+test "a blamed dividend has to be the only one, and to leave no cash over" {
+  outcome = reconciled("50 A, 9 B, -1300 cash", "", two_purchases)
+  dividend = Dividend {
+    security: "A",
+    ex_date: january(4),
+    pay_date: january(5),
+    per_share: number("1"),
+    shares: number("5"),
+  }
+
+  blamed = Payout { index: 0, dividend, is_due: true, worked_back: none, missed_by: :fund }
+  expect blame_fits([blamed], outcome.accounts, outcome.remainder)
+  expect not blame_fits([blamed, blamed], outcome.accounts, outcome.remainder)
+  expect not blame_fits([blamed], outcome.accounts, holding("9 B, -300.01 cash"))
 }
