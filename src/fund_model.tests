@@ -43,6 +43,21 @@ pub type Newcomer = renamed(shares: Count, Missed) | bought(Deal)
 
 pub data Company { opening_shares: Count, turns: [Turn; 3], newcomer: Newcomer? }
 
+pub fn Company.with_nothing_missed(self) -> Company {
+  var company = self
+  for edit turn in company.turns {
+    turn.missed = :by_neither
+    if edit turn.deal is some(deal) { deal.has_settled = false }
+  }
+
+  company.newcomer = company.newcomer.map(newcomer => match newcomer {
+    :renamed(shares, _) => Newcomer.renamed(shares, :by_neither)
+    :bought(deal) => Newcomer.bought(Deal { ..deal, has_settled: false })
+  })
+
+  company
+}
+
 pub type Action = event(Change, new_name: Text) | trade(Deal, id: Text)
 
 // Something that happened, and the sides whose books don't have it.

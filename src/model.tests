@@ -208,18 +208,7 @@ test "a trade that both sides booked, or neither, isn't put down to one of them"
 
 test "a side that missed nothing isn't blamed" (drawn: Company) {
   set_time_limit(120s)
-  var company = drawn
-  for edit turn in company.turns {
-    turn.missed = :by_neither
-    if edit turn.deal is some(deal) { deal.has_settled = false }
-  }
-
-  company.newcomer = company.newcomer.map(newcomer => match newcomer {
-    :renamed(shares, _) => Newcomer.renamed(shares, :by_neither)
-    :bought(deal) => Newcomer.bought(Deal { ..deal, has_settled: false })
-  })
-
-  world = World.of([company])
+  world = World.of([drawn.with_nothing_missed()])
   printed = world.reconciled()
   if hidden.cash(world.week) {
     if not hidden.shares(world.week) and not printed.remainder.cash.is_zero() {

@@ -5,7 +5,17 @@ import ./samples { holding }
 // An amount and its cause, as in "-100 A: the fund missed …".
 pub data Line { amount: Position, cause: Text }
 
-pub data Report { explanations: List<Line>, flags: List<Text>, remainder: Position }
+pub data Report {
+  explanations: List<Line>,
+  other_cash: List<Line>,  // for dividends and items
+  flags: List<Text>,
+  other_flags: List<Text>,  // the last of the flags, which are for dividends and items
+  remainder: Position,
+}
+
+fn is_about_other_cash(text: Str) -> Bool {
+  text.contains("the dividend on ") or text.contains("has booked item ")
+}
 
 pub fn section(text: Str, title: Str) -> List<Text> {
   for part in text.split_text("\n\n") {
@@ -70,22 +80,26 @@ pub fn Report.read(text: Str, fund: Position, custodian: Position) -> Report {
   explanations = share_lines.filter(line => line.cause != "unresolved")
   remainder = holding(section(text, "Unresolved remainder").join(","))
 
-  expect total(explanations) == fund.minus(custodian).minus(remainder)
+  other_cash = cash_lines.filter(line => is_about_other_cash(line.cause))
+  expect total(explanations + other_cash) == fund.minus(custodian).minus(remainder)
   expect total((share_lines + cash_lines).filter(line => line.cause == "unresolved")) == remainder
   expect cash_lines.filter(line => line.cause != "unresolved")
     == explanations.filter(line => not line.amount.cash.is_zero()).map(line => {
       Line { amount: holding("{line.amount.cash} cash"), cause: short_cause(line.cause) }
-    })
+    }) + other_cash
 
-  report = Report { explanations, flags: section(text, "Flags"), remainder }
+  flags = section(text, "Flags")
+  other_flags = flags.filter(flag => is_about_other_cash(flag))
+  report = Report { explanations, other_cash, flags, other_flags, remainder }
   report.check_missed_flags()
   report
 }
 
-// Each line that blames an event has its flag. They come last, in the order of those lines.
+// Each line that blames an event has its flag. They're in the order of those lines, and only the
+// flags of dividends and items come after them.
 fn Report.check_missed_flags(self) {
-  others = @flags.filter(flag => not flag.starts_with("MISSED"))
-  expect @flags == others + @blames().map(blame => "MISSED: {blame}")
+  others = @flags.filter(flag => not flag.starts_with("MISSED") and not is_about_other_cash(flag))
+  expect @flags == others + @blames().map(blame => "MISSED: {blame}") + @other_flags
 }
 
 // The causes that are trades.
