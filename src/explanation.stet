@@ -39,15 +39,26 @@ pub fn explain(family: Family, story: Story) -> List<Explanation> {
 }
 
 // The fund's marks, for just the events that `explain` blames it for. A story may also have it miss
-// an event to no effect, and a dividend mustn't rest on what the report doesn't say.
-pub fn blamed_fund_marks(family: Family, story: Story) -> List<Mark> {
+// an event to no effect, and a dividend mustn't rest on what the report doesn't say. Each step
+// that's replayed counts toward `effort`.
+pub fn blamed_fund_marks(family: Family, story: Story, edit effort: Int) -> List<Mark> {
   var marks = List.filled(family.steps.size, Mark.recorded)
   if story.marks.fund == marks { return marks }
 
   var fund = Books.new(family.steps[story.start..], story.marks.fund[story.start..], story.opening)
-  for index in 0..fund.steps.size {
+  var corrected = copy story.opening
+  for index, step in family.steps[story.start..] {
     mark = fund.marks[index]
-    if not fund.record(index).is_empty() { marks[story.start + index] = mark }
+
+    // An event in a security that isn't held changes nothing, so it needs no replay.
+    if mark == :missed and not corrected.shares.has(step.security()) {
+      fund.marks[index] = :recorded
+    } else if mark != :recorded {
+      effort += fund.steps.size
+      if not fund.record(index).is_empty() { marks[story.start + index] = mark }
+    }
+
+    step.apply(edit corrected)
   }
 
   marks

@@ -246,7 +246,7 @@ fn fitting_stories(family: Family, marks: Marks, surprises: Int, edit effort: In
     }
 
     if not family.payouts.is_empty() {
-      story.payouts = payouts_as_booked(family, blamed_fund_marks(family, story))
+      story.payouts = payouts_as_booked(family, blamed_fund_marks(family, story, edit effort))
     }
 
     story
