@@ -1,4 +1,5 @@
 // Dividends, which the fund books on the ex-date and the custodian on the pay date.
+import big
 import time { Date }
 import ./cash { Cash }
 import ./fraction { Fraction }
@@ -32,13 +33,38 @@ pub data Payout {
 }
 
 // Returns none if they can't be worked out.
-pub fn Payout.shares(self) -> Fraction? { @dividend.shares else @worked_back }
+pub fn Payout.shares(self) -> Fraction? {
+  claim if @dividend.shares is not none { result == @dividend.shares }
+
+  @dividend.shares else @worked_back
+}
 
 // Whether the shares depend on which events the fund is blamed for missing.
 pub fn Payout.is_worked_back(self) -> Bool { @dividend.shares is none and @worked_back is not none }
 
 // What the dividend adds to the fund's cash minus the custodian's.
 pub fn Payout.effect(self) -> Cash {
+  spec cents = result.cents.value()
+  spec at_fund_only = if @is_due {
+    @missed_by is some(:custodian)
+  } else {
+    @missed_by is not some(:fund)
+  }
+
+  spec at_custodian_only = @is_due and @missed_by is some(:fund)
+
+  // If just one side has booked it, it explains its own amount to the nearest cent.
+  claim if @shares() is some(count) and (at_fund_only or at_custodian_only) {
+    big.is_rounded_quotient(
+      if at_fund_only { cents } else { -cents },
+      100 * count.top() * @dividend.per_share.top(),
+      count.bottom() * @dividend.per_share.bottom(),
+      :half_up,
+    )
+  } else {
+    cents == 0
+  }
+
   shares = @shares() else return Cash.zero()
   amount = Cash.value_of(shares, @dividend.per_share)
   at_fund = if @missed_by is some(:fund) { Cash.zero() } else { amount }

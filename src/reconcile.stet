@@ -90,6 +90,12 @@ fn effects(accounts: [Account]) -> List<Position> {
 }
 
 fn cash_effects(payouts: [Payout], items: [Item]) -> List<Position> {
+  // Each dividend and item explains its own cash once, and never a share.
+  claim result.size == payouts.size + items.size
+  claim every index in 0..payouts.size { result[index].cash == payouts[index].effect() }
+  claim every index in 0..items.size { result[payouts.size + index].cash == items[index].effect() }
+  claim every effect in result { effect.shares.is_empty() }
+
   (payouts.map(Payout.effect) + items.map(Item.effect)).map(cash => Position.of_cash(cash))
 }
 
@@ -119,6 +125,13 @@ pub fn reconcile(records: Records) -> Outcome {
 
   // Each item up to the statement date stands once, whatever else fits.
   claim result.items == records.items.filter(item => item.date <= records.date)
+
+  // Each dividend whose ex-date has come is counted once, and it's due from its pay date on.
+  claim result.payouts.map(payout => payout.dividend)
+    == records.dividends.filter(dividend => dividend.ex_date <= records.date)
+  claim every payout in result.payouts {
+    payout.is_due == (payout.dividend.pay_date <= records.date)
+  }
 
   // No difference disappears: the explanations and the remainder add up to it.
   claim records.fund.minus(records.custodian).is_made_of(
