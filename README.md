@@ -2,7 +2,8 @@
 
 `holdings` compares a fund's own records with its custodian's statement. It explains each
 difference in shares and cash by trades that haven't settled, and by splits, mergers and renamings
-that either side has missed. Then it prints what's left. It only reads the files that you name.
+that either side has missed. It explains cash by dividends, fees and other items too. Then it prints
+what's left. It only reads the files that you name.
 
 ## Running it
 
@@ -44,7 +45,8 @@ Unresolved remainder
   +5 DYNA
 ```
 
-`--date` is the day whose close both statements show. `--trades` and `--events` may be left out.
+`--date` is the day whose close both statements show. `--trades`, `--events`, `--dividends` and
+`--items` may be left out.
 
 | Exit code | Meaning |
 |-|-|
@@ -56,9 +58,13 @@ Unresolved remainder
 | Flag | Meaning |
 |-|-|
 | OVERDUE | The trade's settlement date is before the statement date. |
-| UNMATCHED | The trade explains nothing. The line says whether its shares or its cash are at fault. |
+| UNMATCHED | The trade explains nothing, and the line says whether its shares or its cash are at fault. Or a dividend isn't due yet, and its shares can't be worked out. |
 | AMBIGUOUS | The report shows one explanation, but another fits just as well. |
-| MISSED | A line under Shares says that a side missed an event. Either there's an entry to book, or the match is a coincidence. These come last, in the order of those lines. |
+| MISSED | A side missed an event or a dividend. Either there's an entry to book, or the match is a coincidence. |
+| UNBOOKED | Only one side has booked the item. |
+
+The flags for missed events follow those for trades, in the order of their lines under Shares. In
+each section, dividends and then items come after trades and events, each in its file's order.
 
 ## The files
 Each is a CSV in UTF-8, like those in example/. Its header needs every column below, in any order,
@@ -99,10 +105,40 @@ security. The message gives the row's line, and that of an earlier row that it c
   and then SPARE to BBB. Do the same for a ring of three or more, which in some orders would be
   accepted and pooled.
 
+**Items** are cash that only one side has booked. They have `id`, `date`, `booked_by` (`fund` or
+`custodian`), `amount` (negative for money out, and never zero) and `description`. Each is taken at
+its word, so take it off the list once both sides have it. A repeated id is refused.
+
+**Dividends** have `security`, `ex_date`, `pay_date`, `per_share` (above zero) and `shares`, which
+may be empty. A pay date before the ex-date is refused, and so is a second row with the same
+security and both dates.
+
+## Dividends
+The fund books a dividend on its ex-date, and the custodian on its pay date. In between, it has a
+line under Cash and no flag. Its amount is `per_share` times the shares, to the nearest cent. A
+short holding pays, and a dividend that comes to 0.00 is ignored. Items, and dividends that aren't
+due, stand even if the cash doesn't fit.
+
+If `shares` is empty, it's what the fund's books held on the ex-date, after that day's events and
+before its trades. That's worked back from the fund's statement, through the listed trades and the
+events that the fund isn't blamed for missing. **Fill in `shares`:**
+- if a trade since the ex-date has left the list. The command can't tell, and would use the wrong
+  number.
+- if a later event in the holding is a merger, cashes out fractions, or brings in another holding.
+  Until you do, the dividend explains nothing, and it's flagged if it isn't due.
+- if the holding was later renamed to an identifier that the fund already held. The command only
+  notices that if an earlier listed trade or event uses the identifier. Otherwise it counts both.
+
+The fund may have missed a dividend, or the custodian one that's due. That counts as one missed
+event, and is blamed only if the cash then fits. At most one is blamed in a run, since sums of
+several match by chance. Among equals it's the first in the file, and the tie is flagged. A missed
+dividend has a line under Cash only if it's due. **Withheld tax, or a second missed dividend, goes
+in as an item.**
+
 ## What it can't explain
 These are left in the unresolved remainder:
-- Fees, dividends and other cash that isn't a trade's or an event's. Until you add a cash row for
-  such an amount, the cash doesn't fit, and so no trade explains anything.
+- Fees, dividends and other cash that isn't in any of the files. Until you list such an amount, the
+  cash doesn't fit, and so no trade explains anything.
 - A missed split, when a later trade in that security has settled and isn't in the list. Add the
   trade to the list, and the split can be found. The trade is then flagged.
 - A missed split in a holding that was later *pooled*: merged with another that the fund already
@@ -128,7 +164,9 @@ A listed trade that neither side has booked looks like one that both have, and i
 The search tries the simplest explanations first, and has a limit. A security with more than about
 15 trades and events can reach it, and if nothing has fitted its shares by then, the report says so.
 The cash is tried with each holding's other explanations one at a time, and in 10,000 combinations.
-10,000 holdings with 20,000 pending trades take under a second.
+Each of those is tried with each dividend, so the more that you list, the likelier it is that one is
+blamed by chance. 10,000 holdings take under a second, with 20,000 pending trades, or with 10,000
+trades, 20,000 dividends and 10,000 items.
 
 ## What's proved, and what's tested
 **Proved,** for every call that returns:
@@ -139,10 +177,14 @@ The cash is tried with each holding's other explanations one at a time, and in 1
   were held of the buyer. The cash changes by just what the old shares and the fraction fetch, and
   no other holding changes. Booking a trade adds just its own shares and cash. Reading an event's
   terms from the file, and choosing which events a side has booked, are only tested.
+- Each item and each dividend whose date or ex-date has come is counted once, and explains no share.
+  An item explains exactly its amount. A dividend explains its price times its shares, to the
+  nearest cent, if just one side has booked it, and otherwise nothing. Shares that its row gives are
+  the ones used. Working them back, and finding that a side missed it, are only tested.
 - In each security and in cash, the explanations and the remainder add up to the fund's figure minus
   the custodian's. That doesn't say that an explanation is the right one, or that any is found.
-- Any share or cent in the remainder makes the outcome need attention, and so does a blamed event,
-  an unmatched trade or a tie that was found.
+- Any share or cent in the remainder makes the outcome need attention, and so does a blamed event
+  or dividend, an unmatched trade or dividend, an item or a tie that was found.
 - Files that are accepted are always reconciled, and an outcome that needs attention never exits
   with 0.
 - Every trade that's past its settlement date is in the list of overdue trades, which makes the
@@ -160,6 +202,7 @@ such as that a clean report exits with 0.
 - Beside such a trade, no share of its security is left over, and nor is any cash, except exactly
   that of other trades that are flagged because only their cash fits. What's put down to a missed
   event doesn't count as left over, and that it really was missed is only tested.
+- At most one dividend is blamed, and no more cash is left over beside it than beside such a trade.
 - Each trade up to the statement date is an explanation or is flagged as unmatched, exactly once.
 - The remainder is never just the shares and cash of the trades that were refused. This check is
   skipped if one of them is in a security that has an event.
@@ -179,6 +222,11 @@ settled trades. They read each printed report back, and check that:
 
 That last check isn't made for the cases under "What it can't explain", which src/hidden.tests
 defines. A company in the model has at most four events and four trades.
+
+The same funds are given dividends and items (src/other_cash_model.tests). There the model goes
+forward from the opening books, and the report has to have its shares, amounts and flags. That's
+checked where the fund is blamed for just the events that it missed, and not in the cases under
+"What it can't explain", or where it missed one and another company was renamed to its identifier.
 
 Other tests make up events files with four identifiers and two dates (src/clash.tests), and check
 against a slow model that just the rows that clash are refused, with the right lines.
