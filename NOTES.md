@@ -1,15 +1,16 @@
 # Notes
 
 ## Open questions about the spec
-- Should a renaming stop a dividend's shares from being worked back? One into an identifier that the
-  fund already held pools two holdings, but the closing statement looks the same either way. For now
-  it's taken for pooling only if an earlier listed trade or event shows that identifier in use.
+- Should an overdue trade stop its holding from being routine? The ticket for `--short` doesn't say
+  so, and leaves a routine holding's trades out of the report, which clashes with rule 3. For now
+  the holding is left out of Shares and Cash and counted, but the trade keeps its OVERDUE flag.
 
 ## Rules that must always hold
 1. No share is made or lost in a split or a merger. A fraction is kept exactly, or is paid for in
    cash, as the event says.
 2. A pending trade explains a difference only if both its shares and its cash fit.
-3. A trade that's past its settlement date is always flagged, even if it explains a difference.
+3. A trade that's past its settlement date is always flagged, even if it explains a difference, and
+   even with `--short`.
 4. No difference disappears. For each security and for cash, the explanations and the unresolved
    remainder add up to the fund's figure minus the custodian's.
 5. Events take effect in date order, however the file is sorted.
@@ -19,6 +20,8 @@
    or split never changes its amount.
 9. A dividend or an item explains exactly its own amount, once at most, and never a share.
 10. At most one dividend is blamed in a run, and only if the cash then fits.
+11. `--short` changes only what's printed. What's explained, what's left over and the exit code are
+    the same, and the lines under Cash still add up to the difference in cash.
 
 ## Other rules
 - Items, and dividends that aren't due, stand even if the cash doesn't fit. The rest of the cash has
@@ -51,6 +54,8 @@
   its file. Either way the tie is flagged.
 - A dividend's shares follow from the events that the fund is blamed for. So its amount can settle
   which of two splits was missed.
+- A renaming stops a dividend's shares from being worked back only if an earlier listed trade or
+  event shows the new identifier in use.
 - A fund that missed a renaming still holds the shares under the old identifier. A later dividend on
   the new one doesn't count them.
 - A gap in the cash is put down to the trades of one holding at most. If it would take the cash of
@@ -68,3 +73,7 @@
 - A repeated trade id, an event that's listed twice, a trade that settles before it's made, and a
   filled cell that its kind of event doesn't use are all refused.
 - An item needs a description. Its id may be the same as a trade's.
+- The routine trades' total is the cash that they explain, so it includes what their shares fetch in
+  a later merger or cash-out. A trade that explains no cash is counted too.
+- A dividend's flag, even AMBIGUOUS, doesn't stop its holding from being routine.
+- The counts of routine holdings and their trades have no thousands separators, like shares and cash.
