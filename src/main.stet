@@ -22,6 +22,7 @@ data Options {
   events: cli.File?,     // the splits, mergers and identifier changes
   dividends: cli.File?,  // the dividends, whether or not they've been paid
   items: cli.File?,      // the fees and other cash that only one side has booked
+  short: Bool,           // count the holdings that only pending trades explain, and don't list them
 }
 
 Options is cli.Cli { date as "--date YYYY-MM-DD" }
@@ -67,7 +68,7 @@ fn main() -> u8 {
   }
 
   outcome = reconcile(records)
-  io.write_stdout(report.write(records, outcome)) catch e {
+  io.write_stdout(report.write(records, outcome, is_short: options.short)) catch e {
     return io.report(3, "holdings: the report is incomplete: {e}")
   }
 

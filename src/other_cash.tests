@@ -1,41 +1,7 @@
 // Runs the real main on items and dividends, and compares the whole report.
-import server/scenarios { CommandResult, run_command, write_file }
-import ./main
+import server/scenarios { CommandResult }
+import ./command { Files }
 import ./report_reader { section }
-import ./samples { dividend_header, event_header, item_header, trade_header }
-
-// The rows of each file. One that has none isn't passed to the command.
-data Files {
-  fund: Str,
-  custodian: Str,
-  trades: Str = "",
-  events: Str = "",
-  dividends: Str = "",
-  items: Str = "",
-}
-
-fn Files.run(self) -> CommandResult {
-  var result = CommandResult {}
-  scenarios.run(main.main, autostart: false, () => {
-    options = [
-      file_option("fund", "security,shares,cash", @fund),
-      file_option("custodian", "security,shares,cash", @custodian),
-      file_option("trades", trade_header, @trades),
-      file_option("events", event_header, @events),
-      file_option("dividends", dividend_header, @dividends),
-      file_option("items", item_header, @items),
-    ]
-    result = run_command("--date 2027-01-15{options.join("")}")
-  })
-
-  result
-}
-
-fn file_option(name: Str, header: Str, rows: Str) -> Text {
-  if rows.is_empty() { return "" }
-  write_file("{name}.csv", "{header}\n{rows}\n")
-  " --{name} {name}.csv"
-}
 
 test "items leave the pending trades standing" with scenarios {
   files = Files {

@@ -6,15 +6,18 @@ import ./explanation { Explanation }
 import ./item { Item }
 import ./position { Position, signed }
 import ./reconcile { Outcome, Records }
+import ./routine { Listing, Tally }
 
-pub fn write(records: Records, outcome: Outcome) -> Text {
+pub fn write(records: Records, outcome: Outcome, is_short: Bool = false) -> Text {
   var lines: List<Text> = [
     "Holdings against the custodian on {records.date}",
     "A difference is the fund's figure minus the custodian's.",
   ]
 
-  add_section(edit lines, "Shares", share_lines(outcome))
-  add_section(edit lines, "Cash", cash_lines(records, outcome))
+  // Only Shares and Cash are shortened. An overdue trade is flagged even in a routine holding.
+  listing = Listing.new(outcome.accounts, outcome.remainder, is_short)
+  add_section(edit lines, "Shares", share_lines(listing, outcome.remainder))
+  add_section(edit lines, "Cash", cash_lines(records, outcome, listing))
   add_section(edit lines, "After the statement date, so not counted", future_lines(records))
   add_section(edit lines, "Flags", flag_lines(records, outcome))
   add_section(edit lines, "Unresolved remainder", remainder_lines(outcome.remainder))
@@ -28,9 +31,24 @@ fn add_section(edit lines: List<Text>, title: Str, body: [Text]) {
   for line in body { lines.push("  {line}") }
 }
 
-fn share_lines(outcome: Outcome) -> List<Text> {
-  lines = outcome.accounts.flat_map(account => account_lines(account, outcome.remainder))
+fn share_lines(listing: Listing, remainder: Position) -> List<Text> {
+  var lines = listing.shown.flat_map(account => account_lines(account, remainder))
+  if counts_in_words(listing.left_out) is some((holdings, trades)) {
+    lines.push("{holdings}, with {trades}, not shown")
+  }
+
   if lines.is_empty() { ["Every holding agrees."] } else { lines }
+}
+
+// Returns none if no holding was left out.
+fn counts_in_words(tally: Tally) -> (Text, Text)? {
+  if tally.holdings == 0 { return none }
+  (counted(tally.holdings, "routine holding"), counted(tally.trades, "pending trade"))
+}
+
+// `with_noun` would add thousands separators, which the figures beside these don't have.
+fn counted(count: Int, noun: Str) -> Text {
+  if count == 1 { "1 {noun}" } else { "{count} {noun}s" }
 }
 
 fn account_lines(account: Account, remainder: Position) -> List<Text> {
@@ -74,14 +92,18 @@ fn comparison<T: Shown>(fund: T, custodian: T, difference: T) -> Text {
   "fund {fund}, custodian {custodian}, difference {signed(difference)}"
 }
 
-fn cash_lines(records: Records, outcome: Outcome) -> List<Text> {
+fn cash_lines(records: Records, outcome: Outcome, listing: Listing) -> List<Text> {
   (fund, custodian) = (records.fund.cash, records.custodian.cash)
   var lines: List<Text> = [comparison(fund, custodian, fund.minus(custodian))]
-  for account in outcome.accounts {
+  for account in listing.shown {
     for explanation in account.explanations {
       if explanation.effect.cash.is_zero() { continue }
       lines.push("  {signed(explanation.effect.cash)}: {short_cause(explanation)}")
     }
+  }
+
+  if counts_in_words(listing.left_out) is some((holdings, trades)) {
+    lines.push("  {signed(listing.left_out.cash)}: {trades} in {holdings}")
   }
 
   for payout in outcome.payouts {

@@ -30,6 +30,9 @@ expect_text out 'ACME: fund 150, custodian 100, difference +50'
 expect_exit 2 --fund fund.csv --custodian missing
 expect_text err 'no such file or folder'
 
+expect_exit 2 --fund fund.csv --custodian custodian.csv --short=yes
+expect_text err "--short doesn't take a value"
+
 expect_exit 0 --help
 expect_text out usage
 
