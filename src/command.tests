@@ -1,10 +1,12 @@
-// Runs the real main on a simulated machine, for statements of January 15.
+// Runs the real main on a simulated machine.
+import time { Date }
 import server/scenarios { CommandResult, run_command, write_file }
 import ./main
-import ./samples { dividend_header, event_header, item_header, trade_header }
+import ./samples { dividend_header, event_header, item_header, january, trade_header }
 
 // The rows of each file. One that has none isn't passed to the command.
 pub data Files {
+  date: Date = january(15),
   fund: Str,
   custodian: Str,
   trades: Str = "",
@@ -25,7 +27,7 @@ pub fn Files.run(self, is_short: Bool = false) -> CommandResult {
       file_option("items", item_header, @items),
       if is_short { " --short" } else { "" },
     ]
-    result = run_command("--date 2027-01-15{options.join("")}")
+    result = run_command("--date {@date}{options.join("")}")
   })
 
   result

@@ -66,7 +66,7 @@ fn check_comparisons(text: Str, fund: Position, custodian: Position) {
 }
 
 // The cash section gives a trade's id without its details.
-fn short_cause(cause: Str) -> Text {
+pub fn short_cause(cause: Str) -> Text {
   (trade, some(_)) = cause.cut_text(" (") else return cause
   "{trade} hasn't settled"
 }

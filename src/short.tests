@@ -266,3 +266,20 @@ test "a dividend's flags stay, and its holding is still routine" with scenarios 
     "MISSED: the fund missed {dividend}",
   ]
 }
+
+test "an ambiguous holding isn't routine, even if only a trade explains it" with scenarios {
+  // One purchase fetched 9.50 in its merger and the other 9.51, and nothing shows which.
+  files = Files {
+    fund: "BBB,102,\nDDD,102,\n,,19.01",
+    custodian: "BBB,101,\nDDD,101,\n,,40",
+    trades: "T1,buy,AAA,1,20,2027-01-12,2027-01-18\nT2,buy,CCC,1,20,2027-01-12,2027-01-18",
+    events: "2027-01-14,merger,AAA,BBB,1,1,keep,,9.505\n2027-01-14,merger,CCC,DDD,1,1,keep,,9.505",
+  }
+
+  result = files.run(is_short: true)
+  expect result == files.run()
+  expect section(result.stdout, "Flags") == [
+    "AMBIGUOUS: another account of AAA, BBB fits just as well",
+    "AMBIGUOUS: another account of CCC, DDD fits just as well",
+  ]
+}
