@@ -12,13 +12,16 @@ start_files() {
 run() (
   ulimit -t 20
   "$PROGRAM" --date 2027-01-06 --fund fund.csv --custodian custodian.csv \
-    --trades trades.csv --events events.csv
+    --trades trades.csv --events events.csv "$@"
 )
 
+# Any arguments after the exit code are further options.
 expect_exit() {
+  wanted=$1
+  shift
   code=0
-  run > out || code=$?
-  [ "$code" = "$1" ] || { echo "expected exit code $1, but got $code"; tail out; exit 1; }
+  run "$@" > out || code=$?
+  [ "$code" = "$wanted" ] || { echo "expected exit code $wanted, but got $code"; tail out; exit 1; }
 }
 
 expect_count() {
@@ -52,7 +55,14 @@ expect_count 0 UNMATCHED
 expect_count 0 AMBIGUOUS
 expect_count 0 unresolved
 
-# That report is too large for a pipe to hold, so it's lost if the reader goes away.
+# The short report shows only those with a missed split.
+expect_exit 1 --short
+expect_missed_splits 1000
+expect_count 2000 ") hasn't settled"
+expect_count 1 '  9000 routine holdings, with 18000 pending trades, not shown'
+expect_count 1 '    -2700000.00: 18000 pending trades in 9000 routine holdings'
+
+# The full report is too large for a pipe to hold, so it's lost if the reader goes away.
 { run 2> err || echo $? > code; } | true
 [ "$(cat code)" = 3 ] || { echo "expected exit code 3 on a closed pipe, but got $(cat code)"; exit 1; }
 
