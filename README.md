@@ -66,6 +66,24 @@ Unresolved remainder
 The flags for missed events follow those for trades, in the order of their lines under Shares. In
 each section, dividends and then items come after trades and events, each in its file's order.
 
+## A short report
+For the daily check, add `--short`, which takes no value. It leaves out the *routine* holdings and
+their trades, and counts them instead. Securities that events link count as one holding. It's
+routine if pending trades explain it and nothing else does: at least one trade is given as an
+explanation, no split, merger or renaming is blamed, no share is unresolved, none of its trades is
+UNMATCHED, and the holding isn't AMBIGUOUS. Shares then ends with a line like this:
+
+    2 routine holdings, with 3 pending trades, not shown
+
+Under Cash, one line gives those trades' total, even if it's 0.00. It follows the other trades and
+events, and comes before dividends, items and `unresolved`:
+
+    +1400.00: 3 pending trades in 2 routine holdings
+
+The rest is as in the full report: dividends, items, what's after the statement date, the flags,
+the remainder and the exit code. So **an overdue trade is still flagged, even if its holding is
+routine.** If no holding is routine, the two reports are the same.
+
 ## The files
 Each is a CSV in UTF-8, like those in example/. Its header needs every column below, in any order,
 and other columns are ignored. Dates are like 2027-01-31. Shares, ratios and prices are like `100`,
@@ -192,9 +210,12 @@ trades, 20,000 dividends and 10,000 items.
 - The timeline has every event and trade up to the statement date exactly once, in date order, and
   no later one. A day's events come before its trades, in the order of their list. Dividing the
   timeline among the securities is only tested.
+- `--short` never leaves out a holding that has a blamed event, an unresolved share, an unmatched
+  trade or a tie. It counts every routine holding, and the full report leaves out none. The
+  holdings, explanations and cash that are shown and those that are counted add up to the whole.
 
-These proofs stop at the outcome. Printing it is only tested, and so is the rest about exit codes,
-such as that a clean report exits with 0.
+These proofs stop at the outcome, and at the choice of holdings to show. Printing is only tested,
+and so is the rest about exit codes, such as that a clean report exits with 0.
 
 **Checked on every run,** which stops with no report if a check fails:
 - A trade that's given as an explanation accounts for exactly its own shares and cash, carried
@@ -227,6 +248,9 @@ The same funds are given dividends and items (src/other_cash_model.tests). There
 forward from the opening books, and the report has to have its shares, amounts and flags. That's
 checked where the fund is blamed for just the events that it missed, and not in the cases under
 "What it can't explain", or where it missed one and another company was renamed to its identifier.
+
+Such funds are also run with and without `--short` (src/short_model.tests). The short report has to
+be just what a reader would get by shortening the full one, with the same exit code.
 
 Other tests make up events files with four identifiers and two dates (src/clash.tests), and check
 against a slow model that just the rows that clash are refused, with the right lines.
