@@ -76,4 +76,4 @@
 - The routine trades' total is the cash that they explain, so it includes what their shares fetch in
   a later merger or cash-out. A trade that explains no cash is counted too.
 - A dividend's flag, even AMBIGUOUS, doesn't stop its holding from being routine.
-- The counts of routine holdings and their trades have no thousands separators, like shares and cash.
+- The counts of routine holdings and their trades have no thousands separators.
