@@ -197,36 +197,42 @@ trades, 20,000 dividends and 10,000 items.
   terms from the file, and choosing which events a side has booked, are only tested.
 - Each item and each dividend whose date or ex-date has come is counted once, and explains no share.
   An item explains exactly its amount. A dividend explains its price times its shares, to the
-  nearest cent, if just one side has booked it, and otherwise nothing. Shares that its row gives are
-  the ones used. Working them back, and finding that a side missed it, are only tested.
+  nearest cent, if its shares are known and just one side has booked it, and otherwise nothing.
+  Shares that its row gives are the ones used. Working them back, and finding that a side missed it,
+  are only tested.
 - In each security and in cash, the explanations and the remainder add up to the fund's figure minus
   the custodian's. That doesn't say that an explanation is the right one, or that any is found.
-- Any share or cent in the remainder makes the outcome need attention, and so does a blamed event
-  or dividend, an unmatched trade or dividend, an item or a tie that was found.
-- Files that are accepted are always reconciled, and an outcome that needs attention never exits
-  with 0.
-- Every trade that's past its settlement date is in the list of overdue trades, which makes the
-  outcome need attention, and no other trade is in it.
-- The timeline has every event and trade up to the statement date exactly once, in date order, and
-  no later one. A day's events come before its trades, in the order of their list. Dividing the
-  timeline among the securities is only tested.
-- `--short` never leaves out a holding that has a blamed event, an unresolved share, an unmatched
-  trade or a tie. It counts every routine holding, and the full report leaves out none. The
-  holdings, explanations and cash that are shown and those that are counted add up to the whole.
+- Once the files are accepted, the statements are always compared. The exit code is never 0 if that
+  leaves a share or a cent over, or finds a missed event or dividend, an unmatched trade or
+  dividend, an item or a tie.
+- Every trade that's past its settlement date is found to be overdue, and no other is. The exit code
+  is then never 0.
+- Events and trades are put in date order: each one up to the statement date exactly once, and no
+  later one. A day's events come before its trades, in the order of their list. Dividing them among
+  the securities is only tested.
+- `--short` leaves out just the routine holdings, and counts each one. So it never hides a holding
+  with a blamed split, merger or renaming, an unresolved share, an unmatched trade or a tie of its
+  own. The cash that's shown for holdings and the routine total add up to all that they explain. A
+  routine holding may still have an overdue trade or a missed dividend. That their flags stay is
+  only tested.
 
-These proofs stop at the outcome, and at the choice of holdings to show. Printing is only tested,
-and so is the rest about exit codes, such as that a clean report exits with 0.
+These proofs cover what the command finds, and which holdings it chooses to show. Printing the
+lines and flags is only tested, and so is the rest about exit codes, such as that a clean report
+exits with 0.
 
 **Checked on every run,** which stops with no report if a check fails:
 - A trade that's given as an explanation accounts for exactly its own shares and cash, carried
-  through the events after its date. The holding that they join in a cash-out is the search's guess.
+  through the events after its date. In a merger or a cash-out, the rest of the holding may be a
+  guess, so an error of a cent or two can pass for rounding.
 - Beside such a trade, no share of its security is left over, and nor is any cash, except exactly
   that of other trades that are flagged because only their cash fits. What's put down to a missed
-  event doesn't count as left over, and that it really was missed is only tested.
+  event doesn't count as left over, and that it really was missed is only tested. A statement has
+  one cash balance, so only the total is checked: **two errors in cash that cancel aren't seen.**
 - At most one dividend is blamed, and no more cash is left over beside it than beside such a trade.
 - Each trade up to the statement date is an explanation or is flagged as unmatched, exactly once.
-- The remainder is never just the shares and cash of the trades that were refused. This check is
-  skipped if one of them is in a security that has an event.
+- Trades aren't flagged as unmatched if together they would explain the whole remainder. This check
+  is skipped if one of them is in a security that has an event. Beyond that, it's only tested that
+  good trades are accepted.
 
 **Only tested:** reading the files and refusing bad rows, that fractions stay in lowest terms so
 that equal ones compare as equal, finding the explanations, blaming the right side and event, and
