@@ -87,3 +87,95 @@ Something is left over, with little to say why:
 - If a trade since the ex-date has left the list, the dividend has the wrong shares, and no flag.
 - A missed split isn't found behind an unlisted settled trade, or before a merger that pools it.
 - A custodian's 33.3333 leaves 1/30000 of a share unresolved against the fund's 33 1/3.
+
+## 2027-01-08, at d529887
+Three more bugs. In each, the exit code is 1 and the figures still add up. The code hasn't changed
+since the review above, so bugs 1 and 2 stand.
+
+**Tried,** on the built program, mostly where holdings meet in the one cash balance:
+- 40,000 sets of files that no true history need fit, with the cash then set to fit or nearly. None
+  panicked or took over 5 s.
+- 20,000 more, run again with `--short`, with an unrelated holding, with an old event in a security
+  that isn't held, and with the rows reversed. Nothing changed that shouldn't, except as listed last.
+- 24,000 holdings booked forward at real prices, 900 funds built from holdings that are each clean
+  alone, and 2,000 funds with a year's or a quarter's dividends and one mispriced trade.
+- Pipes, a slow pipe, a link, a folder, an empty file, a file pasted twice, an open quote, UTF-16,
+  the report as input, and odd options. Each was read or plainly refused.
+- Sizes: 10,000 trades in one security take 8 s. 100 holdings with up to eight old events and 24
+  dividends each take under 9 s.
+
+Below, the date is 2027-01-06, and the files have their usual headers.
+
+### Bug 3. A later trade changes a dividend, if a missed renaming meets a break in the shares
+    fund            custodian       trades
+    AAA,110,        BBB,95,         T1,buy,BBB,10,300,2027-01-05,2027-01-07
+    ZZZ,10,         ,,1000          T2,buy,ZZZ,10,50,2027-01-05,2027-01-07
+    ,,750
+                    events                              dividends
+                    2027-01-04,rename,AAA,BBB,,,,,      AAA,2027-01-02,2027-01-20,1,
+
+**Right:** the fund held 100 AAA on the ex-date, missed the renaming, and booked T1 under the old
+name. The custodian is 5 shares short. The dividend is 100.00, by rule 8 in NOTES.md: "A later listed
+trade or split never changes its amount." T2 explains ZZZ, and only T1 is flagged as unmatched. The
+program says just that if the dividend's `shares` is 100. It also works the 100 back if the custodian
+has 100 BBB, though the fund's books are the same.
+
+**It did:** gave "+110.00: the dividend on 110 AAA", with no flag on it. It then refused the good
+trade T2 with "its cash doesn't" fit, and left +10 ZZZ unresolved.
+
+### Bug 4. Ordinary pending trades in other holdings stop settled ones from being found
+Four day trades have settled and are still listed, beside 36 ordinary purchases.
+
+                    fund        custodian   trades
+    i = 1 to 4      Ri,500,     Ri,500,     Bi,buy,Ri,100,1000,2027-01-05,2027-01-06
+                                            Si,sell,Ri,100,10i0,2027-01-05,2027-01-06
+    i = 1 to 36     Pi,10,                  Ti,buy,Pi,10,500,2027-01-05,2027-01-07
+                    ,,0         ,,18000
+
+**Right:** the eight settled trades are flagged, the 36 explain their holdings, and nothing is left.
+With 35 purchases and 17500, the program says so. README.md's limit is 10,000 combinations of the
+holdings' "other explanations". Here only four holdings have another explanation, which makes 15.
+
+**It did:** flagged all 44 with "its shares fit, but its cash doesn't", and left every purchase and
+-18000.00 unresolved, with no word of a limit. Three day trades do the same beside 139 purchases,
+and six beside 12. No security has more than two trades, so this isn't bug 1.
+
+It can also blame a good trade. Keep 35 purchases, add `Z1,sell,ZZZ,1,100,2027-01-05,2027-01-07`,
+give the custodian `ZZZ,1,` and 17500, and the fund 100. The report says that the day trades haven't
+settled and that Z1's cash doesn't fit, which NOTES.md rules out, as under bug 1.
+
+### Bug 5. A tie over whose cash is wrong isn't flagged, and `--short` hides the other suspect
+    fund            custodian       trades (each ends with 2027-01-05,2027-01-07)
+    AAA,200,        AAA,100,        T1,buy,AAA,60,600       T4,buy,BBB,100,1010
+    BBB,200,        BBB,100,        T2,buy,AAA,70,700       T5,buy,BBB,100,1010
+    ,,9000          ,,10000         T3,sell,AAA,30,300      T6,sell,BBB,100,1020
+
+**Right:** each holding's three trades come to +100 shares and -1000.00, and the cash has moved for
+only one of them. Nothing says which, so both are AMBIGUOUS. The program says so if T4 is for 99
+shares and T5 for 101.
+
+**It did:** refused T1 to T3 and accepted T4 to T6, with no AMBIGUOUS flag. `--short` counts BBB as
+routine, and doesn't name it.
+
+### For the owner to decide
+These follow the rules as they're written, but could hurt a user. Each was seen.
+
+- **A mispriced trade can be accepted, and a good one blamed, by way of an old dividend.** Say that a
+  purchase of AAA is listed at 1025.00 and was booked at 1000.00, a purchase of BBB for 500.00 is
+  right, and CCC paid 475.00 last March. The report accepts AAA's trade, refuses BBB's, says that the
+  fund missed the dividend, and leaves no cash over. `--short` counts AAA as routine. README.md warns
+  of chance, but it's common. With a year's quarterly dividends, a trade pending in every second
+  holding, and one trade off by 1.00 to 50.00, that trade was accepted in 3 of 400 funds of 50
+  holdings, 24 of 400 with 200, and 114 of 400 with 500. All but three also refused a good trade.
+- More than "a cent or two" can pass with exit code 0, if a trade goes through two cash-outs, or one
+  and then a cash merger. Buy 5 AAA for 100.00, before a 1-for-10 split at 50.00 and a cash merger at
+  60.00. A difference of -75.00 is clean, and so is one of -65.00.
+- Both sides missed a renaming, and a later split is listed under the old name. The report is clean
+  and exits with 0, as it does for the pending trade in the review above.
+- A fund with nothing wrong can exit with 1. If trades in two holdings go through cash-outs, either
+  may have the odd cent, and both are flagged AMBIGUOUS with no hint that it's about a cent.
+- A dividend that's listed under the old name, with its ex-date on the day of the renaming, comes to
+  0 shares. It isn't mentioned, and its cash is unresolved.
+- In 6 of the 20,000 sets, reversing the rows changed the flags or the remainder, with no AMBIGUOUS.
+  Each had several linked events, and trades in a tangle of identifiers that a real fund is unlikely
+  to have.
