@@ -1,9 +1,7 @@
 # Notes
 
 ## Open questions about the spec
-- Should an overdue trade stop its holding from being routine? The ticket for `--short` doesn't say
-  so, and leaves a routine holding's trades out of the report, which clashes with rule 3. For now
-  the holding is left out of Shares and Cash and counted, but the trade keeps its OVERDUE flag.
+None.
 
 ## Rules that must always hold
 1. No share is made or lost in a split or a merger. A fraction is kept exactly, or is paid for in
