@@ -35,6 +35,11 @@ pub fn Account.is_flagged(self) -> Bool {
     or @explanations.any(explanation => not explanation.is_trade())
 }
 
+// Whether a trade is refused because its shares fit, but its cash doesn't.
+pub fn Account.refuses_cash(self) -> Bool {
+  @unmatched.any(each => each.reason == :cash_does_not_fit)
+}
+
 pub data Accounts {
   list: List<Account>,
   cash_gap: Cash?,  // if the cash doesn't fit, what the likeliest account would leave over

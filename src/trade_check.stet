@@ -18,10 +18,14 @@ pub fn trades_are_answered(listed: [Trade], accounts: [Account], remainder: Posi
   has_one_verdict_each(listed, accounts) and not is_just_refused_trades(remainder, accounts)
 }
 
-// Whether at most one dividend is blamed, and only where the cash then fits as it must for a trade.
+// Whether at most one dividend is blamed, and only where the cash then fits as it must for a trade,
+// with no trade refused for its cash.
 pub fn blame_fits(payouts: [Payout], accounts: [Account], remainder: Position) -> Bool {
   blamed = payouts.count(payout => payout.missed_by is not none)
-  blamed == 0 or (blamed == 1 and remainder.cash == flagged_cash(accounts))
+  if blamed == 0 { return true }
+  blamed == 1
+    and remainder.cash == flagged_cash(accounts)
+    and not accounts.any(Account.refuses_cash)
 }
 
 // Each listed trade is either an explanation or flagged as unmatched, and no other trade is.

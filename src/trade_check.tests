@@ -98,7 +98,7 @@ test "refusing trades that fit doesn't pass" {
   expect not trades_are_answered(listed, accounts, remainder)
 }
 
-test "a blamed dividend has to be the only one, and to leave no cash over" {
+test "a blamed dividend has to be the only one, leave no cash over, and refuse no trade's cash" {
   outcome = reconciled("50 A, 9 B, -1300 cash", "", two_purchases)
   dividend = Dividend {
     security: "A",
@@ -112,4 +112,8 @@ test "a blamed dividend has to be the only one, and to leave no cash over" {
   expect blame_fits([blamed], outcome.accounts, outcome.remainder)
   expect not blame_fits([blamed, blamed], outcome.accounts, outcome.remainder)
   expect not blame_fits([blamed], outcome.accounts, holding("9 B, -300.01 cash"))
+
+  refusal = reconciled("50 A, 10 B, -1000 cash", "", two_purchases)
+  expect refusal.remainder == holding("10 B")
+  expect not blame_fits([blamed], refusal.accounts, refusal.remainder)
 }

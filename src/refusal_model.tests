@@ -1,0 +1,84 @@
+// Makes up funds in which the truth is known, to see that no good trade is refused for its cash.
+import ./dividend { Dividend }
+import ./position { Position }
+import ./reconcile { Records, reconcile }
+import ./report
+import ./report_reader { Report, section }
+import ./samples { holding, january, number, trades }
+
+// A listed trade of January 6. `shares` is below zero for a sale.
+data Deal { security: Text, shares: Int, dollars: Int, due_day: Int = 9, has_settled: Bool = false }
+
+fn Deal.row(self) -> Text {
+  side = if @shares < 0 { "sell" } else { "buy" }
+  "{side},{@security},{@shares.abs()},{@dollars},06,{@due_day.zero_pad(2)}"
+}
+
+fn Deal.effect(self) -> Position {
+  holding("{@shares} {@security}, {-@shares.sign() * @dollars} cash")
+}
+
+// Both sides began with nothing. Only the fund has booked `stray_dollars`.
+fn records_of(deals: [Deal], stray_dollars: Int = 0) -> Records {
+  var fund = holding("{stray_dollars} cash"), custodian = Position.empty()
+  for deal in deals {
+    fund.add(deal.effect())
+    if deal.has_settled { custodian.add(deal.effect()) }
+  }
+
+  rows = deals.map(Deal.row)
+  Records {
+    date: january(8),
+    fund,
+    custodian,
+    trades: trades(rows.map(row => row[..])),
+    events: [],
+  }
+}
+
+fn Records.text(self) -> Text { report.write(self, reconcile(self)) }
+
+fn Records.printed(self) -> Report { Report.read(@text(), @fund, @custodian) }
+
+// The ids of the trades whose flag ends with these words.
+fn Report.unmatched(self, reason: Str) -> List<Text> {
+  @flagged("UNMATCHED")
+    .filter(flag => flag.ends_with(reason))
+    .map(flag => "{flag.trim_prefix("trade ").cut(' ').0}")
+}
+
+fn Report.refused(self) -> List<Text> { @unmatched("its shares fit, but its cash doesn't") }
+
+// The amounts are small, so that they often add up by chance.
+type Dollars = Int where 1 <= it <= 9
+
+test "a gap in the cash is one holding's trades, or one dividend, or else it's reported" (
+  prices: [Dollars; 3],
+  paid: [Dollars; 2],
+) {
+  gap = each(1..=18)
+  deals =
+    List.filled_by(3, index => Deal { security: "S{index}", shares: 1, dollars: prices[index] })
+  var records = records_of(deals, gap)
+  for index, dollars in paid {
+    records.dividends.push(Dividend {
+      security: "S{index}",
+      ex_date: january(2),
+      pay_date: january(4),
+      per_share: number("{dollars}"),
+      shares: number("1"),
+    })
+  }
+
+  printed = records.printed()
+  verdict = (printed.flagged("MISSED").size, printed.refused().size)
+  if paid.has(gap) {
+    expect verdict == (1, 0)
+  } else if prices.has(gap) {
+    expect verdict == (0, 1)
+  } else {
+    expect verdict == (0, 3)
+    expect section(records.text(), "Cash").last()
+      == "    counting the pending trades' cash would leave +{gap}.00"
+  }
+}
