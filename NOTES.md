@@ -17,7 +17,8 @@ None.
 8. A trade made before the ex-date counts toward the dividend, settled or not. A later listed trade
    or split never changes its amount.
 9. A dividend or an item explains exactly its own amount, once at most, and never a share.
-10. At most one dividend is blamed in a run, and only if the cash then fits.
+10. At most one dividend is blamed in a run, and only if the cash then fits. None is blamed beside
+    a trade whose shares fit but whose cash doesn't.
 11. `--short` changes only what's printed. What's explained, what's left over and the exit code are
     the same, and the lines under Cash still add up to the difference in cash.
 

@@ -153,6 +153,9 @@ several match by chance. Among equals it's the first in the file, and the tie is
 dividend has a line under Cash only if it's due. **Withheld tax, or a second missed dividend, goes
 in as an item.**
 
+No dividend is blamed in a report that flags any trade with `its shares fit, but its cash doesn't`.
+Beside a trade with another flag, one may still be blamed.
+
 ## What it can't explain
 These are left in the unresolved remainder:
 - Fees, dividends and other cash that isn't in any of the files. Until you list such an amount, the
@@ -229,6 +232,7 @@ exits with 0.
   event doesn't count as left over, and that it really was missed is only tested. A statement has
   one cash balance, so only the total is checked: **two errors in cash that cancel aren't seen.**
 - At most one dividend is blamed, and no more cash is left over beside it than beside such a trade.
+  None is blamed beside a trade whose shares fit but whose cash doesn't.
 - Each trade up to the statement date is an explanation or is flagged as unmatched, exactly once.
 - Trades aren't flagged as unmatched if together they would explain the whole remainder. This check
   is skipped if one of them is in a security that has an event. Beyond that, it's only tested that

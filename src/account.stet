@@ -135,9 +135,10 @@ fn Case.offer(edit self, take reading: Reading, cash_before_dividends: Cash, cos
   cash = cash_before_dividends.plus(total_effect(payouts))
   is_break = reading is not :accepted(_)
   if is_break and @options.any(option => option.cash == cash) { return }
+  refuses_cash = is_break and @account(reading).refuses_cash()
   misses = possible_misses(payouts)
   @readings.push(reading)
-  @options.push(Option { cash, cost, is_break, misses })
+  @options.push(Option { cash, cost, is_break, refuses_cash, misses })
 }
 
 fn Case.account(self, reading: Reading) -> Account {

@@ -8,7 +8,13 @@ import ./subsets { Subsets }
 pub data Miss { payout: Size, side: Side, extra_cash: Cash }
 
 // The cost says how unlikely the option is. A break is an option that refuses the family's trades.
-pub data Option { cash: Cash, cost: Int, is_break: Bool = false, misses: List<Miss> = [] }
+pub data Option {
+  cash: Cash,
+  cost: Int,
+  is_break: Bool = false,
+  refuses_cash: Bool = false,  // it's a break, though the shares of some of those trades fit
+  misses: List<Miss> = [],
+}
 
 pub data Fit {
   choices: List<Size>,   // which option each family takes
@@ -38,7 +44,14 @@ type Suspect { family: Size, choice: Size, miss: Miss }
 const miss_cost = 1
 
 // A family takes an option other than its first.
-type Switch { family: Size, choice: Size, extra_cash: Cash, extra_cost: Int, is_break: Bool }
+type Switch {
+  family: Size,
+  choice: Size,
+  extra_cash: Cash,
+  extra_cost: Int,
+  is_break: Bool,
+  refuses_cash: Bool,
+}
 
 // Every single switch is tried, and this many combinations of them. More would find sums that
 // match by chance, and then a real error in the cash would pass as explained.
@@ -56,6 +69,9 @@ pub fn fit_cash(families: [List<Option>], difference: Cash) -> Fit? {
     chosen = subset.map(index => switches[index])
     left = gap.minus(Cash.total(chosen.map(switch => switch.extra_cash)))
     if not (left.is_zero() or suspects.has(left)) or not can_combine(chosen) { continue }
+
+    // Some trade and some dividend would often add up to a fee or a wrong price by chance.
+    if not left.is_zero() and chosen.any(switch => switch.refuses_cash) { continue }
 
     cost = chosen.sum(switch => switch.extra_cost) + if left.is_zero() { 0 } else { miss_cost }
     if cost > lowest_cost { continue }
@@ -85,8 +101,8 @@ fn possible_switches(families: [List<Option>]) -> List<Switch> {
     for choice in 1..options.size {
       extra_cash = options[choice].cash.minus(options[0].cash)
       extra_cost = options[choice].cost - options[0].cost
-      is_break = options[choice].is_break
-      switches.push(Switch { family, choice, extra_cash, extra_cost, is_break })
+      (is_break, refuses_cash) = (options[choice].is_break, options[choice].refuses_cash)
+      switches.push(Switch { family, choice, extra_cash, extra_cost, is_break, refuses_cash })
     }
   }
 

@@ -72,9 +72,9 @@ test "a gap in the cash is one holding's trades, or one dividend, or else it's r
 
   printed = records.printed()
   verdict = (printed.flagged("MISSED").size, printed.refused().size)
-  if paid.has(gap) {
+  if paid.any(dollars => dollars == gap) {
     expect verdict == (1, 0)
-  } else if prices.has(gap) {
+  } else if prices.any(dollars => dollars == gap) {
     expect verdict == (0, 1)
   } else {
     expect verdict == (0, 3)
