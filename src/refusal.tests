@@ -114,3 +114,60 @@ test "a dividend may be blamed beside a trade whose shares don't fit" with scena
     """
   expect files.run() == CommandResult { exit_code: 1, stdout }
 }
+
+// Four day trades have settled and are still listed, beside purchases that are pending. The other
+// rows go at the end of their files.
+fn check_day_trades(purchases: Int, fund: Str, custodian: Str, sale: Str, cash: Str, total: Str) {
+  var held = "", bought = "", trades = "", flags = ""
+  for index in 1..=4 {
+    held.add("R{index},500,\n")
+    for (id, side, price) in [("B", "buy", "1000.00"), ("S", "sell", "10{index}0.00")] {
+      trades.add("{id}{index},{side},R{index},100,{price},2027-01-05,2027-01-06\n")
+      deal = "{side} 100 R{index} for {price} on 2027-01-05, due 2027-01-06"
+      reason = "both sides seem to have booked its shares, or neither has"
+      flags.add("  UNMATCHED: trade {id}{index} ({deal}): {reason}\n")
+    }
+  }
+
+  for index in 1..=purchases {
+    bought.add("P{index},10,\n")
+    trades.add("T{index},buy,P{index},10,500.00,2027-01-05,2027-01-07\n")
+  }
+
+  files = Files {
+    date: january(6),
+    fund: "{held}{bought}{fund}",
+    custodian: "{held}{custodian}",
+    trades: "{trades}{sale}",
+  }
+
+  stdout = """
+    Holdings against the custodian on 2027-01-06
+    A difference is the fund's figure minus the custodian's.
+
+    Shares
+      36 routine holdings, with 36 pending trades, not shown
+
+    Cash
+      {cash}
+        {total}: 36 pending trades in 36 routine holdings
+
+    Flags
+    {flags}
+    Unresolved remainder
+      none
+
+    """
+  expect files.run(is_short: true) == CommandResult { exit_code: 1, stdout }
+}
+
+test "settled day trades are found beside 36 pending purchases" with scenarios {
+  comparison = "fund 0.00, custodian 18000.00, difference -18000.00"
+  check_day_trades(36, ",,0.00", ",,18000.00", "", comparison, "-18000.00")
+}
+
+test "and a good sale isn't blamed in their place" with scenarios {
+  sale = "Z1,sell,ZZZ,1,100.00,2027-01-05,2027-01-07"
+  comparison = "fund 100.00, custodian 17500.00, difference -17400.00"
+  check_day_trades(35, ",,100.00", "ZZZ,1,\n,,17500.00", sale, comparison, "-17400.00")
+}
