@@ -82,3 +82,54 @@ test "a gap in the cash is one holding's trades, or one dividend, or else it's r
       == "    counting the pending trades' cash would leave +{gap}.00"
   }
 }
+
+// The ids of the trades that the report should flag as booked by both sides.
+fn settled_ids(deals: [Deal]) -> List<Text> {
+  var ids = List<Text>()
+  for index, deal in deals {
+    if deal.has_settled { ids.push("T{index + 1}") }
+  }
+
+  ids.sorted()
+}
+
+fn Report.settled(self) -> List<Text> { @unmatched("or neither has").sorted() }
+
+// No two sets of these have the same profit, so the cash shows just which have settled.
+fn day_trades(have_settled: [Bool]) -> List<Deal> {
+  var deals = List<Deal>()
+  for index, has_settled in have_settled {
+    purchase = Deal { security: "D{index}", shares: 100, dollars: 1000, has_settled }
+    deals += [purchase, Deal { ..purchase, shares: -100, dollars: 1000 + (1 << index) }]
+  }
+
+  deals
+}
+
+// Each is in a holding of its own, and costs more than all the day trades' profits.
+fn purchases(count: Int, name: Str, has_settled: Bool = false) -> List<Deal> {
+  List.filled_by(count, index => Deal {
+    security: "{name}{index}",
+    shares: 10,
+    dollars: 100_000 * (index + 1),
+    has_settled,
+  })
+}
+
+type Many = Int where 1 <= it <= 200
+
+test "holdings that only one story fits hide no settled trade, however many there are" (
+  have_settled: [Bool; 8],
+  pending: Many,
+  stale: Many,
+  is_one_unpaid: Bool,
+) {
+  set_time_limit(120s)
+  deals = purchases(pending, "P") + day_trades(have_settled) + purchases(stale, "S", true)
+
+  // The first purchase has moved no cash, or else nothing is wrong.
+  printed = records_of(deals, if is_one_unpaid { deals[0].dollars } else { 0 }).printed()
+  expect printed.settled() == settled_ids(deals)
+  expect printed.refused() == if is_one_unpaid { ["T1"] } else { [] }
+  expect printed.remainder == holding(if is_one_unpaid { "10 P0" } else { "" })
+}
