@@ -185,9 +185,12 @@ A listed trade that neither side has booked looks like one that both have, and i
 The search tries the simplest explanations first, and has a limit. A security with more than about
 15 trades and events can reach it, and if nothing has fitted its shares by then, the report says so.
 The cash is tried with each holding's other explanations one at a time, and in 10,000 combinations.
-Each of those is tried with each dividend, so the more that you list, the likelier it is that one is
-blamed by chance. 10,000 holdings take under a second, with 20,000 pending trades, or with 10,000
-trades, 20,000 dividends and 10,000 items.
+If that isn't all, 10,000 more are tried among the explanations that take at most two more settled
+trades or missed events than the simplest. Holdings whose trades can only be pending don't count
+toward those limits. Each combination is tried with each dividend, and with each holding's trades
+refused for their cash, so the more that you list, the likelier it is that one is blamed by chance.
+10,000 holdings take under a second, with 20,000 pending trades, or with 10,000 trades, 20,000
+dividends and 10,000 items.
 
 ## What's proved, and what's tested
 **Proved,** for every call that returns:

@@ -2,7 +2,6 @@
 // One missed dividend may make up the rest.
 import ./cash { Cash }
 import ./story { Side }
-import ./subsets { Subsets }
 
 // A side may have missed a dividend, which would add `extra_cash` to an option's cash.
 pub data Miss { payout: Size, side: Side, extra_cash: Cash }
@@ -30,6 +29,7 @@ fn Fit.add_rival(edit self, take rival: Fit) {
     if choice != @choices[family] { @ambiguous.add(family) }
   }
 
+  @ambiguous.add_all(rival.ambiguous)
   if rival.miss != @miss { @has_rival_miss = true }
   if @miss is some(own)
       and (rival.miss is none or (rival.miss is some(other) and other.payout < own.payout)) {
@@ -57,38 +57,83 @@ type Switch {
 // match by chance, and then a real error in the cash would pass as explained.
 const max_combinations = 10_000
 
-// Each family's first option has to be its cheapest. Returns none if nothing that was tried fits.
+// If that isn't all, as many again are tried among the switches that cost no more than this, so
+// that unlikely ones can't crowd them out.
+const likely_cost = 2
+
+// The cheapest fit so far.
+type Best { fit: Fit? = none, cost: Int = Int.max_value() }
+
+fn Best.offer(edit self, take fit: Fit, cost: Int) {
+  if cost < @cost {
+    (@fit, @cost) = (fit, cost)
+  } else if cost == @cost and edit @fit is some(earlier) {
+    earlier.add_rival(fit)
+  }
+}
+
+// Each family's first option has to be its cheapest, and can't refuse cash. Returns none if nothing
+// that was tried fits.
 pub fn fit_cash(families: [List<Option>], difference: Cash) -> Fit? {
   gap = gap_with_first_options(families, difference)
-  switches = possible_switches(families)
   suspects = suspects_by_cash(families)
-  var best: Fit? = none, lowest_cost = Int.max_value(), tried = 0
-  for subset in Subsets.new(switches.size) {
-    if subset.size > 1 { tried += 1 }
-    if tried > max_combinations { break }
-    chosen = subset.map(index => switches[index])
+
+  // Every holding with a pending trade offers a refusal. They're looked up by their cash, so that
+  // any number of them uses up no combinations.
+  var switches = possible_switches(families)
+  refusals = switches.filter(switch => switch.refuses_cash).group_by(switch => switch.extra_cash)
+  switches.retain(switch => not switch.refuses_cash)
+
+  var tried = Combinations.new(switches)
+  likely = switches.count(switch => switch.extra_cost <= likely_cost)
+  if tried.is_cut_short { tried.list.append(Combinations.new(switches[..likely]).list) }
+
+  var best = Best {}
+  for combination in tried.list {
+    chosen = combination.map(index => switches[index])
     left = gap.minus(Cash.total(chosen.map(switch => switch.extra_cash)))
-    if not (left.is_zero() or suspects.has(left)) or not can_combine(chosen) { continue }
+    cost = chosen.sum(switch => switch.extra_cost)
 
-    // Some trade and some dividend would often add up to a fee or a wrong price by chance.
-    if not left.is_zero() and chosen.any(switch => switch.refuses_cash) { continue }
-
-    cost = chosen.sum(switch => switch.extra_cost) + if left.is_zero() { 0 } else { miss_cost }
-    if cost > lowest_cost { continue }
-
-    var choices = List.filled(families.size, Size(0))
-    for switch in chosen { choices[switch.family] = switch.choice }
-    for miss in ways_to_close(left, choices, suspects) {
-      fit = Fit { choices, ambiguous: Set(), miss }
-      if cost < lowest_cost {
-        (best, lowest_cost) = (fit, cost)
-      } else if edit best is some(earlier) {
-        earlier.add_rival(fit)
+    // What's left is a dividend or a refusal, and never both. Some trade and some dividend would
+    // often add up to a fee or a wrong price by chance.
+    closed_cost = cost + if left.is_zero() { 0 } else { miss_cost }
+    if (left.is_zero() or suspects.has(left)) and closed_cost <= best.cost {
+      choices = choices_after(chosen, families.size)
+      for miss in ways_to_close(left, choices, suspects) {
+        best.offer(Fit { choices, ambiguous: Set(), miss }, closed_cost)
       }
     }
+
+    matching = refusals.get(left) else continue
+    refusal = matching.first_where(each => each.can_join(chosen)) else continue
+    if cost + refusal.extra_cost > best.cost { continue }
+    best.offer(refusal.fit_beside(chosen, matching, families.size), cost + refusal.extra_cost)
   }
 
-  best
+  best.fit
+}
+
+fn choices_after(switches: [Switch], family_count: Size) -> List<Size> {
+  var choices = List.filled(family_count, Size(0))
+  for switch in switches { choices[switch.family] = switch.choice }
+  choices
+}
+
+// It's a tie if more than one of the `matching` refusals would do at the same cost.
+fn Switch.fit_beside(self, chosen: [Switch], matching: [Switch], family_count: Size) -> Fit {
+  tied = matching.filter_map(
+    other => if other.extra_cost == @extra_cost and other.can_join(chosen) {
+      other.family
+    } else {
+      none
+    }
+  )
+
+  Fit {
+    choices: choices_after(chosen + [self], family_count),
+    ambiguous: if tied.size > 1 { Set.of(tied) } else { Set() },
+    miss: none,
+  }
 }
 
 pub fn gap_with_first_options(families: [List<Option>], difference: Cash) -> Cash {
@@ -138,7 +183,34 @@ fn ways_to_close(left: Cash, choices: [Size], suspects: Map<Cash, List<Suspect>>
 
 // Only one switch may be to a break. Every family with a trade offers one, so that among a dozen
 // trades, some would often add up to a fee or a wrong price by chance.
-fn can_combine(switches: [Switch]) -> Bool {
-  Set.of(switches.map(switch => switch.family)).size == switches.size
-    and switches.count(switch => switch.is_break) <= 1
+fn Switch.can_join(self, others: [Switch]) -> Bool {
+  others.all(other => other.family != @family and not (other.is_break and @is_break))
+}
+
+// The sets of switches that can be taken together, smallest first. Each is a list of indexes.
+type Combinations { list: List<List<Size>>, is_cut_short: Bool }
+
+fn Combinations.new(switches: [Switch]) -> Combinations {
+  indexes = List<Size>.filled_by(switches.size, index => index)
+  without_breaks = indexes.filter(index => not switches[index].is_break)
+  var list: List<List<Size>> = [[]], extended = 0
+  while extended < list.size {
+    smaller = copy list[extended]
+    extended += 1
+    chosen = smaller.map(index => switches[index])
+
+    // This saves going through every pair of thousands of breaks.
+    candidates: [Size] = if chosen.any(each => each.is_break) { without_breaks } else { indexes }
+    first = candidates.partition_point(index => smaller.last() is some(last) and index <= last)
+    for index in candidates[first..] {
+      if not switches[index].can_join(chosen) { continue }
+      if list.size > switches.size + max_combinations {
+        return Combinations { list, is_cut_short: true }
+      }
+
+      list.push(smaller + [index])
+    }
+  }
+
+  Combinations { list, is_cut_short: false }
 }

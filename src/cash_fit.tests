@@ -36,15 +36,23 @@ test "a single switch is found among any number" {
 
 type Amount = Int where -4 <= it <= 4
 type Cost = Int where 0 <= it <= 2
-data Drawn { amount: Amount, cost: Cost, is_break: Bool }
+type Kind = story | other_break | refusal
+data Drawn { amount: Amount, cost: Cost, kind: Kind }
+
+fn Drawn.option(self, misses: [Miss] = []) -> Option {
+  (is_break, refuses_cash) = (@kind != :story, @kind == :refusal)
+  Option { cash: cents(@amount), cost: @cost, is_break, refuses_cash, misses }
+}
+
+fn cheapest_first(drawn: [Option]) -> List<Option> {
+  var sorted = drawn.sorted_by(option => option.cost)
+  sorted[0].refuses_cash = false
+  sorted
+}
 
 test "agrees with trying everything" (drawn: [[Drawn; 3]; 3]) {
   difference = each(-4..=4)
-  families = drawn.map(row => {
-    row
-      .map(one => Option { cash: cents(one.amount), cost: one.cost, is_break: one.is_break })
-      .sorted_by(option => option.cost)
-  })
+  families = drawn.map(row => cheapest_first(row.map(one => one.option())))
 
   var costs = Map<List<Size>, Int>()
   for number in 0..27 {
@@ -79,16 +87,10 @@ test "any number of dividends leaves the combinations for the families" {
 test "with dividends, agrees with trying everything" (drawn: [[(Drawn, [Amount; 2]); 2]; 3]) {
   difference = each(-4..=4)
   families = List.filled_by(3, family => {
-    drawn[family]
-      .map(((one, amounts)) => Option {
-        cash: cents(one.amount),
-        cost: one.cost,
-        is_break: one.is_break,
-        misses: [miss(family, amounts[0]), miss(5 - family, amounts[1])].filter(
-          each => not each.extra_cash.is_zero()
-        ),
-      })
-      .sorted_by(option => option.cost)
+    cheapest_first(drawn[family].map(((one, amounts)) => {
+      misses = [miss(family, amounts[0]), miss(5 - family, amounts[1])]
+      one.option(misses.filter(each => not each.extra_cash.is_zero()))
+    }))
   })
 
   var fits = List<(Int, List<Size>, Miss?)>()
@@ -99,6 +101,7 @@ test "with dividends, agrees with trying everything" (drawn: [[(Drawn, [Amount; 
     left = cents(difference).minus(Cash.total(taken.map(option => option.cash)))
     cost = taken.sum(option => option.cost)
     if left.is_zero() { fits.push((cost, choices, none)) }
+    if taken.any(option => option.refuses_cash) { continue }
     for each in taken.flat_map(option => option.misses) {
       if each.extra_cash == left { fits.push((cost + 1, choices, each)) }
     }

@@ -72,6 +72,26 @@ expect_exit 1
 expect_missed_splits 1000
 expect_count 20000 "its shares fit, but its cash doesn't"
 
+# 13 day trades have settled, beside 10,000 holdings that each have two pending purchases.
+start_files
+awk 'BEGIN {
+  for (i = 1; i <= 10000; i++) {
+    printf "S%d,30,\n", i >> "fund.csv"
+    printf "A%d,buy,S%d,10,100,2027-01-05,2027-01-07\n", i, i >> "trades.csv"
+    printf "B%d,buy,S%d,20,200,2027-01-06,2027-01-08\n", i, i >> "trades.csv"
+  }
+  for (i = 1; i <= 13; i++) {
+    printf "C%d,buy,R%d,100,1000,2027-01-05,2027-01-06\n", i, i >> "trades.csv"
+    printf "D%d,sell,R%d,100,%d,2027-01-05,2027-01-06\n", i, i, 1000 + 10 * i >> "trades.csv"
+  }
+}'
+echo ',,0' >> fund.csv
+echo ',,3000000' >> custodian.csv
+expect_exit 1
+expect_count 20000 ") hasn't settled"
+expect_count 26 'both sides seem to have booked'
+expect_count 0 unresolved
+
 # 2,000 pending purchases of one security, across a split.
 start_files
 awk 'BEGIN {
