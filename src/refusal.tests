@@ -171,3 +171,47 @@ test "and a good sale isn't blamed in their place" with scenarios {
   comparison = "fund 100.00, custodian 17500.00, difference -17400.00"
   check_day_trades(35, ",,100.00", "ZZZ,1,\n,,17500.00", sale, comparison, "-17400.00")
 }
+
+test "a trade under the old name doesn't change a dividend, though the custodian is short"
+    with scenarios {
+  files = Files {
+    date: january(6),
+    fund: "AAA,110,\nZZZ,10,\n,,750.00",
+    custodian: "BBB,95,\n,,1000.00",
+    trades: """
+      T1,buy,BBB,10,300.00,2027-01-05,2027-01-07
+      T2,buy,ZZZ,10,50.00,2027-01-05,2027-01-07
+      """,
+    events: "2027-01-04,rename,AAA,BBB,,,,,",
+    dividends: "AAA,2027-01-02,2027-01-20,1,",
+  }
+
+  stdout = """
+    Holdings against the custodian on 2027-01-06
+    A difference is the fund's figure minus the custodian's.
+
+    Shares
+      AAA: fund 110, custodian 0, difference +110
+      BBB: fund 0, custodian 95, difference -95
+        +110 AAA, -110 BBB: the fund missed the renaming of AAA to BBB on 2027-01-04
+        +15 BBB: unresolved
+      ZZZ: fund 10, custodian 0, difference +10
+        +10 ZZZ, -50.00 cash: trade T2 (buy 10 ZZZ for 50.00 on 2027-01-05, due 2027-01-07) hasn't settled
+
+    Cash
+      fund 750.00, custodian 1000.00, difference -250.00
+        -50.00: trade T2 hasn't settled
+        +100.00: the dividend on 100 AAA (ex 2027-01-02, due 2027-01-20) hasn't been paid
+        -300.00: unresolved
+
+    Flags
+      UNMATCHED: trade T1 (buy 10 BBB for 300.00 on 2027-01-05, due 2027-01-07): its cash fits, but its shares don't
+      MISSED: the fund missed the renaming of AAA to BBB on 2027-01-04
+
+    Unresolved remainder
+      +15 BBB
+      -300.00 cash
+
+    """
+  expect files.run() == CommandResult { exit_code: 1, stdout }
+}
