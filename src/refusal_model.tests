@@ -4,7 +4,7 @@ import ./position { Position }
 import ./reconcile { Records, reconcile }
 import ./report
 import ./report_reader { Report, section }
-import ./samples { holding, january, number, trades }
+import ./samples { events, holding, january, number, trades }
 
 // A listed trade of January 6. `shares` is below zero for a sale.
 data Deal { security: Text, shares: Int, dollars: Int, due_day: Int = 9, has_settled: Bool = false }
@@ -132,4 +132,61 @@ test "holdings that only one story fits hide no settled trade, however many ther
   expect printed.settled() == settled_ids(deals)
   expect printed.refused() == if is_one_unpaid { ["T1"] } else { [] }
   expect printed.remainder == holding(if is_one_unpaid { "10 P0" } else { "" })
+}
+
+type Held = Int where 51 <= it <= 200
+type Traded = Int where -50 <= it <= 50
+
+// What follows the renaming of A to B, and comes before any trade.
+table Sequel | rows: List<Text>           | security: Str | ratio: Int {
+  nothing    | []                         | "B"           | 1
+  split      | ["05,split,B,,2,1,keep,,"] | "B"           | 2
+  renaming   | ["05,rename,B,C,,,,,"]     | "C"           | 1
+}
+
+test "after a missed renaming, a dividend is on what was held, whatever the custodian shows" (
+  held: Held,
+  drawn: Traded,
+) {
+  set_time_limit(120s)
+  (sequel, traded) = (each(Sequel.all), each(0, drawn))
+  (keeps_old_name, is_short, has_fee) = (each(false, true), each(false, true), each(false, true))
+
+  // In these only the cash could show what the fund booked, as README.md says.
+  needs_cash = (sequel == :split and traded == 0 and is_short)
+    or (sequel == :renaming and traded < 0 and not is_short)
+  if keeps_old_name and needs_cash and has_fee { return }
+
+  var deals: List<Deal> = [Deal { security: "Z", shares: 10, dollars: 5000 }]
+  if traded != 0 {
+    deals.push(Deal { security: sequel.security, shares: traded, dollars: 3000 })
+  }
+
+  var records = records_of(deals, held + if has_fee { 100_000 } else { 0 })
+  records.events = events((["04,rename,A,B,,,,,"] + sequel.rows).map(row => row[..]))
+  records.dividends = [
+    Dividend {
+      security: "A",
+      ex_date: january(2),
+      pay_date: january(20),
+      per_share: number("1"),
+      shares: none,
+    },
+  ]
+
+  records.custodian.add(holding("{held * sequel.ratio} {sequel.security}"))
+  if is_short { records.custodian.add(holding("-1/7 {sequel.security}")) }
+  records.fund.add(
+    holding(
+      if keeps_old_name {
+        "{held * sequel.ratio + traded} A, {-traded} {sequel.security}"
+      } else {
+        "{held} A"
+      }
+    )
+  )
+
+  printed = records.printed()
+  expect printed.other_cash.map(line => line.amount) == [holding("{held} cash")]
+  expect printed.refused().is_empty() or has_fee
 }
