@@ -146,6 +146,8 @@ events that the fund isn't blamed for missing. **Fill in `shares`:**
   Until you do, the dividend explains nothing, and it's flagged if it isn't due.
 - if the holding was later renamed to an identifier that the fund already held. The command only
   notices that if an earlier listed trade or event uses the identifier. Otherwise it counts both.
+- if the fund missed a renaming, booked a later split or sale under the old identifier, and the cash
+  doesn't fit. Sometimes only the cash shows which identifier it used.
 
 The fund may have missed a dividend, or the custodian one that's due. That counts as one missed
 event, and is blamed only if the cash then fits. At most one is blamed in a run, since sums of

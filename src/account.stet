@@ -48,13 +48,22 @@ pub data Accounts {
 }
 
 // One way to read a family. Its trades stand or fall together.
-type Reading = accepted(Story) | trades_moved_only_cash | trades_moved_no_cash
+type Reading =
+  | accepted(Story)
+  | trades_moved_only_cash(List<Payout>)
+  | trades_moved_no_cash(List<Payout>)
+
+fn Reading.payouts(self) -> [Payout] {
+  match self {
+    :accepted(story) => story.payouts
+    :trades_moved_only_cash(payouts) | :trades_moved_no_cash(payouts) => payouts
+  }
+}
 
 type Case {
   family: Family,
   search: Search,
   missed_events: List<Explanation>,  // what stands even if the trades don't
-  payouts: List<Payout>,             // what follows from those events
   readings: List<Reading> = [],
   options: List<Option> = [],  // each reading's cash and cost
 }
@@ -71,7 +80,7 @@ pub fn settle_accounts(
     Option { cash: total_effect(other_payouts), cost: 0, misses: possible_misses(other_payouts) },
   ])
   fit = fit_cash(options, cash_difference) else {
-    list = cases.map(case => case.account(:trades_moved_no_cash))
+    list = cases.map(case => case.account(:trades_moved_no_cash(case.readings[0].payouts())))
     return Accounts { list, cash_gap: gap_with_first_options(options, cash_difference) }
   }
 
@@ -107,13 +116,13 @@ fn Case.new(family: Family) -> Case {
     explain_retired_holdings(family)
   }
 
-  payouts = if simplest is some(story) {
-    story.payouts
+  possible_payouts: List<List<Payout>> = if simplest is some(story) {
+    [story.payouts]
   } else {
-    payouts_as_booked(family, fund_marks_in(family, missed_events))
+    fund_marks_in(family, missed_events).map(marks => payouts_as_booked(family, marks))
   }
 
-  var case = Case { family, search: found, missed_events, payouts }
+  var case = Case { family, search: found, missed_events }
   for story in found.stories { case.offer(:accepted(story), story.cash, story.surprises) }
 
   // The other two readings explain no trade, but they keep one family's break from casting doubt on
@@ -121,22 +130,27 @@ fn Case.new(family: Family) -> Case {
   event_cash = Cash.total(missed_events.map(explanation => explanation.effect.cash))
   trade_cash = Cash.total(family.trades().map(trade => trade.cash))
   cost = if found.stories.last() is some(story) { break_cost + story.surprises } else { 0 }
-  if simplest is none or (simplest is some(story) and story.settled_trades(family).size > 0) {
-    case.offer(:trades_moved_only_cash, event_cash.plus(trade_cash), cost)
+  for rank, payouts in possible_payouts {
+    if simplest is none or (simplest is some(story) and story.settled_trades(family).size > 0) {
+      case.offer(:trades_moved_only_cash(payouts), event_cash.plus(trade_cash), cost + rank)
+    }
+
+    case.offer(:trades_moved_no_cash(payouts), event_cash, cost + rank + 1)
   }
 
-  case.offer(:trades_moved_no_cash, event_cash, cost + 1)
   case
 }
 
-// A reading with the same cash as a likelier one could never be chosen.
+// A reading with the same amounts as a likelier one could never be chosen.
 fn Case.offer(edit self, take reading: Reading, cash_before_dividends: Cash, cost: Int) {
-  payouts: [Payout] = if reading is :accepted(story) { story.payouts } else { @payouts }
-  cash = cash_before_dividends.plus(total_effect(payouts))
-  is_break = reading is not :accepted(_)
-  if is_break and @options.any(option => option.cash == cash) { return }
+  cash = cash_before_dividends.plus(total_effect(reading.payouts()))
+  misses = possible_misses(reading.payouts())
+  is_refused = reading is not :accepted(_)
+  if is_refused and @options.any(each => each.cash == cash and each.misses == misses) { return }
+
+  // Where no story fits, the trades are refused in any case, and their cash is expected to move.
+  is_break = reading is :trades_moved_no_cash(_) or (is_refused and not @search.stories.is_empty())
   refuses_cash = is_break and @account(reading).refuses_cash()
-  misses = possible_misses(payouts)
   @readings.push(reading)
   @options.push(Option { cash, cost, is_break, refuses_cash, misses })
 }
@@ -146,8 +160,8 @@ fn Case.account(self, reading: Reading) -> Account {
     family: @family,
     story: @search.stories.first(),
     explanations: @missed_events,
-    unmatched: @refused_trades(has_moved_cash: reading is :trades_moved_only_cash),
-    payouts: @payouts,
+    unmatched: @refused_trades(has_moved_cash: reading is :trades_moved_only_cash(_)),
+    payouts: reading.payouts(),
     is_ambiguous: @search.is_tied(),
     is_cut_short: @search.is_cut_short and @search.stories.is_empty(),
   }

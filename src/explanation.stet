@@ -64,13 +64,44 @@ pub fn blamed_fund_marks(family: Family, story: Story, edit effort: Int) -> List
   marks
 }
 
-// The same, for a family that no story fits.
-pub fn fund_marks_in(family: Family, explanations: [Explanation]) -> List<Mark> {
+// The same, for a family that no story fits. If the fund doesn't list a missed renaming's new name,
+// it may have booked what came later under the old one. So there can be two answers, and the
+// likelier is first.
+pub fn fund_marks_in(family: Family, explanations: [Explanation]) -> List<List<Mark>> {
   causes = Set.of(explanations.map(explanation => explanation.cause))
-  family.steps.map(step => match step {
+  outright = family.steps.map(step => match step {
     :event(event) if causes.has(:missed(:fund, event)) => Mark.missed
     else => Mark.recorded
   })
+
+  var kept = copy outright, listed = Set.of(family.fund.shares.keys()), unlisted = List<Text>()
+  for index, step in reverse family.steps {
+    new_name = step.new_name() else continue
+    if listed.has(new_name) {
+      listed.add(step.security())
+    } else if outright[index] == :missed {
+      kept[index] = :old_name_kept
+      unlisted.push(new_name)
+    }
+  }
+
+  if unlisted.is_empty() { return [outright] }
+
+  // A purchase under a new name would be on the statement. A sale would too, unless it happened to
+  // sell out a holding that the fund already had under that name.
+  traded = traded_under_own_names(family).only(unlisted)
+  if traded.is_empty() { return [outright, kept] }
+  if traded.is_short() { [kept, outright] } else { [kept] }
+}
+
+// What the listed trades would add to the fund's statement, if it booked each under its own name.
+fn traded_under_own_names(family: Family) -> Position {
+  var traded = Position.empty()
+  for index, step in family.steps {
+    if not family.shows_as_missed(index, family.fund) { step.apply(edit traded) }
+  }
+
+  traded
 }
 
 // For a family that no story fits. A statement that still lists a retired identifier shows by

@@ -27,6 +27,12 @@ pub fn Step.security(self) -> Str {
   }
 }
 
+// Returns none unless the step is a renaming.
+pub fn Step.new_name(self) -> Str? {
+  :event(event) = self else return none
+  if event.kind == :rename and event.exchange is some(exchange) { exchange.security } else { none }
+}
+
 pub fn Step.retires_holding_in(self, statement: Position) -> Bool {
   self is :event(event) and event.retires_holding_in(statement)
 }

@@ -112,7 +112,24 @@ pub fn search(family: Family, max_effort: Int = default_effort) -> Search {
   }
 
   stories.retain((amounts, _) => credible.has(amounts))
-  Search { stories: stories.values(), is_cut_short }
+  var simplest_first = stories.values()
+  if not family.payouts.is_empty() {
+    simplest_first.sort_by(story => (story.surprises, story.sells_out_a_new_name(family)))
+  }
+
+  Search { stories: simplest_first, is_cut_short }
+}
+
+// Whether the fund missed a renaming, and yet began with shares under the new name that have all
+// gone. It's likelier that it booked their sale under the old name, which the dividends would show.
+fn Story.sells_out_a_new_name(self, family: Family) -> Bool {
+  for index, step in family.steps {
+    name = step.new_name() else continue
+    is_gone = @opening.shares.has(name) and not family.fund.shares.has(name)
+    if is_gone and @marks.fund[index] == :missed { return true }
+  }
+
+  false
 }
 
 fn expected_marks(family: Family) -> Marks {
