@@ -190,3 +190,29 @@ test "after a missed renaming, a dividend is on what was held, whatever the cust
   expect printed.other_cash.map(line => line.amount) == [holding("{held} cash")]
   expect printed.refused().is_empty() or has_fee
 }
+
+type Lots = Int where -2 <= it <= 2
+
+// The last trade brings the holding's cash to -10000.00.
+fn deals_of_equal_cash(security: Str, drawn: [(Lots, Dollars)]) -> List<Deal> {
+  deals = drawn.filter_map(((shares, dollars)) => if shares == 0 {
+    none
+  } else {
+    Deal { security, shares, dollars }
+  })
+
+  spent = deals.sum(deal => deal.shares.sign() * deal.dollars)
+  deals + [Deal { security, shares: 100, dollars: 10_000 - spent }]
+}
+
+test "holdings whose trades come to the same cash are equal suspects, whatever those trades are" (
+  drawn: [[(Lots, Dollars); 4]; 3],
+) {
+  set_time_limit(120s)
+  first = deals_of_equal_cash("A", drawn[0])
+  deals = deals_of_equal_cash("C", drawn[2]) + first + deals_of_equal_cash("B", drawn[1])
+  printed = records_of(deals, 10_000).printed()
+  expect printed.flagged("AMBIGUOUS")
+    == ["A", "B", "C"].map(name => "another account of {name} fits just as well")
+  expect printed.refused().size == first.size and printed.remainder.shares.keys() == ["A"]
+}
