@@ -62,7 +62,8 @@ None.
   splits too, unless the custodian's shares or the cash show otherwise. The cash can also show that
   a sale was out of a holding that it already had under the new identifier.
 - A gap in the cash is put down to the trades of one holding at most. If it would take the cash of
-  several, that's taken for chance, and the gap is reported.
+  several, that's taken for chance, and the gap is reported. If any one of several would do, they're
+  all AMBIGUOUS, and the first by name is refused.
 - The pending trades in one security, or in securities that events link, stand or fall together.
 - A missed event whose shares fit is explained even if the cash doesn't.
 - A statement that still lists a renamed or merged identifier has missed that event, even if both

@@ -104,7 +104,7 @@ fn possible_misses(payouts: [Payout]) -> List<Miss> {
 }
 
 // Refusing trades whose shares fit leaves them unexplained, so it costs more than any number of
-// surprises that would explain them.
+// surprises that would explain them. It adds the same to every family, so that a tie shows.
 const break_cost = 1_000_000
 
 fn Case.new(family: Family) -> Case {
@@ -129,7 +129,7 @@ fn Case.new(family: Family) -> Case {
   // the trades of all the others.
   event_cash = Cash.total(missed_events.map(explanation => explanation.effect.cash))
   trade_cash = Cash.total(family.trades().map(trade => trade.cash))
-  cost = if found.stories.last() is some(story) { break_cost + story.surprises } else { 0 }
+  cost = if simplest is some(story) { break_cost + story.surprises } else { 0 }
   for rank, payouts in possible_payouts {
     if simplest is none or (simplest is some(story) and story.settled_trades(family).size > 0) {
       case.offer(:trades_moved_only_cash(payouts), event_cash.plus(trade_cash), cost + rank)
