@@ -262,3 +262,56 @@ test "both holdings are flagged if either's cash could be wrong" with scenarios 
     """
   expect files.run(is_short: true) == CommandResult { exit_code: 1, stdout }
 }
+
+test "six settled trades are found among nine" with scenarios {
+  files = Files {
+    date: january(6),
+    fund: "AAA,1100,\nZZZ,10,\n,,7310.00",
+    custodian: "AAA,1000,\n,,9160.00",
+    trades: """
+      T1,buy,AAA,100,1000.00,2027-01-05,2027-01-06
+      T2,sell,AAA,100,1010.00,2027-01-05,2027-01-06
+      T3,buy,AAA,100,1020.00,2027-01-05,2027-01-06
+      T4,sell,AAA,100,1040.00,2027-01-05,2027-01-06
+      T5,buy,AAA,100,1080.00,2027-01-05,2027-01-06
+      T6,sell,AAA,100,1160.00,2027-01-05,2027-01-06
+      T7,buy,AAA,100,1320.00,2027-01-05,2027-01-06
+      T8,sell,AAA,100,1640.00,2027-01-05,2027-01-06
+      T9,buy,AAA,100,2280.00,2027-01-05,2027-01-06
+      T10,buy,ZZZ,10,840.00,2027-01-05,2027-01-07
+      """,
+  }
+
+  stdout = """
+    Holdings against the custodian on 2027-01-06
+    A difference is the fund's figure minus the custodian's.
+
+    Shares
+      AAA: fund 1100, custodian 1000, difference +100
+        +100 AAA, -1000.00 cash: trade T1 (buy 100 AAA for 1000.00 on 2027-01-05, due 2027-01-06) hasn't settled
+        -100 AAA, +1010.00 cash: trade T2 (sell 100 AAA for 1010.00 on 2027-01-05, due 2027-01-06) hasn't settled
+        +100 AAA, -1020.00 cash: trade T3 (buy 100 AAA for 1020.00 on 2027-01-05, due 2027-01-06) hasn't settled
+      ZZZ: fund 10, custodian 0, difference +10
+        +10 ZZZ, -840.00 cash: trade T10 (buy 10 ZZZ for 840.00 on 2027-01-05, due 2027-01-07) hasn't settled
+
+    Cash
+      fund 7310.00, custodian 9160.00, difference -1850.00
+        -1000.00: trade T1 hasn't settled
+        +1010.00: trade T2 hasn't settled
+        -1020.00: trade T3 hasn't settled
+        -840.00: trade T10 hasn't settled
+
+    Flags
+      UNMATCHED: trade T4 (sell 100 AAA for 1040.00 on 2027-01-05, due 2027-01-06): both sides seem to have booked its shares, or neither has
+      UNMATCHED: trade T5 (buy 100 AAA for 1080.00 on 2027-01-05, due 2027-01-06): both sides seem to have booked its shares, or neither has
+      UNMATCHED: trade T6 (sell 100 AAA for 1160.00 on 2027-01-05, due 2027-01-06): both sides seem to have booked its shares, or neither has
+      UNMATCHED: trade T7 (buy 100 AAA for 1320.00 on 2027-01-05, due 2027-01-06): both sides seem to have booked its shares, or neither has
+      UNMATCHED: trade T8 (sell 100 AAA for 1640.00 on 2027-01-05, due 2027-01-06): both sides seem to have booked its shares, or neither has
+      UNMATCHED: trade T9 (buy 100 AAA for 2280.00 on 2027-01-05, due 2027-01-06): both sides seem to have booked its shares, or neither has
+
+    Unresolved remainder
+      none
+
+    """
+  expect files.run() == CommandResult { exit_code: 1, stdout }
+}
