@@ -216,3 +216,25 @@ test "holdings whose trades come to the same cash are equal suspects, whatever t
     == ["A", "B", "C"].map(name => "another account of {name} fits just as well")
   expect printed.refused().size == first.size and printed.remainder.shares.keys() == ["A"]
 }
+
+type DueDay = Int where 8 <= it <= 20
+data Order { lots: Lots, due_day: DueDay, has_settled: Bool }
+
+// Many sets of these have the same shares, but no two have the same cash.
+fn deals_in(security: Str, orders: [Order]) -> List<Deal> {
+  List.filled_by(orders.size, index => Deal {
+    security,
+    shares: if orders[index].lots == 0 { 3 } else { orders[index].lots },
+    dollars: 1_000 * (1 << index),
+    due_day: orders[index].due_day,
+    has_settled: orders[index].has_settled,
+  })
+}
+
+test "any set of twelve trades that has settled is found" (orders: [Order; 12]) {
+  set_time_limit(120s)
+  deals = deals_in("A", orders) + [Deal { security: "Z", shares: 10, dollars: 840 }]
+  printed = records_of(deals).printed()
+  expect printed.settled() == settled_ids(deals)
+  expect printed.refused().is_empty() and printed.remainder.is_empty()
+}
