@@ -184,8 +184,16 @@ explanation against the books before you post it.
 
 A listed trade that neither side has booked looks like one that both have, and its flag says so.
 
-The search tries the simplest explanations first, and has a limit. A security with more than about
-15 trades and events can reach it, and if nothing has fitted its shares by then, the report says so.
+## The search's limits
+In a security with no events and up to twelve trades, any set of them that has settled is found.
+With more trades, or with an event, the search tries the simplest explanations first, and can stop
+in two ways:
+- Once one fits the shares, it tries those with up to two more settled trades or missed events, and
+  goes further only while that's cheap. One split and seven trades can be enough to stop it, and so
+  can three renamings and a trade.
+- It gives up on a holding after a fixed amount of work, which about 15 trades and events can take.
+  If nothing has fitted the shares by then, the holding's lines say so.
+
 The cash is tried with each holding's other explanations one at a time, and in 10,000 combinations.
 If that isn't all, 10,000 more are tried among the explanations that take at most two more settled
 trades or missed events than the simplest. Holdings whose trades can only be pending don't count

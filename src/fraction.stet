@@ -63,6 +63,10 @@ pub fn Fraction.negated(self) -> Fraction {
   Fraction { numerator: @numerator.neg(), denominator: @denominator }
 }
 
+pub fn Fraction.abs(self) -> Fraction {
+  if @sign() < 0 { @negated() } else { self }
+}
+
 pub fn Fraction.plus(self, other: Fraction) -> Fraction {
   claim result.is_sum(self, other)
 
@@ -146,7 +150,7 @@ pub Fraction is Shown {
     if @is_whole() { return @numerator.decimal() }
 
     sign = if @sign() < 0 { "-" } else { "" }
-    Parts { whole, rest } = (if @sign() < 0 { @negated() } else { self }).parts()
+    Parts { whole, rest } = @abs().parts()
     if decimal_places(rest) is some(places) { return "{sign}{whole}.{places}" }
 
     quotient = "{rest.numerator}/{rest.denominator}"

@@ -238,3 +238,18 @@ test "any set of twelve trades that has settled is found" (orders: [Order; 12]) 
   expect printed.settled() == settled_ids(deals)
   expect printed.refused().is_empty() and printed.remainder.is_empty()
 }
+
+test "the many explanations of busy holdings don't crowd out a few settled day trades" {
+  set_time_limit(120s)
+  orders = List.filled_by(12, index => Order {
+    lots: if index % 2 == 0 { 1 } else { -1 },
+    due_day: 9,
+    has_settled: false,
+  })
+
+  // B's amounts are too large to stand in for A's.
+  larger = deals_in("B", orders).map(deal => Deal { ..deal, dollars: deal.dollars << 12 })
+  deals = deals_in("A", orders) + larger + day_trades([true, true, true])
+  printed = records_of(deals).printed()
+  expect printed.settled() == settled_ids(deals) and printed.remainder.is_empty()
+}

@@ -12,7 +12,7 @@ import ./family { Family }
 import ./fraction { Fraction }
 import ./history { History, Mark }
 import ./position { Position }
-import ./subsets { Subsets }
+import ./subsets { Subsets, with_sum }
 import ./trade { Trade }
 
 pub type Side = fund | custodian
@@ -79,14 +79,63 @@ pub const default_effort = 1_000_000
 const extra_surprises = 2
 const cheap_effort = 20_000
 
+// The sets of surprises to try, smallest first. If it's known which fit the shares, it's just
+// those, and none is too far-fetched.
+type Candidates = all(Subsets) | fitting(last_first: List<List<Size>>)
+
+Candidates is Iterator {
+  fn next(edit self) -> List<Size>? {
+    match edit self {
+      :all(subsets) => subsets.next()
+      :fitting(last_first) => last_first.pop()
+    }
+  }
+}
+
+fn Candidates.new(family: Family, surprises: [Surprise]) -> Candidates {
+  fitting = fitting_settlements(family, surprises) else return :all(Subsets.new(surprises.size))
+  :fitting(fitting.sorted_by(subset => (subset.size, subset)).reversed())
+}
+
+// In a security with no events, every set of up to this many trades is tried.
+const max_trades = 12
+
+// With no events, the shares fit just if the settled trades add up to what the difference lacks.
+// Returns each such set as the fewest surprises, or none if there's an event or too much to try.
+fn fitting_settlements(family: Family, surprises: [Surprise]) -> List<List<Size>>? {
+  if family.steps.any(step => step is :event(_)) { return none }
+
+  // These are as `possible_settlements` gives them, so each batch is a run of the first singles.
+  trades = family.trades()
+  batches = surprises[..surprises.size - trades.size]
+  shares = surprises[batches.size..].map(single => trades[single.steps[0]].shares)
+
+  security = family.securities[0]
+  var lacking = family.custodian.held(security).minus(family.fund.held(security))
+  for count in shares { lacking = lacking.plus(count) }
+
+  // It's quick for any number of trades that can only be pending.
+  can_only_be_pending = lacking.is_zero() and shares.all(count => count.sign() == shares[0].sign())
+  if trades.size > max_trades and not can_only_be_pending { return none }
+
+  with_sum(shares, lacking).map(settled => {
+    singles = settled.map(index => Size(batches.size + index))
+    batch = batches.find_last_where(each => settled.get(each.steps.size - 1) == each.steps.size - 1)
+      else return singles
+    [batch] + singles[batches[batch].steps.size..]
+  })
+}
+
 pub fn search(family: Family, max_effort: Int = default_effort) -> Search {
   (expected, surprises) = (expected_marks(family), possible_surprises(family))
   var stories = Map<Amounts, Story>(), fewest: Int? = none, effort = 0, is_cut_short = false
   var called_for = Set<Size>()  // the surprises in the simplest stories for the shares
   var credible = Set<Amounts>()
-  for subset in Subsets.new(surprises.size) {
+  candidates = Candidates.new(family, surprises)
+  may_stop_early = candidates is :all(_)
+  for subset in candidates {
     is_far_fetched = fewest is some(count) and subset.size > count + extra_surprises
-    if is_far_fetched and effort >= cheap_effort { break }
+    if may_stop_early and is_far_fetched and effort >= cheap_effort { break }
     if effort >= max_effort {
       is_cut_short = true
       break

@@ -48,7 +48,7 @@ test "finds that a whole day's trades have settled, however many there are" {
 }
 
 test "says when it had to stop" {
-  family = family_of("1000 A", "1 A", [], List.filled(8, "buy,A,1,1,02,04"))
+  family = family_of("1000 A", "1 A", [], List.filled(max_trades + 1, "buy,A,1,1,02,04"))
   expect search(family, max_effort: 100) == Search { stories: [], is_cut_short: true }
   expect search(family) == Search { stories: [], is_cut_short: false }
 }
