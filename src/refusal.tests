@@ -1,6 +1,7 @@
 // Runs the real main on funds whose good trades could be refused, and compares the whole report.
 import server/scenarios { CommandResult }
 import ./command { Files }
+import ./report_reader { section }
 import ./samples { january }
 
 test "a fee isn't put down to a good trade and a missed dividend" with scenarios {
@@ -314,4 +315,38 @@ test "six settled trades are found among nine" with scenarios {
 
     """
   expect files.run() == CommandResult { exit_code: 1, stdout }
+}
+
+// The Cash section, for a purchase of AAA beside day trades that each make 1.00.
+fn cash_beside_day_trades(count: Int, fund_cash: Str, is_short: Bool) -> List<Text> {
+  var trades = "T1,buy,AAA,50,1000.00,2027-01-14,2027-01-18"
+  for index in 1..=count {
+    trades.add("\nB{index},buy,R{index},1,10.00,2027-01-14,2027-01-15")
+    trades.add("\nS{index},sell,R{index},1,11.00,2027-01-14,2027-01-15")
+  }
+
+  files = Files { fund: "AAA,50,\n,,{fund_cash}", custodian: ",,0", trades }
+  section(files.run(is_short).stdout, "Cash")
+}
+
+const limit_line = "  there are too many combinations to test them all"
+
+test "Cash ends by saying that a limit was reached, if a trade is refused for its cash"
+    with scenarios {
+  is_short = each(false, true)
+
+  // All 14 have settled, which is the last of 16,369 combinations.
+  expect cash_beside_day_trades(14, "-1000", is_short) == [
+    "fund -1000.00, custodian 0.00, difference -1000.00",
+    "  -1000.00: unresolved",
+    "    counting the pending trades' cash would leave -14.00",
+    limit_line,
+  ]
+
+  // It's said even if no cash is left over, as when just the purchase is refused.
+  expect cash_beside_day_trades(14, "14", is_short).last() == limit_line
+
+  // It isn't said if no trade is refused, or if every combination was tried.
+  expect not cash_beside_day_trades(14, "-986", is_short).has(limit_line)
+  expect not cash_beside_day_trades(13, "-1000.01", is_short).has(limit_line)
 }
