@@ -253,3 +253,48 @@ test "the many explanations of busy holdings don't crowd out a few settled day t
   printed = records_of(deals).printed()
   expect printed.settled() == settled_ids(deals) and printed.remainder.is_empty()
 }
+
+fn Records.says_it_gave_up(self) -> Bool {
+  section(@text(), "Cash").last() == "  there are too many combinations to test them all"
+}
+
+// Every trade here is good, and there are enough to reach each limit on trades and combinations.
+test "no good trade is refused for its cash, unless the report says that it gave up" (
+  orders: [Order; 16],
+  have_settled: [Bool; 16],
+) {
+  set_time_limit(120s)
+  (deals, rows): (List<Deal>, List<Text>) = each(
+    (deals_in("A", orders), []),
+    (deals_in("A", orders[..10]), ["02,split,A,,2,1,keep,,"]),
+    (day_trades(have_settled), []),
+  )
+
+  var records = records_of(deals + [Deal { security: "Z", shares: 10, dollars: 840 }])
+  records.events = events(rows.map(row => row[..]))
+  expect records.printed().refused().is_empty() or records.says_it_gave_up()
+}
+
+test "nor is one whose odd cent in a cash-out comes from a holding that wasn't tried" {
+  (opening, row) = each(
+    ("1004999 A", "07,split,A,,1,1000000,cash,1,"),
+    ("5000 A, 20000 B", "07,merger,A,B,0.999999,1,cash,1,"),
+  )
+
+  var records = records_of([Deal { security: "A", shares: 1, dollars: 5 }])
+  records.events = events([row])
+  records.fund.add(holding(opening))
+  records.custodian.add(holding(opening))
+  records.events[0].apply(edit records.fund)
+  records.events[0].apply(edit records.custodian)
+  expect records.printed().refused() == ["T1"] and records.says_it_gave_up()
+}
+
+test "a fee isn't put down to a limit beside twelve trades, or any number of plain purchases" (
+  orders: [Order; 12],
+) {
+  set_time_limit(120s)
+  same_security = purchases(40, "B").map(deal => Deal { ..deal, security: "B" })
+  records = records_of(deals_in("A", orders) + same_security + purchases(200, "P"), 35)
+  expect records.printed().refused().size >= 240 and not records.says_it_gave_up()
+}
