@@ -21,6 +21,7 @@ None.
     a trade whose shares fit but whose cash doesn't.
 11. `--short` changes only what's printed. What's explained, what's left over and the exit code are
     the same, and the lines under Cash still add up to the difference in cash.
+12. A trade is never refused for its cash because the search gave up, unless the report says so.
 
 ## Other rules
 - Items, and dividends that aren't due, stand even if the cash doesn't fit. The rest of the cash has

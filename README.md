@@ -194,11 +194,21 @@ in two ways:
 - It gives up on a holding after a fixed amount of work, which about 15 trades and events can take.
   If nothing has fitted the shares by then, the holding's lines say so.
 
+Where a fraction was cashed out, at most 2,000 holdings that could have gone into the event are
+tried. After a listed trade, a merger is tried with at most 100 of the fractions that it could leave.
+
 The cash is tried with each holding's other explanations one at a time, and in 10,000 combinations.
 If that isn't all, 10,000 more are tried among the explanations that take at most two more settled
 trades or missed events than the simplest. Holdings whose trades can only be pending don't count
 toward those limits. Each combination is tried with each dividend, and with each holding's trades
 refused for their cash, so the more that you list, the likelier it is that one is blamed by chance.
+
+If any of these limits leaves explanations untried, in any holding, and a trade is flagged with
+`its shares fit, but its cash doesn't`, that trade may be good. Cash then ends with this line, also
+with `--short`:
+
+    there are too many combinations to test them all
+
 10,000 holdings take under a second, with 20,000 pending trades, or with 10,000 trades, 20,000
 dividends and 10,000 items.
 

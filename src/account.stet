@@ -43,6 +43,7 @@ pub fn Account.refuses_cash(self) -> Bool {
 pub data Accounts {
   list: List<Account>,
   cash_gap: Cash?,  // if the cash doesn't fit, what the likeliest account would leave over
+  is_complete: Bool,  // no limit left an explanation untried
   miss: Miss? = none,  // the dividend that's blamed
   has_rival_miss: Bool = false,  // as in Fit
 }
@@ -79,9 +80,15 @@ pub fn settle_accounts(
   options.push([
     Option { cash: total_effect(other_payouts), cost: 0, misses: possible_misses(other_payouts) },
   ])
-  fit = fit_cash(options, cash_difference) else {
+  found = fit_cash(options, cash_difference)
+  is_complete = found.is_complete and cases.all(case => case.search.is_complete)
+  fit = found.fit else {
     list = cases.map(case => case.account(:trades_moved_no_cash(case.readings[0].payouts())))
-    return Accounts { list, cash_gap: gap_with_first_options(options, cash_difference) }
+    return Accounts {
+      list,
+      cash_gap: gap_with_first_options(options, cash_difference),
+      is_complete,
+    }
   }
 
   var list = List<Account>()
@@ -91,7 +98,7 @@ pub fn settle_accounts(
     list.push(account)
   }
 
-  Accounts { list, cash_gap: none, miss: fit.miss, has_rival_miss: fit.has_rival_miss }
+  Accounts { list, cash_gap: none, is_complete, miss: fit.miss, has_rival_miss: fit.has_rival_miss }
 }
 
 // A miss has to show in the cash. So the custodian can't miss a dividend that isn't due, and nobody

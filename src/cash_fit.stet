@@ -72,9 +72,13 @@ fn Best.offer(edit self, take fit: Fit, cost: Int) {
   }
 }
 
-// Each family's first option has to be its cheapest, and can't refuse cash. Returns none if nothing
-// that was tried fits.
-pub fn fit_cash(families: [List<Option>], difference: Cash) -> Fit? {
+pub data CashSearch {
+  fit: Fit?,          // none if nothing that was tried fits
+  is_complete: Bool,  // every combination was tried
+}
+
+// Each family's first option has to be its cheapest, and can't refuse cash.
+pub fn fit_cash(families: [List<Option>], difference: Cash) -> CashSearch {
   gap = gap_with_first_options(families, difference)
   suspects = suspects_by_cash(families)
 
@@ -110,7 +114,7 @@ pub fn fit_cash(families: [List<Option>], difference: Cash) -> Fit? {
     best.offer(refusal.fit_beside(chosen, matching, families.size), cost + refusal.extra_cost)
   }
 
-  best.fit
+  CashSearch { fit: best.fit, is_complete: not tried.is_cut_short }
 }
 
 fn choices_after(switches: [Switch], family_count: Size) -> List<Size> {

@@ -8,7 +8,7 @@ fn options(amounts: [Int]) -> List<Option> {
 }
 
 fn chosen(families: [List<Option>], difference: Int) -> Text {
-  fit = fit_cash(families, cents(difference)) else return "no fit"
+  fit = fit_cash(families, cents(difference)).fit else return "no fit"
   "{fit.choices}, unsure of {fit.ambiguous.keys()}"
 }
 
@@ -30,7 +30,7 @@ test "names the families that a tie leaves open" {
 
 test "a single switch is found among any number" {
   families = List.filled_by(max_combinations + 5, index => options([0, 1_000_000 + index]))
-  fit = fit_cash(families, cents(1_000_000 + families.size - 1)) else panic("no fit")
+  fit = fit_cash(families, cents(1_000_000 + families.size - 1)).fit else panic("no fit")
   expect fit.choices.sum() == 1 and fit.choices.last() == 1
 }
 
@@ -64,7 +64,7 @@ test "agrees with trying everything" (drawn: [[Drawn; 3]; 3]) {
     }
   }
 
-  (fit, lowest) = (fit_cash(families, cents(difference)), costs.values().min())
+  (fit, lowest) = (fit_cash(families, cents(difference)).fit, costs.values().min())
   expect (fit is none) == costs.is_empty()
   if fit is some(found) {
     expect costs.get(found.choices) == lowest
@@ -79,8 +79,8 @@ fn miss(payout: Size, amount: Int) -> Miss {
 test "any number of dividends leaves the combinations for the families" {
   misses = List.filled_by(max_combinations, index => miss(index, 1_000 * (index + 1)))
   families = [options([0, 1]), options([0, 2]), [Option { cash: cents(0), cost: 0, misses }]]
-  expect fit_cash(families, cents(3))?.choices == [1, 1, 0]
-  expect fit_cash(families, cents(1_000 * max_combinations + 3))?.miss == misses.last()
+  expect fit_cash(families, cents(3)).fit?.choices == [1, 1, 0]
+  expect fit_cash(families, cents(1_000 * max_combinations + 3)).fit?.miss == misses.last()
 }
 
 // Each family has two dividends. Their amounts depend on its option, and the file interleaves them.
@@ -109,7 +109,7 @@ test "with dividends, agrees with trying everything" (drawn: [[(Drawn, [Amount; 
 
   lowest = fits.map(each => each.0).min()
   fits.retain(each => each.0 == lowest)
-  found = fit_cash(families, cents(difference))
+  found = fit_cash(families, cents(difference)).fit
   expect (found is none) == fits.is_empty()
   if found is some(fit) {
     expect fits.any(each => each.1 == fit.choices and each.2 == fit.miss)

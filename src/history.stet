@@ -58,6 +58,9 @@ pub fn History.hides(self, opening: Position) -> Bool {
 // Cashing out a fraction loses it, so that a 1-for-n split has n possible openings.
 const max_openings = 2_000
 
+// How many steps have been rewound or replayed, and whether a limit has left an opening untried.
+pub data Effort { steps: Int = 0, has_skipped: Bool = false }
+
 // Returns openings whose replay has the statement's shares. Their cash means nothing. A merger
 // hides how much of a holding came through it, so this tries all of it, none of it, and as much as
 // `other_statement` still shows under the old name. Each step that's undone for a position counts
@@ -66,19 +69,25 @@ pub fn History.rewind(
   self,
   statement: Position,
   other_statement: Position,
-  edit effort: Int,
+  edit effort: Effort,
 ) -> List<Position> {
   var positions: List<Position> = [statement]
-  for reversal in reverse @name_reversals { positions = undo(reversal, positions, other_statement) }
+  for reversal in reverse @name_reversals {
+    positions = undo(reversal, positions, other_statement, edit effort)
+  }
+
   first_trade = @steps.find_where(step => step is :trade(_)) else @steps.size
   for index, step in reverse @steps {
-    effort += positions.size
+    effort.steps += positions.size
     match step {
       :event(event) => {
         // No holding can have led to these, so don't try thousands for each.
         positions.retain(position => not event.retires_holding_in(position))
-        var earlier = undo(event, positions, other_statement)
-        if index > first_trade { add_other_fractions(event, positions, edit earlier) }
+        var earlier = undo(event, positions, other_statement, edit effort)
+        if index > first_trade {
+          add_other_fractions(event, positions, edit earlier, edit effort)
+        }
+
         positions = earlier
       }
       :trade(trade) => for edit position in positions {
@@ -90,11 +99,20 @@ pub fn History.rewind(
   positions
 }
 
-fn undo(event: Event, positions: [Position], other_statement: Position) -> List<Position> {
+fn undo(
+  event: Event,
+  positions: [Position],
+  other_statement: Position,
+  edit effort: Effort,
+) -> List<Position> {
   var earlier = List<Position>()
   for position in positions {
     for held in likely_holdings(event, position, other_statement) {
-      if earlier.size == max_openings { return earlier }
+      if earlier.size == max_openings {
+        effort.has_skipped = true
+        return earlier
+      }
+
       if before_event(event, position, held) is some(before) { earlier.push(before) }
     }
   }
@@ -108,16 +126,26 @@ const max_fractions = 100
 
 // What a trade fetches in a cash-out depends on the fraction that the whole holding leaves. If some
 // of the buyer's shares were held already, it could be any, so this tries a holding for each.
-fn add_other_fractions(event: Event, positions: [Position], edit earlier: List<Position>) {
+fn add_other_fractions(
+  event: Event,
+  positions: [Position],
+  edit earlier: List<Position>,
+  edit effort: Effort,
+) {
   exchange = event.exchange else return
   if event.kind != :merger or exchange.fractions is :kept { return }
 
-  count = min(exchange.ratio.denominator.to_int() else max_fractions, max_fractions)
+  count = exchange.ratio.denominator.to_int() else Int.max_value()
   for position in positions {
     most = position.held(exchange.security).divided_by(exchange.ratio)
     var held = Fraction.whole(most.parts().whole)
-    for _ in 0..count {
-      if held.is_zero() or earlier.size == max_openings { break }
+    for tried in 0..count {
+      if held.is_zero() { break }
+      if tried == max_fractions or earlier.size == max_openings {
+        effort.has_skipped = true
+        break
+      }
+
       if before_event(event, position, held) is some(before) { earlier.push(before) }
       held = held.minus(Fraction.from_int(held.sign()))
     }
@@ -147,6 +175,8 @@ fn likely_holdings(event: Event, after: Position, other_statement: Position) -> 
 }
 
 // The holding that gives exactly `received`, and then the whole ones that leave a fraction over.
+// If there are too many, it gives one more than `undo` takes, which then notes that it skipped
+// some.
 fn origins(exchange: Exchange, received: Fraction) -> List<Fraction> {
   exact = received.divided_by(exchange.ratio)
   var holdings: List<Fraction> = [exact]
@@ -154,7 +184,7 @@ fn origins(exchange: Exchange, received: Fraction) -> List<Fraction> {
 
   outward = Fraction.from_int(if received.sign() < 0 { -1 } else { 1 })
   var held = Fraction.whole(exact.parts().whole).plus(outward)
-  while holdings.size < max_openings and exchange.proceeds(held).shares == received {
+  while holdings.size <= max_openings and exchange.proceeds(held).shares == received {
     holdings.push(held)
     held = held.plus(outward)
   }

@@ -17,13 +17,13 @@ test "a replay takes only what was recorded" {
   history = History.new(steps, marks)
   expect history.replay(holding("100 A")) == holding(expected)
   statement = holding(expected).only(["A", "B"])
-  var effort = 0
+  var effort = Effort {}
   expect history.rewind(statement, Position.empty(), edit effort).has(holding("100 A"))
 }
 
 fn openings(event: Str, statement: Str, other_statement: Str = "") -> List<Text> {
   steps = timeline(events([event]), [], january(8))
-  var effort = 0
+  var effort = Effort {}
   History.new(steps, [:recorded])
     .rewind(holding(statement), holding(other_statement), edit effort)
     .map(position => "{position}")

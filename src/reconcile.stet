@@ -38,7 +38,8 @@ fn Records.payouts(self, steps: [Step]) -> List<Payout> {
 
 pub data Outcome {
   accounts: List<Account>,
-  cash_gap: Cash?,  // as in Accounts
+  cash_gap: Cash?,    // as in Accounts
+  is_complete: Bool,  // as in Accounts
   overdue: List<Trade>,
   payouts: List<Payout>,
   items: List<Item>,    // those up to the statement date
@@ -165,6 +166,7 @@ pub fn reconcile(records: Records) -> Outcome {
   Outcome {
     accounts: accounts.list,
     cash_gap: accounts.cash_gap,
+    is_complete: accounts.is_complete,
     overdue: records.trades.filter(trade => trade.is_overdue(records.date)),
     payouts,
     items,

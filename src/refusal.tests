@@ -1,7 +1,7 @@
 // Runs the real main on funds whose good trades could be refused, and compares the whole report.
 import server/scenarios { CommandResult }
 import ./command { Files }
-import ./report_reader { section }
+import ./report_reader { limit_line, section }
 import ./samples { january }
 
 test "a fee isn't put down to a good trade and a missed dividend" with scenarios {
@@ -328,8 +328,6 @@ fn cash_beside_day_trades(count: Int, fund_cash: Str, is_short: Bool) -> List<Te
   files = Files { fund: "AAA,50,\n,,{fund_cash}", custodian: ",,0", trades }
   section(files.run(is_short).stdout, "Cash")
 }
-
-const limit_line = "  there are too many combinations to test them all"
 
 test "Cash ends by saying that a limit was reached, if a trade is refused for its cash"
     with scenarios {

@@ -3,7 +3,7 @@ import ./dividend { Dividend }
 import ./position { Position }
 import ./reconcile { Records, reconcile }
 import ./report
-import ./report_reader { Report, section }
+import ./report_reader { Report, limit_line, section }
 import ./samples { events, holding, january, number, trades }
 
 // A listed trade of January 6. `shares` is below zero for a sale.
@@ -254,9 +254,7 @@ test "the many explanations of busy holdings don't crowd out a few settled day t
   expect printed.settled() == settled_ids(deals) and printed.remainder.is_empty()
 }
 
-fn Records.says_it_gave_up(self) -> Bool {
-  section(@text(), "Cash").last() == "  there are too many combinations to test them all"
-}
+fn Records.says_it_gave_up(self) -> Bool { section(@text(), "Cash").last() == limit_line }
 
 // Every trade here is good, and there are enough to reach each limit on trades and combinations.
 test "no good trade is refused for its cash, unless the report says that it gave up" (
@@ -278,7 +276,7 @@ test "no good trade is refused for its cash, unless the report says that it gave
 test "nor is one whose odd cent in a cash-out comes from a holding that wasn't tried" {
   (opening, row) = each(
     ("1004999 A", "07,split,A,,1,1000000,cash,1,"),
-    ("5000 A, 20000 B", "07,merger,A,B,0.999999,1,cash,1,"),
+    ("5000 A, 22000 B", "07,merger,A,B,0.999999,1,cash,1,"),
   )
 
   var records = records_of([Deal { security: "A", shares: 1, dollars: 5 }])

@@ -113,10 +113,17 @@ fn cash_lines(records: Records, outcome: Outcome, listing: Listing) -> List<Text
 
   for item in outcome.items { lines.push("  {signed(item.effect())}: {item_cause(item)}") }
 
-  if outcome.remainder.cash.is_zero() and outcome.cash_gap is none { return lines }
-  lines.push("  {signed(outcome.remainder.cash)}: unresolved")
+  if not outcome.remainder.cash.is_zero() or outcome.cash_gap is not none {
+    lines.push("  {signed(outcome.remainder.cash)}: unresolved")
+  }
+
   if outcome.cash_gap is some(gap) and gap != outcome.remainder.cash {
     lines.push("    counting the pending trades' cash would leave {signed(gap)}")
+  }
+
+  // The statements have one cash balance, so what wasn't tried in one holding can refuse another's.
+  if not outcome.is_complete and outcome.accounts.any(Account.refuses_cash) {
+    lines.push("  there are too many combinations to test them all")
   }
 
   lines

@@ -26,12 +26,16 @@ pub fn section(text: Str, title: Str) -> List<Text> {
   []
 }
 
-// The lines that are indented once. Those further in are only hints.
+pub const limit_line = "  there are too many combinations to test them all"
+
+// The lines that are indented once, apart from the one about a limit. Those further in are hints.
 fn amount_lines(lines: [Text], unit: Str) -> List<Line> {
-  lines.filter(line => line.starts_with("  ") and not line.starts_with("   ")).map(line => {
-    (amount, some(cause)) = line.trim().cut_text(": ") else panic("no cause: {line}")
-    Line { amount: holding("{amount}{unit}"), cause }
-  })
+  lines
+    .filter(line => line.starts_with("  ") and not line.starts_with("   ") and line != limit_line)
+    .map(line => {
+      (amount, some(cause)) = line.trim().cut_text(": ") else panic("no cause: {line}")
+      Line { amount: holding("{amount}{unit}"), cause }
+    })
 }
 
 fn total(lines: [Line]) -> Position {
@@ -92,6 +96,13 @@ pub fn Report.read(text: Str, fund: Position, custodian: Position) -> Report {
   other_flags = flags.filter(flag => is_about_other_cash(flag))
   report = Report { explanations, other_cash, flags, other_flags, remainder }
   report.check_missed_flags()
+
+  // A limit is only mentioned last under Cash, and beside a trade that's refused for its cash.
+  if section(text, "Cash").has(limit_line) {
+    expect section(text, "Cash").last() == limit_line
+    expect flags.any(flag => flag.ends_with("its shares fit, but its cash doesn't"))
+  }
+
   report
 }
 

@@ -42,8 +42,9 @@ fn shortened(text: Str, full: Report) -> Text {
 
   var cash = section(text, "Cash")
   cash.retain(line => not left_out.any(trade => line.ends_with(short_cause(trade.cause))))
-  place =
-    cash.find_where(line => ["dividend", "item", "unresolved"].any(word => line.contains(word)))
+  place = cash.find_where(
+    line => ["dividend", "item", "unresolved", "too many"].any(word => line.contains(word))
+  )
   total = Cash.total(left_out.map(trade => trade.amount.cash))
   cash.insert(place else cash.size, "  {signed(total)}: {trades} in {holdings}")
   replace_section(replace_section(text, "Shares", shares), "Cash", cash)

@@ -10,7 +10,7 @@ import ./ex_date { payouts_as_booked }
 import ./explanation { blamed_fund_marks }
 import ./family { Family }
 import ./fraction { Fraction }
-import ./history { History, Mark }
+import ./history { Effort, History, Mark }
 import ./position { Position }
 import ./subsets { Subsets, with_sum }
 import ./trade { Trade }
@@ -55,7 +55,8 @@ fn Story.has_guessed_opening(self, family: Family) -> Bool {
 
 pub data Search {
   stories: List<Story>,  // the simplest for each set of amounts, simplest first
-  is_cut_short: Bool,
+  is_cut_short: Bool,    // it used up its effort
+  is_complete: Bool,     // neither that nor any other limit left a story untried
 }
 
 // Whether the shares alone leave more than one simplest story.
@@ -128,20 +129,29 @@ fn fitting_settlements(family: Family, surprises: [Surprise]) -> List<List<Size>
 
 pub fn search(family: Family, max_effort: Int = default_effort) -> Search {
   (expected, surprises) = (expected_marks(family), possible_surprises(family))
-  var stories = Map<Amounts, Story>(), fewest: Int? = none, effort = 0, is_cut_short = false
+  var stories = Map<Amounts, Story>(), fewest: Int? = none, effort = Effort {}
+  var is_cut_short = false, has_stopped_early = false
   var called_for = Set<Size>()  // the surprises in the simplest stories for the shares
   var credible = Set<Amounts>()
   candidates = Candidates.new(family, surprises)
+  mark_count = family.steps.sum(step => if step is :event(_) { 2 } else { 1 })
   may_stop_early = candidates is :all(_)
   for subset in candidates {
+    // No mark can take two surprises, so these are all contradictions.
+    if subset.size > mark_count { break }
+
     is_far_fetched = fewest is some(count) and subset.size > count + extra_surprises
-    if may_stop_early and is_far_fetched and effort >= cheap_effort { break }
-    if effort >= max_effort {
+    if may_stop_early and is_far_fetched and effort.steps >= cheap_effort {
+      has_stopped_early = true
+      break
+    }
+
+    if effort.steps >= max_effort {
       is_cut_short = true
       break
     }
 
-    effort += subset.size
+    effort.steps += subset.size
 
     marks = with_surprises(expected, subset.map(index => surprises[index])) else continue
     if both_miss_a_split(family, marks) { continue }
@@ -166,7 +176,8 @@ pub fn search(family: Family, max_effort: Int = default_effort) -> Search {
     simplest_first.sort_by(story => (story.surprises, story.sells_out_a_new_name(family)))
   }
 
-  Search { stories: simplest_first, is_cut_short }
+  is_complete = not (is_cut_short or has_stopped_early or effort.has_skipped)
+  Search { stories: simplest_first, is_cut_short, is_complete }
 }
 
 // Whether the fund missed a renaming, and yet began with shares under the new name that have all
@@ -273,7 +284,12 @@ fn first_step_in_question(family: Family, marks: Marks) -> Size {
 }
 
 // Rewinding only proposes openings. The replay is what decides.
-fn fitting_stories(family: Family, marks: Marks, surprises: Int, edit effort: Int) -> List<Story> {
+fn fitting_stories(
+  family: Family,
+  marks: Marks,
+  surprises: Int,
+  edit effort: Effort,
+) -> List<Story> {
   start = first_step_in_question(family, marks)
   fund = History.new(family.steps[start..], marks.fund[start..])
   custodian = History.new(family.steps[start..], marks.custodian[start..])
@@ -293,7 +309,7 @@ fn fitting_stories(family: Family, marks: Marks, surprises: Int, edit effort: In
 
   openings = custodian.rewind(family.custodian, left_by_fund, edit effort)
     + fund.rewind(family.fund, left_by_custodian, edit effort)
-  effort += family.steps.size + openings.size * (family.steps.size - start)
+  effort.steps += family.steps.size + openings.size * (family.steps.size - start)
 
   // A missed event would explain many a wrong purchase, if it could act on a made-up short holding.
   may_be_short = not marks.blame_an_event(family) or family.has_sign_of_short(start)
@@ -312,7 +328,7 @@ fn fitting_stories(family: Family, marks: Marks, surprises: Int, edit effort: In
     }
 
     if not family.payouts.is_empty() {
-      story.payouts = payouts_as_booked(family, blamed_fund_marks(family, story, edit effort))
+      story.payouts = payouts_as_booked(family, blamed_fund_marks(family, story, edit effort.steps))
     }
 
     story

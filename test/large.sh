@@ -71,6 +71,7 @@ echo ',,0.01' >> custodian.csv
 expect_exit 1
 expect_missed_splits 1000
 expect_count 20000 "its shares fit, but its cash doesn't"
+expect_count 0 'too many combinations'
 
 # 13 day trades have settled, beside 10,000 holdings that each have two pending purchases.
 start_files
@@ -91,6 +92,12 @@ expect_exit 1
 expect_count 20000 ") hasn't settled"
 expect_count 26 'both sides seem to have booked'
 expect_count 0 unresolved
+
+# With a fourteenth there are too many combinations, and the report has to say so.
+echo 'C14,buy,R14,100,1000,2027-01-05,2027-01-06' >> trades.csv
+echo 'D14,sell,R14,100,1140,2027-01-05,2027-01-06' >> trades.csv
+expect_exit 1 --short
+expect_count 1 '    there are too many combinations to test them all'
 
 # 2,000 pending purchases of one security, across a split.
 start_files
