@@ -58,10 +58,10 @@ None.
   event shows the new identifier in use.
 - A fund that missed a renaming still holds the shares under the old identifier. A later dividend on
   the new one doesn't count them.
-- If its statement doesn't list the new identifier, it's taken to have booked later listed trades
-  under the old one, and later splits with them. With no such trade, it's taken to have missed those
-  splits too, unless the custodian's shares or the cash show otherwise. The cash can also show that
-  a sale was out of a holding that it already had under the new identifier.
+- If such a fund's statement doesn't list the new identifier, it's taken to have booked later listed
+  trades under the old one, and later splits with them. With no such trade, it's taken to have
+  missed those splits too, unless the custodian's shares or the cash show otherwise. The cash can
+  also show that a sale was out of a holding that it already had under the new identifier.
 - A gap in the cash is put down to the trades of one holding at most. If it would take the cash of
   several, that's taken for chance, and the gap is reported. If any one of several would do, they're
   all AMBIGUOUS, and the first by name is refused.

@@ -185,17 +185,18 @@ explanation against the books before you post it.
 A listed trade that neither side has booked looks like one that both have, and its flag says so.
 
 ## The search's limits
-In a security with no events and up to twelve trades, any set of them that has settled is found.
-With more trades, or with an event, the search tries the simplest explanations first, and can stop
-in two ways:
+In a security with no events and up to twelve trades, every set of them that could have settled is
+tried. Nor is there a limit if its trades are all purchases, or all sales, and explain its shares.
+Otherwise the search tries the simplest explanations first, and can stop in two ways:
 - Once one fits the shares, it tries those with up to two more settled trades or missed events, and
-  goes further only while that's cheap. One split and seven trades can be enough to stop it, and so
-  can three renamings and a trade.
+  goes further only while that's cheap. One split and six trades can be enough to stop it, and so
+  can three renamings with no trade.
 - It gives up on a holding after a fixed amount of work, which about 15 trades and events can take.
   If nothing has fitted the shares by then, the holding's lines say so.
 
 Where a fraction was cashed out, at most 2,000 holdings that could have gone into the event are
-tried. After a listed trade, a merger is tried with at most 100 of the fractions that it could leave.
+tried. A merger that follows a listed trade is tried with at most 100 of the fractions that it could
+leave.
 
 The cash is tried with each holding's other explanations one at a time, and in 10,000 combinations.
 If that isn't all, 10,000 more are tried among the explanations that take at most two more settled
@@ -210,7 +211,9 @@ with `--short`:
     there are too many combinations to test them all
 
 10,000 holdings take under a second, with 20,000 pending trades, or with 10,000 trades, 20,000
-dividends and 10,000 items.
+dividends and 10,000 items. Many trades in one holding take longer. 200 holdings that each have
+twelve trades of one size, half of them sales, take over a second and 250 MB, and 200 with 100 mixed
+trades each take ten seconds.
 
 ## What's proved, and what's tested
 **Proved,** for every call that returns:
@@ -263,7 +266,7 @@ exits with 0.
 
 **Only tested:** reading the files and refusing bad rows, that fractions stay in lowest terms so
 that equal ones compare as equal, finding the explanations, blaming the right side and event, and
-the printed report.
+the printed report, with its line about a limit.
 
 Besides examples, damaged files and the built program on large inputs, the tests make up funds in a
 separate model (src/fund_model.tests), with every kind of event, reused identifiers, and overdue and
@@ -284,6 +287,11 @@ checked where the fund is blamed for just the events that it missed, and not in 
 
 Such funds are also run with and without `--short` (src/short_model.tests). The short report has to
 be just what a reader would get by shortening the full one, with the same exit code.
+
+Funds with many trades, or many holdings, test the search's limits (src/refusal_model.tests): that
+settled trades are found, that a tie over whose cash is wrong is flagged, and that no good trade is
+refused for its cash unless the report says that it gave up. Others there test a dividend after a
+missed renaming, whatever the custodian shows.
 
 Other tests make up events files with four identifiers and two dates (src/clash.tests), and check
 against a slow model that just the rows that clash are refused, with the right lines.

@@ -175,8 +175,7 @@ fn likely_holdings(event: Event, after: Position, other_statement: Position) -> 
 }
 
 // The holding that gives exactly `received`, and then the whole ones that leave a fraction over.
-// If there are too many, it gives one more than `undo` takes, which then notes that it skipped
-// some.
+// If there are too many, it gives one more than the limit, so that `undo` notices.
 fn origins(exchange: Exchange, received: Fraction) -> List<Fraction> {
   exact = received.divided_by(exchange.ratio)
   var holdings: List<Fraction> = [exact]

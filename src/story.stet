@@ -134,11 +134,12 @@ pub fn search(family: Family, max_effort: Int = default_effort) -> Search {
   var called_for = Set<Size>()  // the surprises in the simplest stories for the shares
   var credible = Set<Amounts>()
   candidates = Candidates.new(family, surprises)
-  mark_count = family.steps.sum(step => if step is :event(_) { 2 } else { 1 })
   may_stop_early = candidates is :all(_)
+  most_surprises = family.steps.sum(step => if step is :event(_) { 2 } else { 1 })
   for subset in candidates {
-    // No mark can take two surprises, so these are all contradictions.
-    if subset.size > mark_count { break }
+    // Either side can miss an event, and a trade can settle. Any more is a contradiction, so
+    // stopping here leaves nothing untried.
+    if subset.size > most_surprises { break }
 
     is_far_fetched = fewest is some(count) and subset.size > count + extra_surprises
     if may_stop_early and is_far_fetched and effort.steps >= cheap_effort {

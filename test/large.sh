@@ -99,6 +99,23 @@ echo 'D14,sell,R14,100,1140,2027-01-05,2027-01-06' >> trades.csv
 expect_exit 1 --short
 expect_count 1 '    there are too many combinations to test them all'
 
+# 200 holdings each have twelve trades of one size, so that 924 sets of them fit the shares. In the
+# last, six have settled.
+start_files
+awk 'BEGIN {
+  for (i = 1; i <= 200; i++) for (j = 0; j < 12; j++) {
+    cash = (i < 200 ? 1 : 10000) * 2 ^ j
+    printf "T%d-%d,%s,S%d,100,%d,2027-01-05,2027-01-07\n", i, j, j % 2 ? "sell" : "buy", i, cash >> "trades.csv"
+    if (i < 200 || j >= 6) total += j % 2 ? cash : -cash
+  }
+  printf ",,%d\n", total >> "fund.csv"
+}'
+echo ',,0' >> custodian.csv
+expect_exit 1
+expect_count 2394 ") hasn't settled"
+expect_count 6 'UNMATCHED: trade T200-'
+expect_count 0 unresolved
+
 # 2,000 pending purchases of one security, across a split.
 start_files
 awk 'BEGIN {
