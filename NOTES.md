@@ -1,12 +1,5 @@
 # Notes
 
-## Open questions about the spec
-- Should a trade be refused for its cash only beside a few settled trades in other holdings? Pending
-  holdings don't count toward the limit on combinations, so each is tried as the one refused beside
-  every combination, and a fee can match by chance. Beside 200 pending purchases, an unlisted fee
-  was hidden in none of 400 made-up funds with 4 pending day trades, in 4 with 8, and in 58 with 13.
-  For now there's no such limit, since the ticket gives none.
-
 ## Rules that must always hold
 1. No share is made or lost in a split or a merger. A fraction is kept exactly, or is paid for in
    cash, as the event says.

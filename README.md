@@ -203,6 +203,8 @@ If that isn't all, 10,000 more are tried among the explanations that take at mos
 trades or missed events than the simplest. Holdings whose trades can only be pending don't count
 toward those limits. Each combination is tried with each dividend, and with each holding's trades
 refused for their cash, so the more that you list, the likelier it is that one is blamed by chance.
+Beside many pending day trades, an unlisted fee can be put down by chance to settled trades, with or
+without a refused one. Such a report always has a flag.
 
 If any of these limits leaves explanations untried, in any holding, and a trade is flagged with
 `its shares fit, but its cash doesn't`, that trade may be good. Cash then ends with this line, also
