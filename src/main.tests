@@ -1,5 +1,6 @@
 // These tests run the real main on a simulated machine.
 import server/scenarios { CommandResult, run_command, write_file }
+import ./command { Files }
 import ./samples { event_header, trade_header }
 
 const statement_files = "--fund fund.csv --custodian custodian.csv"
@@ -400,4 +401,18 @@ test "one bad row among good ones stops the run, in any of the four files" with 
     expect run_with(good_trade, good_event)
       == refusal("{name}:3: shares should be a number such as 100, 12.5 or 33 1/3, but is \"five\"")
   })
+}
+
+test "a repeated trade id stops the run, even after the statement date" with scenarios {
+  files = Files {
+    fund: "AAA,150,\n,,4000.00",
+    custodian: "AAA,100,\n,,5000.00",
+    trades: """
+      T1,buy,AAA,50,1000.00,2027-01-14,2027-01-18
+      T2,buy,BBB,10,300.00,2027-01-18,2027-01-20
+      T1,sell,AAA,5,110.00,2027-01-19,2027-01-21
+      """,
+  }
+
+  expect files.run() == refusal("trades.csv:4: this repeats the id on line 2")
 }
