@@ -6,7 +6,8 @@ import ./dividend { Payout, total_effect }
 import ./ex_date { payouts_as_booked }
 import ./explanation { Explanation, explain, explain_retired_holdings, fund_marks_in }
 import ./family { Family }
-import ./story { Search, Side, Story, search }
+import ./side { Side }
+import ./story { Search, Story, search }
 import ./trade { Trade }
 
 pub table Reason    | message: Str {

@@ -1,7 +1,7 @@
 // Chooses one option for each family, so that their cash adds up to the difference in cash.
 // One missed dividend may make up the rest.
 import ./cash { Cash }
-import ./story { Side }
+import ./side { Side }
 
 // A side may have missed a dividend, which would add `extra_cash` to an option's cash.
 pub data Miss { payout: Size, side: Side, extra_cash: Cash }

@@ -4,7 +4,7 @@ import time { Date }
 import ./cash { Cash }
 import ./fraction { Fraction }
 import ./row { Row, read_rows }
-import ./story { Side }
+import ./side { Side }
 
 pub data Dividend {
   security: Text,

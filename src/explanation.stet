@@ -4,7 +4,8 @@ import ./family { Family, Step }
 import ./fraction { Fraction }
 import ./history { History, Mark }
 import ./position { Position }
-import ./story { Side, Story }
+import ./side { Side }
+import ./story { Story }
 import ./trade { Trade }
 
 pub type Cause = missed(Side, Event) | unsettled(Trade)

@@ -2,7 +2,7 @@
 import time { Date }
 import ./cash { Cash }
 import ./row { Row, read_rows }
-import ./story { Side }
+import ./side { Side }
 
 pub data Item {
   id: Text,

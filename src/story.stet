@@ -12,10 +12,9 @@ import ./family { Family }
 import ./fraction { Fraction }
 import ./history { Effort, History, Mark }
 import ./position { Position }
+import ./side { Side }
 import ./subsets { Subsets, with_sum }
 import ./trade { Trade }
-
-pub type Side = fund | custodian
 
 // Each side's mark for each of a family's steps.
 pub data Marks { fund: List<Mark>, custodian: List<Mark> }

@@ -1,0 +1,3 @@
+// The two keepers of the records that are compared.
+
+pub type Side = fund | custodian
