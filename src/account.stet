@@ -6,6 +6,7 @@ import ./dividend { Payout, total_effect }
 import ./ex_date { payouts_as_booked }
 import ./explanation { Explanation, explain, explain_retired_holdings, fund_marks_in }
 import ./family { Family }
+import ./limit { Limit }
 import ./side { Side }
 import ./story { Search, Story, search }
 import ./trade { Trade }
@@ -27,7 +28,7 @@ pub data Account {
   unmatched: List<Unmatched>,  // the trades that explain nothing
   payouts: List<Payout>,       // the family's, with the shares that follow from the explanations
   is_ambiguous: Bool,          // another account fits just as well
-  is_cut_short: Bool,          // the search stopped before it found a story
+  search_gave_up: Bool,        // it used up its effort before it found a story
 }
 
 pub fn Account.is_flagged(self) -> Bool {
@@ -44,7 +45,7 @@ pub fn Account.refuses_cash(self) -> Bool {
 pub data Accounts {
   list: List<Account>,
   cash_gap: Cash?,  // if the cash doesn't fit, what the likeliest account would leave over
-  is_complete: Bool,  // no limit left an explanation untried
+  limit_reached: Limit?,  // any that left an explanation untried, in a family or in the cash
   miss: Miss? = none,  // the dividend that's blamed
   has_rival_miss: Bool = false,  // as in Fit
 }
@@ -82,13 +83,14 @@ pub fn settle_accounts(
     Option { cash: total_effect(other_payouts), cost: 0, misses: possible_misses(other_payouts) },
   ])
   found = fit_cash(options, cash_difference)
-  is_complete = found.is_complete and cases.all(case => case.search.is_complete)
+  limit_reached =
+    found.limit_reached else cases.filter_map(case => case.search.limit_reached).first()
   fit = found.fit else {
     list = cases.map(case => case.account(:trades_moved_no_cash(case.readings[0].payouts())))
     return Accounts {
       list,
       cash_gap: gap_with_first_options(options, cash_difference),
-      is_complete,
+      limit_reached,
     }
   }
 
@@ -99,7 +101,13 @@ pub fn settle_accounts(
     list.push(account)
   }
 
-  Accounts { list, cash_gap: none, is_complete, miss: fit.miss, has_rival_miss: fit.has_rival_miss }
+  Accounts {
+    list,
+    cash_gap: none,
+    limit_reached,
+    miss: fit.miss,
+    has_rival_miss: fit.has_rival_miss,
+  }
 }
 
 // A miss has to show in the cash. So the custodian can't miss a dividend that isn't due, and nobody
@@ -171,7 +179,7 @@ fn Case.account(self, reading: Reading) -> Account {
     unmatched: @refused_trades(has_moved_cash: reading is :trades_moved_only_cash(_)),
     payouts: reading.payouts(),
     is_ambiguous: @search.is_tied(),
-    is_cut_short: @search.is_cut_short and @search.stories.is_empty(),
+    search_gave_up: @search.gave_up(),
   }
 
   Account {
@@ -182,7 +190,7 @@ fn Case.account(self, reading: Reading) -> Account {
       .map(trade => Unmatched { trade, reason: :already_settled }),
     payouts: story.payouts,
     is_ambiguous: story.has_rival,
-    is_cut_short: false,
+    search_gave_up: false,
   }
 }
 

@@ -1,6 +1,7 @@
 // Chooses one option for each family, so that their cash adds up to the difference in cash.
 // One missed dividend may make up the rest.
 import ./cash { Cash }
+import ./limit { Limit }
 import ./side { Side }
 
 // A side may have missed a dividend, which would add `extra_cash` to an option's cash.
@@ -73,8 +74,8 @@ fn Best.offer(edit self, take fit: Fit, cost: Int) {
 }
 
 pub data CashSearch {
-  fit: Fit?,          // none if nothing that was tried fits
-  is_complete: Bool,  // every combination was tried
+  fit: Fit?,  // none if nothing that was tried fits
+  limit_reached: Limit?,
 }
 
 // Each family's first option has to be its cheapest, and can't refuse cash.
@@ -90,7 +91,9 @@ pub fn fit_cash(families: [List<Option>], difference: Cash) -> CashSearch {
 
   var tried = Combinations.new(switches)
   likely = switches.count(switch => switch.extra_cost <= likely_cost)
-  if tried.is_cut_short { tried.list.append(Combinations.new(switches[..likely]).list) }
+  if tried.limit_reached is not none {
+    tried.list.append(Combinations.new(switches[..likely]).list)
+  }
 
   var best = Best {}
   for combination in tried.list {
@@ -114,7 +117,7 @@ pub fn fit_cash(families: [List<Option>], difference: Cash) -> CashSearch {
     best.offer(refusal.fit_beside(chosen, matching, families.size), cost + refusal.extra_cost)
   }
 
-  CashSearch { fit: best.fit, is_complete: not tried.is_cut_short }
+  CashSearch { fit: best.fit, limit_reached: tried.limit_reached }
 }
 
 fn choices_after(switches: [Switch], family_count: Size) -> List<Size> {
@@ -192,7 +195,7 @@ fn Switch.can_join(self, others: [Switch]) -> Bool {
 }
 
 // The sets of switches that can be taken together, smallest first. Each is a list of indexes.
-type Combinations { list: List<List<Size>>, is_cut_short: Bool }
+type Combinations { list: List<List<Size>>, limit_reached: Limit? }
 
 fn Combinations.new(switches: [Switch]) -> Combinations {
   indexes = List<Size>.filled_by(switches.size, index => index)
@@ -209,12 +212,12 @@ fn Combinations.new(switches: [Switch]) -> Combinations {
     for index in candidates[first..] {
       if not switches[index].can_join(chosen) { continue }
       if list.size > switches.size + max_combinations {
-        return Combinations { list, is_cut_short: true }
+        return Combinations { list, limit_reached: :combinations }
       }
 
       list.push(smaller + [index])
     }
   }
 
-  Combinations { list, is_cut_short: false }
+  Combinations { list, limit_reached: none }
 }

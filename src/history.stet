@@ -3,6 +3,7 @@
 import ./event { Event, Exchange }
 import ./family { Step }
 import ./fraction { Fraction }
+import ./limit { Limit }
 import ./position { Position }
 
 // A side may miss a renaming and still record what happens later, under the old name.
@@ -58,8 +59,8 @@ pub fn History.hides(self, opening: Position) -> Bool {
 // Cashing out a fraction loses it, so that a 1-for-n split has n possible openings.
 const max_openings = 2_000
 
-// How many steps have been rewound or replayed, and whether a limit has left an opening untried.
-pub data Effort { steps: Int = 0, has_skipped: Bool = false }
+// How many steps have been rewound or replayed, and any limit that has left something untried.
+pub data Effort { steps: Int = 0, limit_reached: Limit? = none }
 
 // Returns openings whose replay has the statement's shares. Their cash means nothing. A merger
 // hides how much of a holding came through it, so this tries all of it, none of it, and as much as
@@ -109,7 +110,7 @@ fn undo(
   for position in positions {
     for held in likely_holdings(event, position, other_statement) {
       if earlier.size == max_openings {
-        effort.has_skipped = true
+        effort.limit_reached = :openings
         return earlier
       }
 
@@ -142,7 +143,7 @@ fn add_other_fractions(
     for tried in 0..count {
       if held.is_zero() { break }
       if tried == max_fractions or earlier.size == max_openings {
-        effort.has_skipped = true
+        effort.limit_reached = :openings
         break
       }
 

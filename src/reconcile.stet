@@ -7,6 +7,7 @@ import ./event { Event }
 import ./ex_date { work_back }
 import ./family { Step, families, timeline }
 import ./item { Item }
+import ./limit { Limit }
 import ./position { Position }
 import ./trade { Trade }
 import ./trade_check { blame_fits, trades_are_answered, trades_fit }
@@ -38,8 +39,8 @@ fn Records.payouts(self, steps: [Step]) -> List<Payout> {
 
 pub data Outcome {
   accounts: List<Account>,
-  cash_gap: Cash?,    // as in Accounts
-  is_complete: Bool,  // as in Accounts
+  cash_gap: Cash?,        // as in Accounts
+  limit_reached: Limit?,  // as in Accounts
   overdue: List<Trade>,
   payouts: List<Payout>,
   items: List<Item>,    // those up to the statement date
@@ -166,7 +167,7 @@ pub fn reconcile(records: Records) -> Outcome {
   Outcome {
     accounts: accounts.list,
     cash_gap: accounts.cash_gap,
-    is_complete: accounts.is_complete,
+    limit_reached: accounts.limit_reached,
     overdue: records.trades.filter(trade => trade.is_overdue(records.date)),
     payouts,
     items,

@@ -81,7 +81,7 @@ fn account_lines(account: Account, remainder: Position) -> List<Text> {
     }
   }
 
-  if account.is_cut_short {
+  if account.search_gave_up {
     lines.push("    there are too many combinations of its trades and events to test them all")
   }
 
@@ -122,7 +122,7 @@ fn cash_lines(records: Records, outcome: Outcome, listing: Listing) -> List<Text
   }
 
   // The statements have one cash balance, so what wasn't tried in one holding can refuse another's.
-  if not outcome.is_complete and outcome.accounts.any(Account.refuses_cash) {
+  if outcome.limit_reached is not none and outcome.accounts.any(Account.refuses_cash) {
     lines.push("  there are too many combinations to test them all")
   }
 

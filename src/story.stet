@@ -11,6 +11,7 @@ import ./explanation { blamed_fund_marks }
 import ./family { Family }
 import ./fraction { Fraction }
 import ./history { Effort, History, Mark }
+import ./limit { Limit }
 import ./position { Position }
 import ./side { Side }
 import ./subsets { Subsets, with_sum }
@@ -53,10 +54,12 @@ fn Story.has_guessed_opening(self, family: Family) -> Bool {
 }
 
 pub data Search {
-  stories: List<Story>,  // the simplest for each set of amounts, simplest first
-  is_cut_short: Bool,    // it used up its effort
-  is_complete: Bool,     // neither that nor any other limit left a story untried
+  stories: List<Story>,   // the simplest for each set of amounts, simplest first
+  limit_reached: Limit?,  // the last one, if there were several
 }
+
+// Whether it used up its effort before it found any story.
+pub fn Search.gave_up(self) -> Bool { @limit_reached is some(:effort) and @stories.is_empty() }
 
 // Whether the shares alone leave more than one simplest story.
 pub fn Search.is_tied(self) -> Bool {
@@ -129,7 +132,6 @@ fn fitting_settlements(family: Family, surprises: [Surprise]) -> List<List<Size>
 pub fn search(family: Family, max_effort: Int = default_effort) -> Search {
   (expected, surprises) = (expected_marks(family), possible_surprises(family))
   var stories = Map<Amounts, Story>(), fewest: Int? = none, effort = Effort {}
-  var is_cut_short = false, has_stopped_early = false
   var called_for = Set<Size>()  // the surprises in the simplest stories for the shares
   var credible = Set<Amounts>()
   candidates = Candidates.new(family, surprises)
@@ -142,12 +144,12 @@ pub fn search(family: Family, max_effort: Int = default_effort) -> Search {
 
     is_far_fetched = fewest is some(count) and subset.size > count + extra_surprises
     if may_stop_early and is_far_fetched and effort.steps >= cheap_effort {
-      has_stopped_early = true
+      effort.limit_reached = :surprises
       break
     }
 
     if effort.steps >= max_effort {
-      is_cut_short = true
+      effort.limit_reached = :effort
       break
     }
 
@@ -176,8 +178,7 @@ pub fn search(family: Family, max_effort: Int = default_effort) -> Search {
     simplest_first.sort_by(story => (story.surprises, story.sells_out_a_new_name(family)))
   }
 
-  is_complete = not (is_cut_short or has_stopped_early or effort.has_skipped)
-  Search { stories: simplest_first, is_cut_short, is_complete }
+  Search { stories: simplest_first, limit_reached: effort.limit_reached }
 }
 
 // Whether the fund missed a renaming, and yet began with shares under the new name that have all

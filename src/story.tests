@@ -49,9 +49,8 @@ test "finds that a whole day's trades have settled, however many there are" {
 
 test "says when it had to stop" {
   family = family_of("1000 A", "1 A", [], List.filled(max_trades + 1, "buy,A,1,1,02,04"))
-  expect search(family, max_effort: 100)
-    == Search { stories: [], is_cut_short: true, is_complete: false }
-  expect search(family) == Search { stories: [], is_cut_short: false, is_complete: true }
+  expect search(family, max_effort: 100) == Search { stories: [], limit_reached: :effort }
+  expect search(family) == Search { stories: [], limit_reached: none }
 }
 
 test "doesn't invent a holding that was cashed out, to make the shares fit" {
