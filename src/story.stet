@@ -1,9 +1,8 @@
 // Searches for what each side must have recorded, for a family's shares to come out as they do.
 //
-// The expected story is that both sides have every event, and only the fund has the pending trades.
-// Other stories add surprises to that, fewest first. A story fits if there's an opening position
-// from which each side's history gives exactly the shares on its statement.
-import time { Date }
+// A story fits if there's an opening position from which each side's history gives exactly the
+// shares on its statement.
+import ./candidate { Candidates, Surprise }
 import ./cash { Cash }
 import ./dividend { Payout }
 import ./ex_date { payouts_as_booked }
@@ -13,8 +12,6 @@ import ./fraction { Fraction }
 import ./history { Effort, History, Mark }
 import ./limit { Limit }
 import ./position { Position }
-import ./side { Side }
-import ./subsets { Subsets, with_sum }
 import ./trade { Trade }
 
 // Each side's mark for each of a family's steps.
@@ -71,8 +68,6 @@ fn Story.rivals(self, other: Story) -> Bool {
   @surprises == other.surprises and @marks.lacking() != other.marks.lacking()
 }
 
-type Surprise { side: Side, steps: List<Size>, mark: Mark }
-
 // The stories double with each step, so the search has to stop somewhere. This counts the steps
 // that are rewound or replayed for one family.
 pub const default_effort = 1_000_000
@@ -82,68 +77,14 @@ pub const default_effort = 1_000_000
 const extra_surprises = 2
 const cheap_effort = 20_000
 
-// The sets of surprises to try, smallest first. If it's known which fit the shares, it's just
-// those, and none is too far-fetched.
-type Candidates = all(Subsets) | fitting(last_first: List<List<Size>>)
-
-Candidates is Iterator {
-  fn next(edit self) -> List<Size>? {
-    match edit self {
-      :all(subsets) => subsets.next()
-      :fitting(last_first) => last_first.pop()
-    }
-  }
-}
-
-fn Candidates.new(family: Family, surprises: [Surprise]) -> Candidates {
-  fitting = fitting_settlements(family, surprises) else return :all(Subsets.new(surprises.size))
-  :fitting(fitting.sorted_by(subset => (subset.size, subset)).reversed())
-}
-
-// In a security with no events, every set of up to this many trades is tried.
-const max_trades = 12
-
-// With no events, the shares fit just if the settled trades add up to what the difference lacks.
-// Returns each such set as the fewest surprises, or none if there's an event or too much to try.
-fn fitting_settlements(family: Family, surprises: [Surprise]) -> List<List<Size>>? {
-  if family.steps.any(step => step is :event(_)) { return none }
-
-  // These are as `possible_settlements` gives them, so each batch is a run of the first singles.
-  trades = family.trades()
-  batches = surprises[..surprises.size - trades.size]
-  shares = surprises[batches.size..].map(single => trades[single.steps[0]].shares)
-
-  security = family.securities[0]
-  var lacking = family.custodian.held(security).minus(family.fund.held(security))
-  for count in shares { lacking = lacking.plus(count) }
-
-  // It's quick for any number of trades that can only be pending.
-  can_only_be_pending = lacking.is_zero() and shares.all(count => count.sign() == shares[0].sign())
-  if trades.size > max_trades and not can_only_be_pending { return none }
-
-  with_sum(shares, lacking).map(settled => {
-    singles = settled.map(index => Size(batches.size + index))
-    batch = batches.find_last_where(each => settled.get(each.steps.size - 1) == each.steps.size - 1)
-      else return singles
-    [batch] + singles[batches[batch].steps.size..]
-  })
-}
-
 pub fn search(family: Family, max_effort: Int = default_effort) -> Search {
-  (expected, surprises) = (expected_marks(family), possible_surprises(family))
   var stories = Map<Amounts, Story>(), fewest: Int? = none, effort = Effort {}
-  var called_for = Set<Size>()  // the surprises in the simplest stories for the shares
+  var called_for = Set<Surprise>()  // the surprises in the simplest stories for the shares
   var credible = Set<Amounts>()
-  candidates = Candidates.new(family, surprises)
-  may_stop_early = candidates is :all(_)
-  most_surprises = family.steps.sum(step => if step is :event(_) { 2 } else { 1 })
-  for subset in candidates {
-    // Either side can miss an event, and a trade can settle. Any more is a contradiction, so
-    // stopping here leaves nothing untried.
-    if subset.size > most_surprises { break }
-
-    is_far_fetched = fewest is some(count) and subset.size > count + extra_surprises
-    if may_stop_early and is_far_fetched and effort.steps >= cheap_effort {
+  for candidate in Candidates.new(family) {
+    surprises = candidate.surprises
+    is_far_fetched = fewest is some(count) and surprises.size > count + extra_surprises
+    if not candidate.is_known_to_fit and is_far_fetched and effort.steps >= cheap_effort {
       effort.limit_reached = :surprises
       break
     }
@@ -153,19 +94,18 @@ pub fn search(family: Family, max_effort: Int = default_effort) -> Search {
       break
     }
 
-    effort.steps += subset.size
+    effort.steps += surprises.size
 
-    marks = with_surprises(expected, subset.map(index => surprises[index])) else continue
-    if both_miss_a_split(family, marks) { continue }
-    found = fitting_stories(family, marks, subset.size, edit effort)
+    marks = candidate.marks else continue
+    found = fitting_stories(family, marks, surprises.size, edit effort)
     if found.is_empty() { continue }
-    fewest = fewest else subset.size
-    if fewest == subset.size { called_for.extend(subset) }
+    fewest = fewest else surprises.size
+    if fewest == surprises.size { called_for.extend(surprises) }
 
     // Cash alone shows a missed event only if a statement shows the opening. A guessed one could be
     // picked to match a fee or a trade's wrong price.
     rests_on_cash =
-      subset.any(index => surprises[index].mark != :recorded and not called_for.has(index))
+      surprises.any(each => each is :event_missed(_, _, _) and not called_for.has(each))
     for story in found {
       keep(edit stories, story)
       if not (rests_on_cash and story.has_guessed_opening(family)) { credible.add(story.amounts()) }
@@ -188,83 +128,6 @@ fn Story.sells_out_a_new_name(self, family: Family) -> Bool {
     name = step.new_name() else continue
     is_gone = @opening.shares.has(name) and not family.fund.shares.has(name)
     if is_gone and @marks.fund[index] == :missed { return true }
-  }
-
-  false
-}
-
-fn expected_marks(family: Family) -> Marks {
-  Marks {
-    fund: List.filled(family.steps.size, Mark.recorded),
-    custodian: family.steps.map(step => if step is :trade(_) {
-      Mark.missed
-    } else {
-      Mark.recorded
-    }),
-  }
-}
-
-// Returns none if two of the surprises are about the same mark.
-fn with_surprises(expected: Marks, surprises: [Surprise]) -> Marks? {
-  var marks = expected
-  for surprise in surprises {
-    usual: [Mark] = if surprise.side == :fund { expected.fund } else { expected.custodian }
-    edit side = if surprise.side == :fund { marks.fund } else { marks.custodian }
-    for index in surprise.steps {
-      if side[index] != usual[index] { return none }
-      side[index] = surprise.mark
-    }
-  }
-
-  marks
-}
-
-fn possible_surprises(family: Family) -> List<Surprise> {
-  var surprises = List<Surprise>()
-  for index, step in family.steps {
-    :event(event) = step else continue
-    for side in Side.all {
-      surprises.push(Surprise { side, steps: [index], mark: :missed })
-      if event.kind == :rename {
-        surprises.push(Surprise { side, steps: [index], mark: :old_name_kept })
-      }
-    }
-  }
-
-  surprises + possible_settlements(family)
-}
-
-// Any one trade may have settled, and those due first are likeliest. A list that's out of date is
-// just one surprise too: all that was due by some day has settled.
-fn possible_settlements(family: Family) -> List<Surprise> {
-  var due = List<(Date, Size)>()
-  for index, step in family.steps {
-    if step is :trade(trade) { due.push((trade.settlement_date, index)) }
-  }
-
-  due.sort()
-  var singles = List<Surprise>(), batches = List<Surprise>(), settled = List<Size>()
-  for day in due.chunks_by(((date, _)) => date) {
-    for (_, index) in day {
-      singles.push(Surprise { side: :custodian, steps: [index], mark: :recorded })
-      settled.push(index)
-    }
-
-    if settled.size > 1 {
-      batches.push(Surprise { side: :custodian, steps: settled, mark: :recorded })
-    }
-  }
-
-  batches + singles
-}
-
-// That leaves no sign on the statements, so it would only serve to excuse a trade that doesn't fit.
-fn both_miss_a_split(family: Family, marks: Marks) -> Bool {
-  for index, step in family.steps {
-    is_split = step is :event(event) and not event.retires_identifier()
-    if is_split and marks.fund[index] == :missed and marks.custodian[index] == :missed {
-      return true
-    }
   }
 
   false

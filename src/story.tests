@@ -1,5 +1,6 @@
 import ./explanation { explain }
 import ./samples { family_of }
+import ./schedule { max_trades }
 
 // Shows each story as the fund's marks, the custodian's and the cash. A mark is its first letter.
 fn stories(family: Family) -> List<Text> {
