@@ -7,8 +7,9 @@ import ./ex_date { payouts_as_booked }
 import ./explanation { Explanation, explain, explain_retired_holdings, fund_marks_in }
 import ./family { Family }
 import ./limit { Limit }
+import ./search { Search, search }
 import ./side { Side }
-import ./story { Search, Story, search }
+import ./story { Story }
 import ./trade { Trade }
 
 pub table Reason    | message: Str {

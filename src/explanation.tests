@@ -1,5 +1,5 @@
 import ./samples { family_of }
-import ./story { search }
+import ./search { search }
 
 fn brief(explanation: Explanation) -> Text {
   match explanation.cause {

@@ -1,16 +1,13 @@
-// Searches for what each side must have recorded, for a family's shares to come out as they do.
+// What each side may have recorded, for a family's shares to come out as they do.
 //
 // A story fits if there's an opening position from which each side's history gives exactly the
 // shares on its statement.
-import ./candidate { Candidates, Surprise }
 import ./cash { Cash }
 import ./dividend { Payout }
 import ./ex_date { payouts_as_booked }
 import ./explanation { blamed_fund_marks }
 import ./family { Family }
-import ./fraction { Fraction }
 import ./history { Effort, History, Mark }
-import ./limit { Limit }
 import ./position { Position }
 import ./trade { Trade }
 
@@ -27,13 +24,6 @@ pub data Story {
   has_rival: Bool = false,     // a different story is as simple, and has the same amounts
 }
 
-// All that the cash balance can tell two stories apart by.
-type Amounts { cash: Cash, dividend_shares: List<Fraction?> }
-
-fn Story.amounts(self) -> Amounts {
-  Amounts { cash: @cash, dividend_shares: @payouts.map(Payout.shares) }
-}
-
 // The listed trades that the custodian has recorded after all.
 pub fn Story.settled_trades(self, family: Family) -> List<Trade> {
   var settled = List<Trade>()
@@ -44,93 +34,14 @@ pub fn Story.settled_trades(self, family: Family) -> List<Trade> {
   settled
 }
 
-fn Story.has_guessed_opening(self, family: Family) -> Bool {
+pub fn Story.has_guessed_opening(self, family: Family) -> Bool {
   [@marks.fund, @marks.custodian].all(
     marks => History.new(family.steps[@start..], marks[@start..]).hides(@opening)
   )
 }
 
-pub data Search {
-  stories: List<Story>,   // the simplest for each set of amounts, simplest first
-  limit_reached: Limit?,  // the last one, if there were several
-}
-
-// Whether it used up its effort before it found any story.
-pub fn Search.gave_up(self) -> Bool { @limit_reached is some(:effort) and @stories.is_empty() }
-
-// Whether the shares alone leave more than one simplest story.
-pub fn Search.is_tied(self) -> Bool {
-  simplest = @stories.first() else return false
-  simplest.has_rival or @stories.any(story => story.rivals(simplest))
-}
-
-fn Story.rivals(self, other: Story) -> Bool {
+pub fn Story.rivals(self, other: Story) -> Bool {
   @surprises == other.surprises and @marks.lacking() != other.marks.lacking()
-}
-
-// The stories double with each step, so the search has to stop somewhere. This counts the steps
-// that are rewound or replayed for one family.
-pub const default_effort = 1_000_000
-
-// The simplest story for the shares may have the wrong cash, so the search goes on for at least
-// this many more surprises, and then for as long as it's cheap.
-const extra_surprises = 2
-const cheap_effort = 20_000
-
-pub fn search(family: Family, max_effort: Int = default_effort) -> Search {
-  var stories = Map<Amounts, Story>(), fewest: Int? = none, effort = Effort {}
-  var called_for = Set<Surprise>()  // the surprises in the simplest stories for the shares
-  var credible = Set<Amounts>()
-  for candidate in Candidates.new(family) {
-    surprises = candidate.surprises
-    is_far_fetched = fewest is some(count) and surprises.size > count + extra_surprises
-    if not candidate.is_known_to_fit and is_far_fetched and effort.steps >= cheap_effort {
-      effort.limit_reached = :surprises
-      break
-    }
-
-    if effort.steps >= max_effort {
-      effort.limit_reached = :effort
-      break
-    }
-
-    effort.steps += surprises.size
-
-    marks = candidate.marks else continue
-    found = fitting_stories(family, marks, surprises.size, edit effort)
-    if found.is_empty() { continue }
-    fewest = fewest else surprises.size
-    if fewest == surprises.size { called_for.extend(surprises) }
-
-    // Cash alone shows a missed event only if a statement shows the opening. A guessed one could be
-    // picked to match a fee or a trade's wrong price.
-    rests_on_cash =
-      surprises.any(each => each is :event_missed(_, _, _) and not called_for.has(each))
-    for story in found {
-      keep(edit stories, story)
-      if not (rests_on_cash and story.has_guessed_opening(family)) { credible.add(story.amounts()) }
-    }
-  }
-
-  stories.retain((amounts, _) => credible.has(amounts))
-  var simplest_first = stories.values()
-  if not family.payouts.is_empty() {
-    simplest_first.sort_by(story => (story.surprises, story.sells_out_a_new_name(family)))
-  }
-
-  Search { stories: simplest_first, limit_reached: effort.limit_reached }
-}
-
-// Whether the fund missed a renaming, and yet began with shares under the new name that have all
-// gone. It's likelier that it booked their sale under the old name, which the dividends would show.
-fn Story.sells_out_a_new_name(self, family: Family) -> Bool {
-  for index, step in family.steps {
-    name = step.new_name() else continue
-    is_gone = @opening.shares.has(name) and not family.fund.shares.has(name)
-    if is_gone and @marks.fund[index] == :missed { return true }
-  }
-
-  false
 }
 
 // The first step that isn't on both sides, or whose retired identifier is still on a statement.
@@ -148,7 +59,7 @@ fn first_step_in_question(family: Family, marks: Marks) -> Size {
 }
 
 // Rewinding only proposes openings. The replay is what decides.
-fn fitting_stories(
+pub fn fitting_stories(
   family: Family,
   marks: Marks,
   surprises: Int,
@@ -211,11 +122,6 @@ fn left_behind(family: Family, statement: Position, marks: [Mark]) -> Position {
   }
 
   statement.only(securities)
-}
-
-fn keep(edit stories: Map<Amounts, Story>, story: Story) {
-  edit earlier = stories.get_or_insert(story.amounts(), story)
-  if earlier.rivals(story) { earlier.has_rival = true }
 }
 
 fn Marks.blame_an_event(self, family: Family) -> Bool {

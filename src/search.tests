@@ -1,4 +1,5 @@
 import ./explanation { explain }
+import ./history { Mark }
 import ./samples { family_of }
 import ./schedule { max_trades }
 
