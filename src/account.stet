@@ -3,8 +3,8 @@
 import ./cash { Cash }
 import ./cash_fit { Miss, Option, fit_cash, gap_with_first_options }
 import ./dividend { Payout, total_effect }
-import ./ex_date { payouts_as_booked }
-import ./explanation { Explanation, explain, explain_retired_holdings, fund_marks_in }
+import ./dividend_shares { payouts_without_story }
+import ./explanation { Explanation, explain, explain_retired_holdings }
 import ./family { Family }
 import ./limit { Limit }
 import ./search { Search, search }
@@ -136,7 +136,7 @@ fn Case.new(family: Family) -> Case {
   possible_payouts: List<List<Payout>> = if simplest is some(story) {
     [story.payouts]
   } else {
-    fund_marks_in(family, missed_events).map(marks => payouts_as_booked(family, marks))
+    payouts_without_story(family, missed_events)
   }
 
   var case = Case { family, search: found, missed_events }

@@ -1,48 +1,9 @@
 // Works back from the fund's statement to what its books held on each dividend's ex-date.
-import ./dividend { Dividend, Payout }
-import ./event { Event, Exchange }
-import ./family { Family, Step }
+import ./dividend { Dividend }
+import ./event { Event }
+import ./family { Step }
 import ./fraction { Fraction }
-import ./history { Mark }
 import ./position { Position }
-
-// The family's payouts, if the fund is blamed for the events that `marks` doesn't have as recorded.
-pub fn payouts_as_booked(family: Family, marks: [Mark]) -> List<Payout> {
-  dividends = family.payouts.map(payout => payout.dividend)
-  shares = work_back(dividends, family.fund, steps_as_booked(family.steps, marks))
-  List.filled_by(shares.size, index => Payout {
-    ..family.payouts[index],
-    worked_back: shares[index],
-  })
-}
-
-// A fund that kept an old name books the later steps under it.
-fn steps_as_booked(steps: [Step], marks: [Mark]) -> List<Step> {
-  var booked = copy steps, old_names = Map<Text, Text>()
-  for index, edit step in booked {
-    security: Text = old_names.get(step.security()) else step.security()
-    match edit step {
-      :trade(trade) => trade.security = security
-      :event(event) => {
-        event.security = security
-        if edit event.exchange is some(exchange) {
-          if marks[index] == :old_name_kept { old_names[exchange.security] = security }
-          if old_names.get(exchange.security) is some(name) { exchange.security = name }
-        }
-
-        if marks[index] != :recorded { event = left_unchanged(event) }
-      }
-    }
-  }
-
-  booked
-}
-
-// What stands in for a missed event. It still shows that the identifier is in use.
-fn left_unchanged(event: Event) -> Event {
-  exchange = Exchange { security: event.security, ratio: Fraction.from_int(1), fractions: :kept }
-  Event { ..event, kind: :split, exchange, cash_per_share: Fraction.zero() }
-}
 
 // Returns each dividend's shares, or none where a later event hides them.
 pub fn work_back(dividends: [Dividend], statement: Position, steps: [Step]) -> List<Fraction?> {

@@ -1,8 +1,8 @@
 // Breaks a story down into its causes, each with its part of the difference.
+import ./books { Books }
 import ./event { Event }
-import ./family { Family, Step }
+import ./family { Family }
 import ./fraction { Fraction }
-import ./history { History, Mark }
 import ./position { Position }
 import ./side { Side }
 import ./story { Story }
@@ -37,72 +37,6 @@ pub fn explain(family: Family, story: Story) -> List<Explanation> {
   }
 
   explanations
-}
-
-// The fund's marks, for just the events that `explain` blames it for. A story may also have it miss
-// an event to no effect, and a dividend mustn't rest on what the report doesn't say. Each step
-// that's replayed counts toward `effort`.
-pub fn blamed_fund_marks(family: Family, story: Story, edit effort: Int) -> List<Mark> {
-  var marks = List.filled(family.steps.size, Mark.recorded)
-  if story.marks.fund == marks { return marks }
-
-  var fund = Books.new(family.steps[story.start..], story.marks.fund[story.start..], story.opening)
-  var corrected = copy story.opening
-  for index, step in family.steps[story.start..] {
-    mark = fund.marks[index]
-
-    // An event in a security that isn't held changes nothing, so it needs no replay.
-    if mark == :missed and not corrected.shares.has(step.security()) {
-      fund.marks[index] = :recorded
-    } else if mark != :recorded {
-      effort += fund.steps.size
-      if not fund.record(index).is_empty() { marks[story.start + index] = mark }
-    }
-
-    step.apply(edit corrected)
-  }
-
-  marks
-}
-
-// The same, for a family that no story fits. If the fund doesn't list a missed renaming's new name,
-// it may have booked what came later under the old one. So there can be two answers, and the
-// likelier is first.
-pub fn fund_marks_in(family: Family, explanations: [Explanation]) -> List<List<Mark>> {
-  causes = Set.of(explanations.map(explanation => explanation.cause))
-  outright = family.steps.map(step => match step {
-    :event(event) if causes.has(:missed(:fund, event)) => Mark.missed
-    else => Mark.recorded
-  })
-
-  var kept = copy outright, listed = Set.of(family.fund.shares.keys()), unlisted = List<Text>()
-  for index, step in reverse family.steps {
-    new_name = step.new_name() else continue
-    if listed.has(new_name) {
-      listed.add(step.security())
-    } else if outright[index] == :missed {
-      kept[index] = :old_name_kept
-      unlisted.push(new_name)
-    }
-  }
-
-  if unlisted.is_empty() { return [outright] }
-
-  // A purchase under a new name would be on the statement. A sale would too, unless it happened to
-  // sell out a holding that the fund already had under that name.
-  traded = traded_under_own_names(family).only(unlisted)
-  if traded.is_empty() { return [outright, kept] }
-  if traded.is_short() { [kept, outright] } else { [kept] }
-}
-
-// What the listed trades would add to the fund's statement, if it booked each under its own name.
-fn traded_under_own_names(family: Family) -> Position {
-  var traded = Position.empty()
-  for index, step in family.steps {
-    if not family.shows_as_missed(index, family.fund) { step.apply(edit traded) }
-  }
-
-  traded
 }
 
 // For a family that no story fits. A statement that still lists a retired identifier shows by
@@ -160,35 +94,6 @@ fn move_shares(security: Str, edit from: Position, edit to: Position) {
 fn missed(side: Side, event: Event, correction: Position) -> Explanation {
   effect = if side == :custodian { correction } else { Position.empty().minus(correction) }
   Explanation { cause: :missed(side, event), effect }
-}
-
-// One side's books, while they're being brought up to date.
-type Books { steps: [Step], marks: List<Mark>, opening: Position, closing: Position }
-
-// An event counts as missed if the side held none of its security. So when a missed merger leaves
-// a side without the shares that later split, the split gets an explanation of its own.
-fn Books.new(steps: [Step], story_marks: [Mark], opening: Position) -> Books {
-  var marks = copy story_marks, position = copy opening
-  for index, step in steps {
-    if step is :event(event)
-        and not position.shares.has(event.security)
-        and marks[index] == :recorded {
-      marks[index] = :missed
-    }
-
-    if marks[index] != :missed { step.apply(edit position) }
-  }
-
-  closing = History.new(steps, marks).replay(opening)
-  Books { steps, marks, opening, closing }
-}
-
-// Returns what that changes.
-fn Books.record(edit self, index: Size) -> Position {
-  if @marks[index] == :recorded { return Position.empty() }
-  @marks[index] = :recorded
-  before = replace(edit @closing, History.new(@steps, @marks).replay(@opening))
-  @closing.minus(before)
 }
 
 pub Cause is Shown {

@@ -2,6 +2,7 @@
 import ./candidate { Candidate, Candidates, Surprise }
 import ./cash { Cash }
 import ./dividend { Payout }
+import ./dividend_shares { put_likeliest_payouts_first }
 import ./family { Family }
 import ./fraction { Fraction }
 import ./history { Effort }
@@ -47,10 +48,7 @@ pub fn search(family: Family, max_effort: Int = default_effort) -> Search {
   }
 
   var stories = findings.credible_stories()
-  if not family.payouts.is_empty() {
-    stories.sort_by(story => (story.surprises, sells_out_a_new_name(family, story)))
-  }
-
+  put_likeliest_payouts_first(family, edit stories)
   Search { stories, limit_reached: effort.limit_reached }
 }
 
@@ -99,16 +97,4 @@ fn Findings.is_credible(self, family: Family, story: Story, surprises: [Surprise
 
 fn Findings.credible_stories(self) -> List<Story> {
   @simplest.filter_map((amounts, story) => if @credible.has(amounts) { story } else { none })
-}
-
-// Whether the fund missed a renaming, and yet began with shares under the new name that have all
-// gone. It's likelier that it booked their sale under the old name, which the dividends would show.
-fn sells_out_a_new_name(family: Family, story: Story) -> Bool {
-  for index, step in family.steps {
-    name = step.new_name() else continue
-    is_gone = story.opening.shares.has(name) and not family.fund.shares.has(name)
-    if is_gone and story.marks.fund[index] == :missed { return true }
-  }
-
-  false
 }

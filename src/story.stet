@@ -4,8 +4,7 @@
 // shares on its statement.
 import ./cash { Cash }
 import ./dividend { Payout }
-import ./ex_date { payouts_as_booked }
-import ./explanation { blamed_fund_marks }
+import ./dividend_shares { payouts_in_story }
 import ./family { Family }
 import ./history { Effort, History, Mark }
 import ./position { Position }
@@ -102,10 +101,7 @@ pub fn fitting_stories(
       surprises,
     }
 
-    if not family.payouts.is_empty() {
-      story.payouts = payouts_as_booked(family, blamed_fund_marks(family, story, edit effort.steps))
-    }
-
+    story.payouts = payouts_in_story(family, story, edit effort.steps)
     story
   })
 }
