@@ -1,7 +1,7 @@
 // Decides which explanations stand. A family's shares suggest its stories, but the statements have
 // one cash balance, so the cash has to be judged for all families together.
 import ./cash { Cash }
-import ./cash_fit { Miss, Option, fit_cash, gap_with_first_options }
+import ./cash_fit { Miss, Option, TradeCash, fit_cash, gap_with_first_options }
 import ./dividend { Payout, total_effect }
 import ./dividend_shares { payouts_without_story }
 import ./explanation { Explanation, explain, explain_retired_holdings }
@@ -39,7 +39,7 @@ pub fn Account.is_flagged(self) -> Bool {
 }
 
 // Whether a trade is refused because its shares fit, but its cash doesn't.
-pub fn Account.refuses_cash(self) -> Bool {
+pub fn Account.refuses_trade_for_cash(self) -> Bool {
   @unmatched.any(each => each.reason == :cash_does_not_fit)
 }
 
@@ -52,18 +52,20 @@ pub data Accounts {
 }
 
 // One way to read a family. Its trades stand or fall together.
-type Reading =
-  | accepted(Story)
-  | trades_moved_only_cash(List<Payout>)
-  | trades_moved_no_cash(List<Payout>)
+type Reading = accepted(Story) | refused(Refusal)
+
+// A reading in which the trades explain nothing, though their cash may have moved at the fund.
+// Offering these keeps one family's error from casting doubt on the trades of all the others.
+type Refusal { has_moved_cash: Bool, payouts: List<Payout> }
 
 fn Reading.payouts(self) -> [Payout] {
   match self {
     :accepted(story) => story.payouts
-    :trades_moved_only_cash(payouts) | :trades_moved_no_cash(payouts) => payouts
+    :refused(refusal) => refusal.payouts
   }
 }
 
+// The ways to read one family, likeliest first.
 type Case {
   family: Family,
   search: Search,
@@ -87,7 +89,11 @@ pub fn settle_accounts(
   limit_reached =
     found.limit_reached else cases.filter_map(case => case.search.limit_reached).first()
   fit = found.fit else {
-    list = cases.map(case => case.account(:trades_moved_no_cash(case.readings[0].payouts())))
+    list = cases.map(case => case.refused_account(Refusal {
+      has_moved_cash: false,
+      payouts: case.readings[0].payouts(),
+    }))
+
     return Accounts {
       list,
       cash_gap: gap_with_first_options(options, cash_difference),
@@ -122,67 +128,88 @@ fn possible_misses(payouts: [Payout]) -> List<Miss> {
 
 // Refusing trades whose shares fit leaves them unexplained, so it costs more than any number of
 // surprises that would explain them. It adds the same to every family, so that a tie shows.
-const break_cost = 1_000_000
+const refusal_cost = 1_000_000
 
 fn Case.new(family: Family) -> Case {
   found = search(family)
-  simplest: read Story? = found.stories.first()
-  missed_events = if simplest is some(story) {
-    explain(family, story).filter(explanation => not explanation.is_trade())
+  if found.stories.is_empty() {
+    Case.without_story(family, found)
   } else {
-    explain_retired_holdings(family)
+    Case.with_stories(family, found)
   }
+}
 
-  possible_payouts: List<List<Payout>> = if simplest is some(story) {
-    [story.payouts]
-  } else {
-    payouts_without_story(family, missed_events)
-  }
-
+fn Case.with_stories(family: Family, found: Search) -> Case {
+  simplest = found.stories[0]
+  missed_events = explain(family, simplest).filter(explanation => not explanation.is_trade())
   var case = Case { family, search: found, missed_events }
-  for story in found.stories { case.offer(:accepted(story), story.cash, story.surprises) }
+  for story in found.stories {
+    case.readings.push(:accepted(story))
+    case.options.push(with_dividends(story.cash, story.payouts, story.surprises))
+  }
 
-  // The other two readings explain no trade, but they keep one family's break from casting doubt on
-  // the trades of all the others.
-  event_cash = Cash.total(missed_events.map(explanation => explanation.effect.cash))
-  trade_cash = Cash.total(family.trades().map(trade => trade.cash))
-  cost = if simplest is some(story) { break_cost + story.surprises } else { 0 }
-  for rank, payouts in possible_payouts {
-    if simplest is none or (simplest is some(story) and story.settled_trades(family).size > 0) {
-      case.offer(:trades_moved_only_cash(payouts), event_cash.plus(trade_cash), cost + rank)
-    }
+  // If none of its trades has settled, the story itself has all their cash moving.
+  (payouts, cost) = (simplest.payouts, refusal_cost + simplest.surprises)
+  if not simplest.settled_trades(family).is_empty() {
+    case.offer(Refusal { has_moved_cash: true, payouts }, cost)
+  }
 
-    case.offer(:trades_moved_no_cash(payouts), event_cash, cost + rank + 1)
+  case.offer(Refusal { has_moved_cash: false, payouts }, cost + 1)
+  case
+}
+
+// The trades are refused whatever the cash shows, so that costs nothing.
+fn Case.without_story(family: Family, found: Search) -> Case {
+  var case = Case { family, search: found, missed_events: explain_retired_holdings(family) }
+  for rank, payouts in payouts_without_story(family, case.missed_events) {
+    case.offer(Refusal { has_moved_cash: true, payouts }, rank)
+    case.offer(Refusal { has_moved_cash: false, payouts }, rank + 1)
   }
 
   case
 }
 
-// A reading with the same amounts as a likelier one could never be chosen.
-fn Case.offer(edit self, take reading: Reading, cash_before_dividends: Cash, cost: Int) {
-  cash = cash_before_dividends.plus(total_effect(reading.payouts()))
-  misses = possible_misses(reading.payouts())
-  is_refused = reading is not :accepted(_)
-  if is_refused and @options.any(each => each.cash == cash and each.misses == misses) { return }
+fn with_dividends(cash: Cash, payouts: [Payout], cost: Int) -> Option {
+  Option { cash: cash.plus(total_effect(payouts)), cost, misses: possible_misses(payouts) }
+}
 
-  // Where no story fits, the trades are refused in any case, and their cash is expected to move.
-  is_break = reading is :trades_moved_no_cash(_) or (is_refused and not @search.stories.is_empty())
-  refuses_cash = is_break and @account(reading).refuses_cash()
-  @readings.push(reading)
-  @options.push(Option { cash, cost, is_break, refuses_cash, misses })
+fn Case.offer(edit self, take refusal: Refusal, cost: Int) {
+  var option = with_dividends(@cash_moved(refusal), refusal.payouts, cost)
+
+  // With the same amounts as a likelier reading, it could never be chosen.
+  if @options.any(each => each.cash == option.cash and each.misses == option.misses) { return }
+
+  option.trade_cash = @trade_cash(refusal)
+  @readings.push(:refused(refusal))
+  @options.push(option)
+}
+
+// The difference in cash that the refusal leads to, apart from dividends.
+fn Case.cash_moved(self, refusal: Refusal) -> Cash {
+  by_events = Cash.total(@missed_events.map(explanation => explanation.effect.cash))
+  if not refusal.has_moved_cash { return by_events }
+  by_events.plus(Cash.total(@family.trades().map(trade => trade.cash)))
+}
+
+fn Case.trade_cash(self, refusal: Refusal) -> TradeCash {
+  // Where no story fits, nothing shows that a trade has settled, so its cash is expected to move.
+  if refusal.has_moved_cash and @search.stories.is_empty() { return :as_expected }
+
+  if @refused_trades(refusal).any(each => each.reason == :cash_does_not_fit) {
+    :wrong_alone
+  } else {
+    :wrong_with_shares
+  }
 }
 
 fn Case.account(self, reading: Reading) -> Account {
-  :accepted(story) = reading else return Account {
-    family: @family,
-    story: @search.stories.first(),
-    explanations: @missed_events,
-    unmatched: @refused_trades(has_moved_cash: reading is :trades_moved_only_cash(_)),
-    payouts: reading.payouts(),
-    is_ambiguous: @search.is_tied(),
-    search_gave_up: @search.gave_up(),
+  match reading {
+    :accepted(story) => @accepted_account(story)
+    :refused(refusal) => @refused_account(refusal)
   }
+}
 
+fn Case.accepted_account(self, story: Story) -> Account {
   Account {
     family: @family,
     story,
@@ -195,11 +222,23 @@ fn Case.account(self, reading: Reading) -> Account {
   }
 }
 
-fn Case.refused_trades(self, has_moved_cash: Bool) -> List<Unmatched> {
+fn Case.refused_account(self, refusal: Refusal) -> Account {
+  Account {
+    family: @family,
+    story: @search.stories.first(),
+    explanations: @missed_events,
+    unmatched: @refused_trades(refusal),
+    payouts: refusal.payouts,
+    is_ambiguous: @search.is_tied(),
+    search_gave_up: @search.gave_up(),
+  }
+}
+
+fn Case.refused_trades(self, refusal: Refusal) -> List<Unmatched> {
   settled = @search.stories.first().map(story => Set.of(story.settled_trades(@family)))
   @family.trades().map(trade => {
     reason: Reason = match settled {
-      _ if has_moved_cash => :only_cash_fits
+      _ if refusal.has_moved_cash => :only_cash_fits
       none => :shares_do_not_fit
       some(trades) => if trades.has(trade) { :already_settled } else { :cash_does_not_fit }
     }

@@ -34,7 +34,7 @@ test "no trade stands when the cash is off by a cent" {
     == "T1 cash_does_not_fit, T2 cash_does_not_fit, off by -0.01"
 }
 
-test "one trade's break doesn't take the other with it, if the cash says which it is" {
+test "one trade's error doesn't take the other with it, if the cash says which it is" {
   (fund, expected) = each(
     ("150 A, -1000 cash", "T1, T2 cash_does_not_fit"),
     ("150 A, 1 B, -700 cash", "T1, T2 only_cash_fits"),
@@ -75,7 +75,7 @@ test "twin trades are ambiguous, and the one due first is taken to have settled"
     == "T1, T2 already_settled, ambiguous"
 }
 
-test "an account that explains everything beats a break of the same amount" {
+test "an account that explains everything beats a refusal of the same amount" {
   // T2 has settled, and the custodian missed the split. Without those two surprises, the shares
   // would fit if T2 were pending, and the cash would fit if T1 had moved none.
   (split, rows) =

@@ -7,12 +7,17 @@ import ./side { Side }
 // A side may have missed a dividend, which would add `extra_cash` to an option's cash.
 pub data Miss { payout: Size, side: Side, extra_cash: Cash }
 
-// The cost says how unlikely the option is. A break is an option that refuses the family's trades.
+// What an option supposes about the cash of its family's trades.
+pub type TradeCash =
+  | as_expected        // it has moved for each trade that isn't shown to have settled
+  | wrong_with_shares  // it's wrong, and no trade's shares would have explained anything either
+  | wrong_alone        // it's wrong, so a trade whose shares fit is refused for its cash
+
+// The cost says how unlikely the option is.
 pub data Option {
   cash: Cash,
   cost: Int,
-  is_break: Bool = false,
-  refuses_cash: Bool = false,  // it's a break, though the shares of some of those trades fit
+  trade_cash: TradeCash = :as_expected,
   misses: List<Miss> = [],
 }
 
@@ -45,14 +50,9 @@ type Suspect { family: Size, choice: Size, miss: Miss }
 const miss_cost = 1
 
 // A family takes an option other than its first.
-type Switch {
-  family: Size,
-  choice: Size,
-  extra_cash: Cash,
-  extra_cost: Int,
-  is_break: Bool,
-  refuses_cash: Bool,
-}
+type Switch { family: Size, choice: Size, extra_cash: Cash, extra_cost: Int, trade_cash: TradeCash }
+
+fn Switch.has_wrong_cash(self) -> Bool { @trade_cash != :as_expected }
 
 // Every single switch is tried, and this many combinations of them. More would find sums that
 // match by chance, and then a real error in the cash would pass as explained.
@@ -78,16 +78,18 @@ pub data CashSearch {
   limit_reached: Limit?,
 }
 
-// Each family's first option has to be its cheapest, and can't refuse cash.
+// Each family's first option has to be its cheapest, and can't refuse a trade for its cash.
 pub fn fit_cash(families: [List<Option>], difference: Cash) -> CashSearch {
   gap = gap_with_first_options(families, difference)
   suspects = suspects_by_cash(families)
 
-  // Every holding with a pending trade offers a refusal. They're looked up by their cash, so that
-  // any number of them uses up no combinations.
+  // Every family with a pending trade could have it refused for its cash. Those switches are
+  // looked up by their cash, so that any number of them uses up no combinations.
   var switches = possible_switches(families)
-  refusals = switches.filter(switch => switch.refuses_cash).group_by(switch => switch.extra_cash)
-  switches.retain(switch => not switch.refuses_cash)
+  wrong_alone = switches
+    .filter(switch => switch.trade_cash == :wrong_alone)
+    .group_by(switch => switch.extra_cash)
+  switches.retain(switch => switch.trade_cash != :wrong_alone)
 
   var tried = Combinations.new(switches)
   likely = switches.count(switch => switch.extra_cost <= likely_cost)
@@ -101,8 +103,8 @@ pub fn fit_cash(families: [List<Option>], difference: Cash) -> CashSearch {
     left = gap.minus(Cash.total(chosen.map(switch => switch.extra_cash)))
     cost = chosen.sum(switch => switch.extra_cost)
 
-    // What's left is a dividend or a refusal, and never both. Some trade and some dividend would
-    // often add up to a fee or a wrong price by chance.
+    // What's left is a dividend or one of those switches, and never both. Some trade and some
+    // dividend would often add up to a fee or a wrong price by chance.
     closed_cost = cost + if left.is_zero() { 0 } else { miss_cost }
     if (left.is_zero() or suspects.has(left)) and closed_cost <= best.cost {
       choices = choices_after(chosen, families.size)
@@ -111,10 +113,10 @@ pub fn fit_cash(families: [List<Option>], difference: Cash) -> CashSearch {
       }
     }
 
-    matching = refusals.get(left) else continue
-    refusal = matching.first_where(each => each.can_join(chosen)) else continue
-    if cost + refusal.extra_cost > best.cost { continue }
-    best.offer(refusal.fit_beside(chosen, matching, families.size), cost + refusal.extra_cost)
+    matching = wrong_alone.get(left) else continue
+    last = matching.first_where(each => each.can_join(chosen)) else continue
+    if cost + last.extra_cost > best.cost { continue }
+    best.offer(last.fit_beside(chosen, matching, families.size), cost + last.extra_cost)
   }
 
   CashSearch { fit: best.fit, limit_reached: tried.limit_reached }
@@ -126,7 +128,7 @@ fn choices_after(switches: [Switch], family_count: Size) -> List<Size> {
   choices
 }
 
-// It's a tie if more than one of the `matching` refusals would do at the same cost.
+// It's a tie if more than one of the `matching` switches would do at the same cost.
 fn Switch.fit_beside(self, chosen: [Switch], matching: [Switch], family_count: Size) -> Fit {
   tied = matching.filter_map(
     other => if other.extra_cost == @extra_cost and other.can_join(chosen) {
@@ -153,8 +155,8 @@ fn possible_switches(families: [List<Option>]) -> List<Switch> {
     for choice in 1..options.size {
       extra_cash = options[choice].cash.minus(options[0].cash)
       extra_cost = options[choice].cost - options[0].cost
-      (is_break, refuses_cash) = (options[choice].is_break, options[choice].refuses_cash)
-      switches.push(Switch { family, choice, extra_cash, extra_cost, is_break, refuses_cash })
+      trade_cash = options[choice].trade_cash
+      switches.push(Switch { family, choice, extra_cash, extra_cost, trade_cash })
     }
   }
 
@@ -188,10 +190,12 @@ fn ways_to_close(left: Cash, choices: [Size], suspects: Map<Cash, List<Suspect>>
   misses
 }
 
-// Only one switch may be to a break. Every family with a trade offers one, so that among a dozen
+// Only one switch may have wrong cash. Every family with a trade offers one, so that among a dozen
 // trades, some would often add up to a fee or a wrong price by chance.
 fn Switch.can_join(self, others: [Switch]) -> Bool {
-  others.all(other => other.family != @family and not (other.is_break and @is_break))
+  others.all(
+    other => other.family != @family and not (other.has_wrong_cash() and @has_wrong_cash())
+  )
 }
 
 // The sets of switches that can be taken together, smallest first. Each is a list of indexes.
@@ -199,15 +203,15 @@ type Combinations { list: List<List<Size>>, limit_reached: Limit? }
 
 fn Combinations.new(switches: [Switch]) -> Combinations {
   indexes = List<Size>.filled_by(switches.size, index => index)
-  without_breaks = indexes.filter(index => not switches[index].is_break)
+  as_expected = indexes.filter(index => not switches[index].has_wrong_cash())
   var list: List<List<Size>> = [[]], extended = 0
   while extended < list.size {
     smaller = copy list[extended]
     extended += 1
     chosen = smaller.map(index => switches[index])
 
-    // This saves going through every pair of thousands of breaks.
-    candidates: [Size] = if chosen.any(each => each.is_break) { without_breaks } else { indexes }
+    // This saves going through every pair of thousands of switches with wrong cash.
+    candidates: [Size] = if chosen.any(Switch.has_wrong_cash) { as_expected } else { indexes }
     first = candidates.partition_point(index => smaller.last() is some(last) and index <= last)
     for index in candidates[first..] {
       if not switches[index].can_join(chosen) { continue }

@@ -36,17 +36,20 @@ test "a single switch is found among any number" {
 
 type Amount = Int where -4 <= it <= 4
 type Cost = Int where 0 <= it <= 2
-type Kind = story | other_break | refusal
-data Drawn { amount: Amount, cost: Cost, kind: Kind }
+data Drawn { amount: Amount, cost: Cost, trade_cash: TradeCash }
 
 fn Drawn.option(self, misses: [Miss] = []) -> Option {
-  (is_break, refuses_cash) = (@kind != :story, @kind == :refusal)
-  Option { cash: cents(@amount), cost: @cost, is_break, refuses_cash, misses }
+  Option { cash: cents(@amount), cost: @cost, trade_cash: @trade_cash, misses }
+}
+
+// How many of the three families switch to an option in which their trades' cash is wrong.
+fn wrong_switches(choices: [Size], taken: [Option]) -> Int {
+  [0, 1, 2].count(family => choices[family] > 0 and taken[family].trade_cash != :as_expected)
 }
 
 fn cheapest_first(drawn: [Option]) -> List<Option> {
   var sorted = drawn.sorted_by(option => option.cost)
-  sorted[0].refuses_cash = false
+  if sorted[0].trade_cash == :wrong_alone { sorted[0].trade_cash = :wrong_with_shares }
   sorted
 }
 
@@ -58,8 +61,8 @@ test "agrees with trying everything" (drawn: [[Drawn; 3]; 3]) {
   for number in 0..27 {
     choices: List<Size> = [number / 9, number / 3 % 3, number % 3]
     taken = List.filled_by(3, family => families[family][choices[family]])
-    breaks = [0, 1, 2].count(family => choices[family] > 0 and taken[family].is_break)
-    if breaks <= 1 and Cash.total(taken.map(option => option.cash)) == cents(difference) {
+    if wrong_switches(choices, taken) > 1 { continue }
+    if Cash.total(taken.map(option => option.cash)) == cents(difference) {
       costs[choices] = taken.sum(option => option.cost)
     }
   }
@@ -97,11 +100,11 @@ test "with dividends, agrees with trying everything" (drawn: [[(Drawn, [Amount; 
   for number in 0..8 {
     choices: List<Size> = [number / 4, number / 2 % 2, number % 2]
     taken = List.filled_by(3, family => families[family][choices[family]])
-    if [0, 1, 2].count(family => choices[family] > 0 and taken[family].is_break) > 1 { continue }
+    if wrong_switches(choices, taken) > 1 { continue }
     left = cents(difference).minus(Cash.total(taken.map(option => option.cash)))
     cost = taken.sum(option => option.cost)
     if left.is_zero() { fits.push((cost, choices, none)) }
-    if taken.any(option => option.refuses_cash) { continue }
+    if taken.any(option => option.trade_cash == :wrong_alone) { continue }
     for each in taken.flat_map(option => option.misses) {
       if each.extra_cash == left { fits.push((cost + 1, choices, each)) }
     }

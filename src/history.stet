@@ -158,7 +158,7 @@ fn likely_holdings(event: Event, after: Position, other_statement: Position) -> 
   var holdings = List<Fraction>()
   if event.exchange is some(exchange) {
     // A sliver that was cashed out whole can't be seen. Beside another holding, one could be made
-    // up to hide a real break, so it's only tried alone.
+    // up to hide a real error, so it's only tried alone.
     may_guess = after.shares.has(exchange.security) or after.shares.is_empty()
     holdings = if may_guess {
       origins(exchange, after.held(exchange.security))

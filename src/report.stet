@@ -122,7 +122,7 @@ fn cash_lines(records: Records, outcome: Outcome, listing: Listing) -> List<Text
   }
 
   // The statements have one cash balance, so what wasn't tried in one holding can refuse another's.
-  if outcome.limit_reached is not none and outcome.accounts.any(Account.refuses_cash) {
+  if outcome.limit_reached is not none and outcome.accounts.any(Account.refuses_trade_for_cash) {
     lines.push("  there are too many combinations to test them all")
   }
 

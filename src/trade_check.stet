@@ -25,7 +25,7 @@ pub fn blame_fits(payouts: [Payout], accounts: [Account], remainder: Position) -
   if blamed == 0 { return true }
   blamed == 1
     and remainder.cash == flagged_cash(accounts)
-    and not accounts.any(Account.refuses_cash)
+    and not accounts.any(Account.refuses_trade_for_cash)
 }
 
 // Each listed trade is either an explanation or flagged as unmatched, and no other trade is.
