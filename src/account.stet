@@ -81,11 +81,9 @@ pub fn settle_accounts(
   other_payouts: [Payout] = [],
 ) -> Accounts {
   cases = families.map(Case.new)
-  var options = cases.map(case => case.options)
-  options.push([
-    Option { cash: total_effect(other_payouts), cost: 0, misses: possible_misses(other_payouts) },
-  ])
-  found = fit_cash(options, cash_difference)
+  options = cases.map(case => case.options)
+  families_cash = cash_difference.minus(total_effect(other_payouts))
+  found = fit_cash(options, families_cash, other_misses: possible_misses(other_payouts))
   limit_reached =
     found.limit_reached else cases.filter_map(case => case.search.limit_reached).first()
   fit = found.fit else {
@@ -96,7 +94,7 @@ pub fn settle_accounts(
 
     return Accounts {
       list,
-      cash_gap: gap_with_first_options(options, cash_difference),
+      cash_gap: gap_with_first_options(options, families_cash),
       limit_reached,
     }
   }

@@ -22,9 +22,9 @@ pub data Option {
 }
 
 pub data Fit {
-  choices: List<Size>,   // which option each family takes
-  ambiguous: Set<Size>,  // the families that take another option in an equally cheap fit
-  miss: Miss?,
+  choices: List<Size>,           // which option each family takes
+  ambiguous: Set<Size> = Set(),  // the families that take another option in an equally cheap fit
+  miss: Miss? = none,
   has_rival_miss: Bool = false,  // an equally cheap fit blames another dividend, or none
 }
 
@@ -43,8 +43,13 @@ fn Fit.add_rival(edit self, take rival: Fit) {
   }
 }
 
-// A miss can only be blamed if its family takes the option that it came with.
-type Suspect { family: Size, choice: Size, miss: Miss }
+// A miss that came with an option can only be blamed if that family makes that choice.
+type Suspect { miss: Miss, family_and_choice: (Size, Size)? }
+
+fn Suspect.goes_with(self, choices: [Size]) -> Bool {
+  (family, choice) = @family_and_choice else return true
+  choices[family] == choice
+}
 
 // A missed dividend is as unlikely as one missed event.
 const miss_cost = 1
@@ -54,6 +59,8 @@ type Switch { family: Size, choice: Size, extra_cash: Cash, extra_cost: Int, tra
 
 fn Switch.has_wrong_cash(self) -> Bool { @trade_cash != :as_expected }
 
+fn Switch.refuses_trade_for_cash(self) -> Bool { @trade_cash == :wrong_alone }
+
 // Every single switch is tried, and this many combinations of them. More would find sums that
 // match by chance, and then a real error in the cash would pass as explained.
 const max_combinations = 10_000
@@ -62,8 +69,49 @@ const max_combinations = 10_000
 // that unlikely ones can't crowd them out.
 const likely_cost = 2
 
+pub data CashSearch {
+  fit: Fit?,  // none if nothing that was tried fits
+  limit_reached: Limit?,
+}
+
+// Each family's first option has to be its cheapest, and can't refuse a trade for its cash.
+// `other_misses` can be blamed whichever options are taken.
+pub fn fit_cash(
+  families: [List<Option>],
+  difference: Cash,
+  other_misses: [Miss] = [],
+) -> CashSearch {
+  gap = gap_with_first_options(families, difference)
+  suspects = suspects_by_cash(families, other_misses)
+
+  // Every family with a pending trade could have it refused for its cash. Those switches are
+  // looked up by their cash, so that any number of them uses up no combinations.
+  var switches = possible_switches(families)
+  refusing = switches.filter(Switch.refuses_trade_for_cash).group_by(switch => switch.extra_cash)
+  switches.retain(switch => not switch.refuses_trade_for_cash())
+
+  tried = combinations_to_try(switches)
+  var best = Best { family_count: families.size }
+  for combination in tried.list {
+    chosen = combination.map(index => switches[index])
+    left = gap.minus(Cash.total(chosen.map(switch => switch.extra_cash)))
+
+    // What's left is a dividend or one family's trades, and never both. Some trade and some
+    // dividend would often add up to a fee or a wrong price by chance.
+    if left.is_zero() {
+      best.offer_alone(chosen)
+    } else if suspects.get(left) is some(matching) {
+      best.offer_with_miss(chosen, matching)
+    }
+
+    if refusing.get(left) is some(matching) { best.offer_with_refused_cash(chosen, matching) }
+  }
+
+  CashSearch { fit: best.fit, limit_reached: tried.limit_reached }
+}
+
 // The cheapest fit so far.
-type Best { fit: Fit? = none, cost: Int = Int.max_value() }
+type Best { family_count: Size, fit: Fit? = none, cost: Int = Int.max_value() }
 
 fn Best.offer(edit self, take fit: Fit, cost: Int) {
   if cost < @cost {
@@ -73,76 +121,51 @@ fn Best.offer(edit self, take fit: Fit, cost: Int) {
   }
 }
 
-pub data CashSearch {
-  fit: Fit?,  // none if nothing that was tried fits
-  limit_reached: Limit?,
+fn Best.offer_alone(edit self, chosen: [Switch]) {
+  cost = total_cost(chosen)
+  if cost > @cost { return }
+  @offer(Fit { choices: choices_after(chosen, @family_count) }, cost)
 }
 
-// Each family's first option has to be its cheapest, and can't refuse a trade for its cash.
-pub fn fit_cash(families: [List<Option>], difference: Cash) -> CashSearch {
-  gap = gap_with_first_options(families, difference)
-  suspects = suspects_by_cash(families)
+// Offers the first two suspects that go with the switches, which is enough to show a tie.
+fn Best.offer_with_miss(edit self, chosen: [Switch], matching: [Suspect]) {
+  cost = total_cost(chosen) + miss_cost
+  if cost > @cost { return }
 
-  // Every family with a pending trade could have it refused for its cash. Those switches are
-  // looked up by their cash, so that any number of them uses up no combinations.
-  var switches = possible_switches(families)
-  wrong_alone = switches
-    .filter(switch => switch.trade_cash == :wrong_alone)
-    .group_by(switch => switch.extra_cash)
-  switches.retain(switch => switch.trade_cash != :wrong_alone)
-
-  var tried = Combinations.new(switches)
-  likely = switches.count(switch => switch.extra_cost <= likely_cost)
-  if tried.limit_reached is not none {
-    tried.list.append(Combinations.new(switches[..likely]).list)
+  choices = choices_after(chosen, @family_count)
+  var offered = 0
+  for suspect in matching {
+    if not suspect.goes_with(choices) { continue }
+    @offer(Fit { choices, miss: suspect.miss }, cost)
+    offered += 1
+    if offered == 2 { break }
   }
-
-  var best = Best {}
-  for combination in tried.list {
-    chosen = combination.map(index => switches[index])
-    left = gap.minus(Cash.total(chosen.map(switch => switch.extra_cash)))
-    cost = chosen.sum(switch => switch.extra_cost)
-
-    // What's left is a dividend or one of those switches, and never both. Some trade and some
-    // dividend would often add up to a fee or a wrong price by chance.
-    closed_cost = cost + if left.is_zero() { 0 } else { miss_cost }
-    if (left.is_zero() or suspects.has(left)) and closed_cost <= best.cost {
-      choices = choices_after(chosen, families.size)
-      for miss in ways_to_close(left, choices, suspects) {
-        best.offer(Fit { choices, ambiguous: Set(), miss }, closed_cost)
-      }
-    }
-
-    matching = wrong_alone.get(left) else continue
-    last = matching.first_where(each => each.can_join(chosen)) else continue
-    if cost + last.extra_cost > best.cost { continue }
-    best.offer(last.fit_beside(chosen, matching, families.size), cost + last.extra_cost)
-  }
-
-  CashSearch { fit: best.fit, limit_reached: tried.limit_reached }
 }
 
-fn choices_after(switches: [Switch], family_count: Size) -> List<Size> {
-  var choices = List.filled(family_count, Size(0))
-  for switch in switches { choices[switch.family] = switch.choice }
-  choices
-}
+// Offers the first of `matching` that can join. It's a tie if another would do at the same cost.
+fn Best.offer_with_refused_cash(edit self, chosen: [Switch], matching: [Switch]) {
+  added = matching.first_where(each => each.can_join(chosen)) else return
+  cost = total_cost(chosen) + added.extra_cost
+  if cost > @cost { return }
 
-// It's a tie if more than one of the `matching` switches would do at the same cost.
-fn Switch.fit_beside(self, chosen: [Switch], matching: [Switch], family_count: Size) -> Fit {
   tied = matching.filter_map(
-    other => if other.extra_cost == @extra_cost and other.can_join(chosen) {
-      other.family
+    each => if each.extra_cost == added.extra_cost and each.can_join(chosen) {
+      each.family
     } else {
       none
     }
   )
 
-  Fit {
-    choices: choices_after(chosen + [self], family_count),
-    ambiguous: if tied.size > 1 { Set.of(tied) } else { Set() },
-    miss: none,
-  }
+  choices = choices_after(chosen + [added], @family_count)
+  @offer(Fit { choices, ambiguous: if tied.size > 1 { Set.of(tied) } else { Set() } }, cost)
+}
+
+fn total_cost(switches: [Switch]) -> Int { switches.sum(switch => switch.extra_cost) }
+
+fn choices_after(switches: [Switch], family_count: Size) -> List<Size> {
+  var choices = List.filled(family_count, Size(0))
+  for switch in switches { choices[switch.family] = switch.choice }
+  choices
 }
 
 pub fn gap_with_first_options(families: [List<Option>], difference: Cash) -> Cash {
@@ -165,29 +188,17 @@ fn possible_switches(families: [List<Option>]) -> List<Switch> {
 }
 
 // They're looked up by their cash, so that any number of dividends uses up no combinations.
-fn suspects_by_cash(families: [List<Option>]) -> Map<Cash, List<Suspect>> {
-  var suspects = List<Suspect>()
+fn suspects_by_cash(families: [List<Option>], other_misses: [Miss]) -> Map<Cash, List<Suspect>> {
+  var suspects = other_misses.map(miss => Suspect { miss, family_and_choice: none })
   for family, options in families {
     for choice, option in options {
-      for miss in option.misses { suspects.push(Suspect { family, choice, miss }) }
+      for miss in option.misses {
+        suspects.push(Suspect { miss, family_and_choice: (family, choice) })
+      }
     }
   }
 
   suspects.sorted_by(suspect => suspect.miss.payout).group_by(suspect => suspect.miss.extra_cash)
-}
-
-// Returns no miss if nothing is left, and otherwise the first two, which is enough to show a tie.
-fn ways_to_close(left: Cash, choices: [Size], suspects: Map<Cash, List<Suspect>>) -> List<Miss?> {
-  if left.is_zero() { return [none] }
-
-  var misses = List<Miss?>()
-  matching = suspects.get(left) else return misses
-  for suspect in matching {
-    if choices[suspect.family] == suspect.choice { misses.push(suspect.miss) }
-    if misses.size == 2 { break }
-  }
-
-  misses
 }
 
 // Only one switch may have wrong cash. Every family with a trade offers one, so that among a dozen
@@ -200,6 +211,16 @@ fn Switch.can_join(self, others: [Switch]) -> Bool {
 
 // The sets of switches that can be taken together, smallest first. Each is a list of indexes.
 type Combinations { list: List<List<Size>>, limit_reached: Limit? }
+
+fn combinations_to_try(switches: [Switch]) -> Combinations {
+  var tried = Combinations.new(switches)
+  if tried.limit_reached is not none {
+    likely = switches.count(switch => switch.extra_cost <= likely_cost)
+    tried.list.append(Combinations.new(switches[..likely]).list)
+  }
+
+  tried
+}
 
 fn Combinations.new(switches: [Switch]) -> Combinations {
   indexes = List<Size>.filled_by(switches.size, index => index)

@@ -87,8 +87,13 @@ test "any number of dividends leaves the combinations for the families" {
 }
 
 // Each family has two dividends. Their amounts depend on its option, and the file interleaves them.
-test "with dividends, agrees with trying everything" (drawn: [[(Drawn, [Amount; 2]); 2]; 3]) {
+// There may be one more, which belongs to no family.
+test "with dividends, agrees with trying everything" (
+  drawn: [[(Drawn, [Amount; 2]); 2]; 3],
+  other: Amount,
+) {
   difference = each(-4..=4)
+  other_misses = [miss(6, each(0, other))].filter(one => not one.extra_cash.is_zero())
   families = List.filled_by(3, family => {
     cheapest_first(drawn[family].map(((one, amounts)) => {
       misses = [miss(family, amounts[0]), miss(5 - family, amounts[1])]
@@ -105,14 +110,14 @@ test "with dividends, agrees with trying everything" (drawn: [[(Drawn, [Amount; 
     cost = taken.sum(option => option.cost)
     if left.is_zero() { fits.push((cost, choices, none)) }
     if taken.any(option => option.trade_cash == :wrong_alone) { continue }
-    for each in taken.flat_map(option => option.misses) {
+    for each in taken.flat_map(option => option.misses) + other_misses {
       if each.extra_cash == left { fits.push((cost + 1, choices, each)) }
     }
   }
 
   lowest = fits.map(each => each.0).min()
   fits.retain(each => each.0 == lowest)
-  found = fit_cash(families, cents(difference)).fit
+  found = fit_cash(families, cents(difference), other_misses).fit
   expect (found is none) == fits.is_empty()
   if found is some(fit) {
     expect fits.any(each => each.1 == fit.choices and each.2 == fit.miss)
