@@ -3,7 +3,7 @@ import big
 import time { Date }
 import ./cash { Cash }
 import ./fraction { Fraction }
-import ./row { Row, read_rows }
+import ./row { Row, read_distinct, read_rows }
 import ./side { Side }
 
 pub data Dividend {
@@ -90,17 +90,10 @@ pub Payout is Shown {
 const columns: [Str] = ["security", "ex_date", "pay_date", "per_share", "shares"]
 
 pub fn read_list(text: Str) -> List<Dividend> {
-  var dividends = List<Dividend>(), lines = Map<(Text, Date, Date), Int>()
-  for row in read_rows(text, columns) {
-    dividend = read_dividend(row)
-    key = (dividend.security, dividend.ex_date, dividend.pay_date)
-    if lines.get(key) is some(line) { fail row.problem("this repeats the dividend on line {line}") }
-    lines[key] = row.line
-    dividends.push(dividend)
-  }
-
-  dividends
+  read_distinct(read_rows(text, columns), read_dividend, "dividend", Dividend.identity)
 }
+
+fn Dividend.identity(self) -> (Text, Date, Date) { (@security, @ex_date, @pay_date) }
 
 fn read_dividend(row: Row) -> Dividend {
   (ex_date, pay_date) = (row.date("ex_date"), row.date("pay_date"))

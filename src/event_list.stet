@@ -3,7 +3,7 @@ import time { Date }
 import ./event { Event, Exchange, Fractions, Kind }
 import ./event_day { EventDay }
 import ./fraction { Fraction }
-import ./row { Row, read_rows }
+import ./row { Row, read_distinct, read_rows }
 
 const columns: [Str] = [
   "date", "event", "security", "new_security", "new_shares", "old_shares", "fractions",
@@ -14,16 +14,16 @@ const terms: [Str] = ["new_shares", "old_shares", "fractions", "fraction_price"]
 
 // Returns the events in the file's order.
 pub fn read(text: Str) -> List<Event> {
-  var events = List<Event>(), lines = Map<Event, Int>(), days = Map<Date, EventDay>()
-  for row in read_rows(text, columns) {
-    event = read_event(row)
-    if lines.get(event) is some(line) { fail row.problem("this repeats the event on line {line}") }
-    lines[event] = row.line
-    days.get_or_insert_by(event.date, EventDay.new).add(event, row)
-    events.push(event)
-  }
-
-  events
+  var days = Map<Date, EventDay>()
+  read_distinct(
+    read_rows(text, columns),
+    read_event,
+    "event",
+    event => event,
+    check: (event, row) => {
+      days.get_or_insert_by(event.date, EventDay.new).add(event, row)
+    },
+  )
 }
 
 fn read_event(row: Row) -> Event {

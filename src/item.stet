@@ -1,7 +1,7 @@
 // Fees and other cash that only one side has booked. Each is taken at its word.
 import time { Date }
 import ./cash { Cash }
-import ./row { Row, read_rows }
+import ./row { Row, read_distinct, read_rows }
 import ./side { Side }
 
 pub data Item {
@@ -27,15 +27,7 @@ pub Item is Shown {
 const columns: [Str] = ["id", "date", "booked_by", "amount", "description"]
 
 pub fn read_list(text: Str) -> List<Item> {
-  var items = List<Item>(), lines = Map<Text, Int>()
-  for row in read_rows(text, columns) {
-    item = read_item(row)
-    if lines.get(item.id) is some(line) { fail row.problem("this repeats the id on line {line}") }
-    lines[item.id] = row.line
-    items.push(item)
-  }
-
-  items
+  read_distinct(read_rows(text, columns), read_item, "id", item => item.id)
 }
 
 fn read_item(row: Row) -> Item {

@@ -17,6 +17,33 @@ pub fn read_rows(text: Str, columns: [Str]) -> List<Row> {
   }
 }
 
+// Reads each row into a value, in the file's order, and refuses one with the same key as an earlier
+// one. `key_name` is what the message calls that key. Then `check` may refuse the value too.
+pub fn read_distinct<T: Owned, K: Key + Copy + Owned>(
+  rows: [Row],
+  read_row: fn(Row) -> T fails BadInput,
+  key_name: Str,
+  key: fn(T) -> K,
+  check: fn(T, Row) fails BadInput = accept_any,
+) -> List<T> {
+  var values = List<T>(), lines = Map<K, Int>()
+  for row in rows {
+    value = read_row(row)
+    own_key = key(value)
+    if lines.get(own_key) is some(line) {
+      fail row.problem("this repeats the {key_name} on line {line}")
+    }
+
+    lines[own_key] = row.line
+    check(value, row)
+    values.push(value)
+  }
+
+  values
+}
+
+pub fn accept_any<T>(_value: T, _row: Row) {}
+
 fn parse_rows(text: Str, columns: [Str]) -> List<Row> {
   var reader = csv.named_reader(text, ',')
   reader.rename_columns(name => unicode.trim(name).lower_ascii())

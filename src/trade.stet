@@ -3,7 +3,7 @@ import time { Date }
 import ./cash { Cash }
 import ./fraction { Fraction }
 import ./position { Position }
-import ./row { Row, read_rows }
+import ./row { Row, read_distinct, read_rows }
 
 pub data Trade {
   id: Text,
@@ -42,15 +42,7 @@ pub Trade is Shown {
 const columns: [Str] = ["id", "side", "security", "shares", "cash", "trade_date", "settlement_date"]
 
 pub fn read_list(text: Str) -> List<Trade> {
-  var trades = List<Trade>(), lines = Map<Text, Int>()
-  for row in read_rows(text, columns) {
-    trade = read_trade(row)
-    if lines.get(trade.id) is some(line) { fail row.problem("this repeats the id on line {line}") }
-    lines[trade.id] = row.line
-    trades.push(trade)
-  }
-
-  trades
+  read_distinct(read_rows(text, columns), read_trade, "id", trade => trade.id)
 }
 
 fn read_trade(row: Row) -> Trade {
