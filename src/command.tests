@@ -15,19 +15,18 @@ pub data Files {
   items: Str = "",
 }
 
-pub fn Files.run(self, is_short: Bool = false) -> CommandResult {
+pub fn Files.run(self, options: Str = "") -> CommandResult {
   var result = CommandResult {}
   scenarios.run(main.main, autostart: false, () => {
-    options = [
+    file_options = [
       file_option("fund", "security,shares,cash", @fund),
       file_option("custodian", "security,shares,cash", @custodian),
       file_option("trades", trade_header, @trades),
       file_option("events", event_header, @events),
       file_option("dividends", dividend_header, @dividends),
       file_option("items", item_header, @items),
-      if is_short { " --short" } else { "" },
     ]
-    result = run_command("--date {@date}{options.join("")}")
+    result = run_command("--date {@date}{file_options.join("")} {options}")
   })
 
   result

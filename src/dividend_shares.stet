@@ -99,7 +99,7 @@ fn possible_fund_marks(family: Family, missed_events: [Explanation]) -> List<Lis
   // sell out a holding that the fund already had under that name.
   traded = traded_under_own_names(family).only(unlisted)
   if traded.is_empty() { return [outright, kept] }
-  if traded.is_short() { [kept, outright] } else { [kept] }
+  if traded.has_short_position() { [kept, outright] } else { [kept] }
 }
 
 // What the listed trades would add to the fund's statement, if it booked each under its own name.

@@ -1,4 +1,5 @@
 // Groups the securities that events link, since each group can be reconciled by itself.
+// The code calls such a group a family. README.md and the report call it a holding.
 import graph
 import time { Date }
 import ./dividend { Payout }
@@ -137,8 +138,8 @@ fn Step.reuses_identifier_of(self, retirement: Event) -> Bool {
 
 // Whether anything suggests a short holding before the step at `index`.
 pub fn Family.has_sign_of_short(self, index: Size) -> Bool {
-  @fund.is_short()
-    or @custodian.is_short()
+  @fund.has_short_position()
+    or @custodian.has_short_position()
     or @steps[..index].any(step => step is :trade(trade) and trade.shares.sign() < 0)
 }
 

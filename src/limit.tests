@@ -66,5 +66,5 @@ test "a fee beside 15 day trades refuses them all, and Cash says that a limit wa
       +185.00 cash
 
     """
-  expect files.run(is_short: true) == CommandResult { exit_code: 1, stdout }
+  expect files.run("--short") == CommandResult { exit_code: 1, stdout }
 }

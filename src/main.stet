@@ -68,7 +68,7 @@ fn main() -> u8 {
   }
 
   outcome = reconcile(records)
-  io.write_stdout(report.write(records, outcome, is_short: options.short)) catch e {
+  io.write_stdout(report.write(records, outcome, omits_routine: options.short)) catch e {
     return io.report(3, "holdings: the report is incomplete: {e}")
   }
 

@@ -39,7 +39,7 @@ fn Declared.comes_after(self, entry: Entry) -> Bool {
   entry.day < @ex_day or (entry.day == @ex_day and entry.action is :event(_, _))
 }
 
-// Follows the holding through its later events, in the ticket's words.
+// Follows the holding through its later events, as README.md says under Dividends.
 fn Declared.is_hidden(self, week: Week) -> Bool {
   var name: Text = @name.security
   for entry in week.entries.filter(entry => not @comes_after(entry)) {
@@ -137,7 +137,7 @@ fn World.reconciled(self) -> Report {
   printed
 }
 
-// Expects exactly the lines and flags that the ticket gives for what happened.
+// Expects exactly the lines and flags that README.md gives for what happened.
 fn World.expect_in(self, printed: Report) {
   var lines = List<(Int, Text)>(), flags = List<Text>()
   for index, each in @dividends {

@@ -33,7 +33,7 @@ pub fn Position.of_cash(take cash: Cash) -> Position {
 
 pub fn Position.is_empty(self) -> Bool { @shares.is_empty() and @cash.is_zero() }
 
-pub fn Position.is_short(self) -> Bool { @shares.any((_, count) => count.sign() < 0) }
+pub fn Position.has_short_position(self) -> Bool { @shares.any((_, count) => count.sign() < 0) }
 
 pub fn Position.held(self, security: Str) -> Fraction {
   claim if @shares.get(security) is some(count) { result == count } else { result.top() == 0 }

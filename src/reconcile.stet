@@ -7,10 +7,10 @@ import ./event { Event }
 import ./ex_date { work_back }
 import ./family { Step, families, timeline }
 import ./item { Item }
+import ./last_check { blame_fits, trades_are_answered, trades_fit }
 import ./limit { Limit }
 import ./position { Position }
 import ./trade { Trade }
-import ./trade_check { blame_fits, trades_are_answered, trades_fit }
 
 pub data Records {
   date: Date,

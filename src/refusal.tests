@@ -73,7 +73,7 @@ test "nor is a trade's wrong price" with scenarios {
       -1500.00 cash
 
     """
-  expect files.run(is_short: true) == CommandResult { exit_code: 1, stdout }
+  expect files.run("--short") == CommandResult { exit_code: 1, stdout }
 }
 
 test "a dividend may be blamed beside a trade whose shares don't fit" with scenarios {
@@ -159,7 +159,7 @@ fn check_day_trades(purchases: Int, fund: Str, custodian: Str, sale: Str, cash: 
       none
 
     """
-  expect files.run(is_short: true) == CommandResult { exit_code: 1, stdout }
+  expect files.run("--short") == CommandResult { exit_code: 1, stdout }
 }
 
 test "settled day trades are found beside 36 pending purchases" with scenarios {
@@ -173,7 +173,7 @@ test "and a good sale isn't blamed in their place" with scenarios {
   check_day_trades(35, ",,100.00", "ZZZ,1,\n,,17500.00", sale, comparison, "-17400.00")
 }
 
-test "a trade under the old name doesn't change a dividend, though the custodian is short"
+test "a trade under the old name doesn't change a dividend, though the shares don't fit"
     with scenarios {
   files = Files {
     date: january(6),
@@ -261,7 +261,7 @@ test "both holdings are flagged if either's cash could be wrong" with scenarios 
       +100 AAA
 
     """
-  expect files.run(is_short: true) == CommandResult { exit_code: 1, stdout }
+  expect files.run("--short") == CommandResult { exit_code: 1, stdout }
 }
 
 test "six settled trades are found among nine" with scenarios {
@@ -318,7 +318,7 @@ test "six settled trades are found among nine" with scenarios {
 }
 
 // The Cash section, for a purchase of AAA beside day trades that each make 1.00.
-fn cash_beside_day_trades(count: Int, fund_cash: Str, is_short: Bool) -> List<Text> {
+fn cash_beside_day_trades(count: Int, fund_cash: Str, options: Str) -> List<Text> {
   var trades = "T1,buy,AAA,50,1000.00,2027-01-14,2027-01-18"
   for index in 1..=count {
     trades.add("\nB{index},buy,R{index},1,10.00,2027-01-14,2027-01-15")
@@ -326,15 +326,15 @@ fn cash_beside_day_trades(count: Int, fund_cash: Str, is_short: Bool) -> List<Te
   }
 
   files = Files { fund: "AAA,50,\n,,{fund_cash}", custodian: ",,0", trades }
-  section(files.run(is_short).stdout, "Cash")
+  section(files.run(options).stdout, "Cash")
 }
 
 test "Cash ends by saying that a limit was reached, if a trade is refused for its cash"
     with scenarios {
-  is_short = each(false, true)
+  options = each("", "--short")
 
   // All 14 have settled, which is the last of 16,369 combinations.
-  expect cash_beside_day_trades(14, "-1000", is_short) == [
+  expect cash_beside_day_trades(14, "-1000", options) == [
     "fund -1000.00, custodian 0.00, difference -1000.00",
     "  -1000.00: unresolved",
     "    counting the pending trades' cash would leave -14.00",
@@ -342,11 +342,11 @@ test "Cash ends by saying that a limit was reached, if a trade is refused for it
   ]
 
   // It's said even if no cash is left over, as when just the purchase is refused.
-  expect cash_beside_day_trades(14, "14", is_short).last() == limit_line
+  expect cash_beside_day_trades(14, "14", options).last() == limit_line
 
   // It isn't said if no trade is refused, or if every combination was tried.
-  expect not cash_beside_day_trades(14, "-986", is_short).has(limit_line)
-  expect not cash_beside_day_trades(13, "-1000.01", is_short).has(limit_line)
+  expect not cash_beside_day_trades(14, "-986", options).has(limit_line)
+  expect not cash_beside_day_trades(13, "-1000.01", options).has(limit_line)
 }
 
 test "a trade whose shares don't fit leaves another holding's trade standing" with scenarios {

@@ -150,11 +150,12 @@ test "after a missed renaming, a dividend is on what was held, whatever the cust
 ) {
   set_time_limit(120s)
   (sequel, traded) = (each(Sequel.all), each(0, drawn))
-  (keeps_old_name, is_short, has_fee) = (each(false, true), each(false, true), each(false, true))
+  (keeps_old_name, has_shortfall, has_fee) =
+    (each(false, true), each(false, true), each(false, true))
 
   // In these only the cash could show what the fund booked, as README.md says.
-  needs_cash = (sequel == :split and traded == 0 and is_short)
-    or (sequel == :renaming and traded < 0 and not is_short)
+  needs_cash = (sequel == :split and traded == 0 and has_shortfall)
+    or (sequel == :renaming and traded < 0 and not has_shortfall)
   if keeps_old_name and needs_cash and has_fee { return }
 
   var deals: List<Deal> = [Deal { security: "Z", shares: 10, dollars: 5000 }]
@@ -175,7 +176,7 @@ test "after a missed renaming, a dividend is on what was held, whatever the cust
   ]
 
   records.custodian.add(holding("{held * sequel.ratio} {sequel.security}"))
-  if is_short { records.custodian.add(holding("-1/7 {sequel.security}")) }
+  if has_shortfall { records.custodian.add(holding("-1/7 {sequel.security}")) }
   records.fund.add(
     holding(
       if keeps_old_name {

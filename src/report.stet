@@ -8,14 +8,14 @@ import ./position { Position, signed }
 import ./reconcile { Outcome, Records }
 import ./routine { Listing, Tally }
 
-pub fn write(records: Records, outcome: Outcome, is_short: Bool = false) -> Text {
+pub fn write(records: Records, outcome: Outcome, omits_routine: Bool = false) -> Text {
   var lines: List<Text> = [
     "Holdings against the custodian on {records.date}",
     "A difference is the fund's figure minus the custodian's.",
   ]
 
   // Only Shares and Cash are shortened. An overdue trade is flagged even in a routine holding.
-  listing = Listing.new(outcome.accounts, outcome.remainder, is_short)
+  listing = Listing.new(outcome.accounts, outcome.remainder, omits_routine)
   add_section(edit lines, "Shares", share_lines(listing, outcome.remainder))
   add_section(edit lines, "Cash", cash_lines(records, outcome, listing))
   add_section(edit lines, "After the statement date, so not counted", future_lines(records))
@@ -98,7 +98,7 @@ fn cash_lines(records: Records, outcome: Outcome, listing: Listing) -> List<Text
   for account in listing.shown {
     for explanation in account.explanations {
       if explanation.effect.cash.is_zero() { continue }
-      lines.push("  {signed(explanation.effect.cash)}: {short_cause(explanation)}")
+      lines.push("  {signed(explanation.effect.cash)}: {cause_under_cash(explanation)}")
     }
   }
 
@@ -130,7 +130,7 @@ fn cash_lines(records: Records, outcome: Outcome, listing: Listing) -> List<Text
 }
 
 // The shares section has already given a trade's details.
-fn short_cause(explanation: Explanation) -> Text {
+fn cause_under_cash(explanation: Explanation) -> Text {
   match explanation.cause {
     :unsettled(trade) => "trade {trade.id} hasn't settled"
     :missed(_, _) => "{explanation.cause}"

@@ -70,7 +70,7 @@ fn check_comparisons(text: Str, fund: Position, custodian: Position) {
 }
 
 // The cash section gives a trade's id without its details.
-pub fn short_cause(cause: Str) -> Text {
+pub fn cause_under_cash(cause: Str) -> Text {
   (trade, some(_)) = cause.cut_text(" (") else return cause
   "{trade} hasn't settled"
 }
@@ -89,7 +89,7 @@ pub fn Report.read(text: Str, fund: Position, custodian: Position) -> Report {
   expect total((share_lines + cash_lines).filter(line => line.cause == "unresolved")) == remainder
   expect cash_lines.filter(line => line.cause != "unresolved")
     == explanations.filter(line => not line.amount.cash.is_zero()).map(line => {
-      Line { amount: holding("{line.amount.cash} cash"), cause: short_cause(line.cause) }
+      Line { amount: holding("{line.amount.cash} cash"), cause: cause_under_cash(line.cause) }
     }) + other_cash
 
   flags = section(text, "Flags")

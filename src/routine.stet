@@ -39,7 +39,7 @@ fn Tally.add(edit self, account: Account) {
 // The accounts that a report shows, and a tally of those that it leaves out.
 pub data Listing { shown: List<read Account>, left_out: Tally }
 
-pub fn Listing.new(accounts: [Account], remainder: Position, is_short: Bool) -> Listing {
+pub fn Listing.new(accounts: [Account], remainder: Position, omits_routine: Bool) -> Listing {
   // Each holding, explanation and cent is either shown or in the tally, and never both.
   claim result.shown.size + result.left_out.holdings == accounts.size
   claim result.shown.sum(account => account.explanations.size) + result.left_out.trades
@@ -53,11 +53,11 @@ pub fn Listing.new(accounts: [Account], remainder: Position, is_short: Bool) -> 
 
   // The short report leaves out every routine holding, and the full one leaves out none.
   claim result.left_out.holdings
-    == accounts.count(account => is_short and is_routine(account, remainder))
+    == accounts.count(account => omits_routine and is_routine(account, remainder))
 
   var shown = List<read Account>(), left_out = Tally { holdings: 0, trades: 0, cash: Cash.zero() }
   for account in accounts {
-    if is_short and is_routine(account, remainder) {
+    if omits_routine and is_routine(account, remainder) {
       left_out.add(account)
     } else {
       shown.push(account)

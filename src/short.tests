@@ -29,7 +29,7 @@ test "routine holdings are counted, and not shown" with scenarios {
       none
 
     """
-  expect files.run(is_short: true) == CommandResult { stdout }
+  expect files.run("--short") == CommandResult { stdout }
 }
 
 test "a routine holding's dividend and later trade stay, and so does all that needs work"
@@ -77,7 +77,7 @@ test "a routine holding's dividend and later trade stay, and so does all that ne
       +5 DDD
 
     """
-  expect files.run(is_short: true) == CommandResult { exit_code: 1, stdout }
+  expect files.run("--short") == CommandResult { exit_code: 1, stdout }
 }
 
 test "linked securities are one holding, and a total of 0.00 has its line" with scenarios {
@@ -106,7 +106,7 @@ test "linked securities are one holding, and a total of 0.00 has its line" with 
       none
 
     """
-  expect files.run(is_short: true) == CommandResult { stdout }
+  expect files.run("--short") == CommandResult { stdout }
 }
 
 test "if no holding is routine, the report is the full one" with scenarios {
@@ -146,7 +146,7 @@ test "if no holding is routine, the report is the full one" with scenarios {
       +1425.00 cash
 
     """
-  expect files.run(is_short: true) == CommandResult { exit_code: 1, stdout }
+  expect files.run("--short") == CommandResult { exit_code: 1, stdout }
   expect files.run() == CommandResult { exit_code: 1, stdout }
 }
 
@@ -182,7 +182,7 @@ test "a holding with an unmatched trade isn't routine" with scenarios {
       none
 
     """
-  expect files.run(is_short: true) == CommandResult { exit_code: 1, stdout }
+  expect files.run("--short") == CommandResult { exit_code: 1, stdout }
 }
 
 test "a holding is routine even beside another's unresolved cash" with scenarios {
@@ -218,7 +218,7 @@ test "a holding is routine even beside another's unresolved cash" with scenarios
       +3000.00 cash
 
     """
-  expect files.run(is_short: true) == CommandResult { exit_code: 1, stdout }
+  expect files.run("--short") == CommandResult { exit_code: 1, stdout }
 }
 
 test "an overdue trade keeps its flag, though its holding is routine" with scenarios {
@@ -226,7 +226,7 @@ test "an overdue trade keeps its flag, though its holding is routine" with scena
     fund: "AAA,150,\n,,0",
     custodian: "AAA,100,\n,,1000",
     trades: "T1,buy,AAA,50,1000,2027-01-12,2027-01-14",
-  }.run(is_short: true)
+  }.run("--short")
 
   expect result.exit_code == 1
   expect section(result.stdout, "Shares") == ["1 routine holding, with 1 pending trade, not shown"]
@@ -241,7 +241,7 @@ test "the total has a merger's cash, and a trade for no cash is counted" with sc
     custodian: ",,0",
     trades: "T1,buy,AAA,50,1000,2027-01-12,2027-01-18\nT2,buy,BBB,5,0,2027-01-14,2027-01-18",
     events: "2027-01-14,merger,AAA,,,,,,22",
-  }.run(is_short: true)
+  }.run("--short")
 
   expect result.exit_code == 0
   expect section(result.stdout, "Cash")[1..]
@@ -256,7 +256,7 @@ test "a dividend's flags stay, and its holding is still routine" with scenarios 
     dividends: "AAA,2027-01-04,2027-01-05,0.50,\nAAA,2027-01-11,2027-01-12,0.50,",
   }
 
-  result = files.run(is_short: true)
+  result = files.run("--short")
   dividend = "the dividend on 100 AAA (ex 2027-01-04, due 2027-01-05)"
   expect result.exit_code == 1
   expect section(result.stdout, "Cash")[1..]
@@ -276,7 +276,7 @@ test "an ambiguous holding isn't routine, even if only a trade explains it" with
     events: "2027-01-14,merger,AAA,BBB,1,1,keep,,9.505\n2027-01-14,merger,CCC,DDD,1,1,keep,,9.505",
   }
 
-  result = files.run(is_short: true)
+  result = files.run("--short")
   expect result == files.run()
   expect section(result.stdout, "Flags") == [
     "AMBIGUOUS: another account of AAA, BBB fits just as well",

@@ -1,11 +1,11 @@
-// Shortens the full report of a made-up fund as its reader would, from the ticket's words, and
+// Shortens the full report of a made-up fund as its reader would, from README.md's words, and
 // expects the same from --short.
 import server/scenarios { CommandResult }
 import ./cash { Cash }
 import ./command { Files }
 import ./fund_model { Company, Week, parts_per_share, statement_day }
 import ./position { signed }
-import ./report_reader { Line, Report, section, short_cause }
+import ./report_reader { Line, Report, section, cause_under_cash }
 import ./samples { january }
 import ./statement
 
@@ -41,7 +41,7 @@ fn shortened(text: Str, full: Report) -> Text {
   shares.push("{holdings}, with {trades}, not shown")
 
   var cash = section(text, "Cash")
-  cash.retain(line => not left_out.any(trade => line.ends_with(short_cause(trade.cause))))
+  cash.retain(line => not left_out.any(trade => line.ends_with(cause_under_cash(trade.cause))))
   place = cash.find_where(
     line => ["dividend", "item", "unresolved", "too many"].any(word => line.contains(word))
   )
@@ -89,6 +89,5 @@ test "--short leaves out just the routine holdings, and keeps the exit code" (
 
   full = files.run()
   printed = Report.read(full.stdout, statement.read(fund.file()), statement.read(custodian.file()))
-  expect files.run(is_short: true)
-    == CommandResult { ..full, stdout: shortened(full.stdout, printed) }
+  expect files.run("--short") == CommandResult { ..full, stdout: shortened(full.stdout, printed) }
 }
