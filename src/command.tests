@@ -17,8 +17,14 @@ pub data Files {
 
 pub fn Files.run(self, options: Str = "") -> CommandResult {
   var result = CommandResult {}
+  @on_machine(arguments => { result = run_command("{arguments} {options}") })
+  result
+}
+
+// Starts a machine that has the files, and gives `scene` the arguments that name them and the date.
+pub fn Files.on_machine(self, scene: fn(Str)) {
   scenarios.run(main.main, autostart: false, () => {
-    file_options = [
+    options = [
       file_option("fund", "security,shares,cash", @fund),
       file_option("custodian", "security,shares,cash", @custodian),
       file_option("trades", trade_header, @trades),
@@ -26,10 +32,8 @@ pub fn Files.run(self, options: Str = "") -> CommandResult {
       file_option("dividends", dividend_header, @dividends),
       file_option("items", item_header, @items),
     ]
-    result = run_command("--date {@date}{file_options.join("")} {options}")
+    scene("--date {@date}{options.join("")}")
   })
-
-  result
 }
 
 fn file_option(name: Str, header: Str, rows: Str) -> Text {
