@@ -29,12 +29,10 @@ pub fn read_distinct<T: Owned, K: Key + Copy + Owned>(
   var values = List<T>(), lines = Map<K, Int>()
   for row in rows {
     value = read_row(row)
-    own_key = key(value)
-    if lines.get(own_key) is some(line) {
-      fail row.problem("this repeats the {key_name} on line {line}")
+    if lines.put(key(value), row.line) is some(earlier) {
+      fail row.problem("this repeats the {key_name} on line {earlier}")
     }
 
-    lines[own_key] = row.line
     check(value, row)
     values.push(value)
   }
