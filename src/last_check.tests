@@ -1,23 +1,13 @@
 // Each test spoils a right answer, to see that the check notices.
 import ./account { Unmatched }
 import ./dividend { Dividend }
-import ./reconcile { Outcome, Records, reconcile }
-import ./samples { events, holding, january, number, trades }
-
-fn reconciled(fund: Str, custodian: Str, trade_rows: [Str], event_rows: [Str] = []) -> Outcome {
-  reconcile(Records {
-    date: january(8),
-    fund: holding(fund),
-    custodian: holding(custodian),
-    trades: trades(trade_rows),
-    events: events(event_rows),
-  })
-}
+import ./reconcile { Outcome }
+import ./samples { holding, january, number, reconciled, trades }
 
 const two_purchases: [Str] = ["buy,A,50,1000,06,09", "buy,B,10,300,06,09"]
 
 test "the last check refuses a trade that leaves shares or cash over" {
-  outcome = reconciled("50 A, 9 B, -1300 cash", "", two_purchases)
+  outcome = reconciled("50 A, 9 B, -1300 cash", "", [], two_purchases)
   expect outcome.remainder == holding("9 B, -300 cash")
   expect trades_fit(outcome.accounts, outcome.remainder)
   expect not trades_fit(outcome.accounts, holding(each("1 A, -300 cash", "-300.01 cash", "")))
@@ -32,7 +22,7 @@ fn with_amount_moved(outcome: Outcome, amount: Str) -> List<Account> {
 }
 
 test "a trade can't explain another trade's shares or cash" {
-  outcome = reconciled("60 A, -1300 cash", "", ["buy,A,50,1000,06,09", "buy,A,10,300,06,09"])
+  outcome = reconciled("60 A, -1300 cash", "", [], ["buy,A,50,1000,06,09", "buy,A,10,300,06,09"])
   expect trades_fit(with_amount_moved(outcome, ""), outcome.remainder)
   amount = each("1 A", "-1/3 A", "1 B", "0.01 cash", "-40 A, 700 cash")
   expect not trades_fit(with_amount_moved(outcome, amount), outcome.remainder)
@@ -40,7 +30,7 @@ test "a trade can't explain another trade's shares or cash" {
 
 test "a trade can't explain part of a missed split" {
   outcome =
-    reconciled("150 A, -900 cash", "200 A", ["buy,A,50,900,04,09"], ["04,split,A,,2,1,keep,,"])
+    reconciled("150 A, -900 cash", "200 A", ["04,split,A,,2,1,keep,,"], ["buy,A,50,900,04,09"])
   expect trades_fit(outcome.accounts, outcome.remainder)
 
   // A trade on the day of a split is in the new shares, so this doubles it wrongly.
@@ -51,8 +41,8 @@ test "a trade's part of a cash-out is checked to the cent" {
   outcome = reconciled(
     "4 B, 980 cash",
     "3 B, 1004 cash",
-    ["buy,A,1,10,03,09", "buy,A,1,10,03,09"],
     ["04,merger,A,B,1,3,cash,12,", "05,split,B,,1,1,keep,,"],
+    ["buy,A,1,10,03,09", "buy,A,1,10,03,09"],
   )
   expect outcome.accounts[0].explanations.map(each => each.effect)
     == [holding("-6 cash"), holding("1 B, -18 cash")]
@@ -63,7 +53,7 @@ test "a trade's part of a cash-out is checked to the cent" {
 type Slip = dropped | flag_dropped | repeated | also_flagged | altered
 
 test "every trade needs exactly one verdict" {
-  outcome = reconciled("50 A, 9 B, -1300 cash", "", two_purchases)
+  outcome = reconciled("50 A, 9 B, -1300 cash", "", [], two_purchases)
   listed = trades(two_purchases)
   expect trades_are_answered(listed, outcome.accounts, outcome.remainder)
 
@@ -81,7 +71,7 @@ test "every trade needs exactly one verdict" {
 }
 
 test "refusing trades that fit doesn't pass" {
-  outcome = reconciled("50 A, 10 B, -1300 cash", "", two_purchases)
+  outcome = reconciled("50 A, 10 B, -1300 cash", "", [], two_purchases)
   listed = trades(two_purchases)
   expect trades_are_answered(listed, outcome.accounts, outcome.remainder)
 
@@ -99,7 +89,7 @@ test "refusing trades that fit doesn't pass" {
 }
 
 test "a blamed dividend has to be the only one, leave no cash over, and refuse no trade's cash" {
-  outcome = reconciled("50 A, 9 B, -1300 cash", "", two_purchases)
+  outcome = reconciled("50 A, 9 B, -1300 cash", "", [], two_purchases)
   dividend = Dividend {
     security: "A",
     ex_date: january(4),
@@ -113,7 +103,7 @@ test "a blamed dividend has to be the only one, leave no cash over, and refuse n
   expect not blame_fits([blamed, blamed], outcome.accounts, outcome.remainder)
   expect not blame_fits([blamed], outcome.accounts, holding("9 B, -300.01 cash"))
 
-  refusal = reconciled("50 A, 10 B, -1000 cash", "", two_purchases)
+  refusal = reconciled("50 A, 10 B, -1000 cash", "", [], two_purchases)
   expect refusal.remainder == holding("10 B")
   expect not blame_fits([blamed], refusal.accounts, refusal.remainder)
 }

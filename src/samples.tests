@@ -6,6 +6,7 @@ import ./event_list
 import ./family { Family, families, timeline }
 import ./fraction { Fraction }
 import ./position { Position }
+import ./reconcile { Outcome, Records, reconcile }
 import ./trade { Trade, read_list }
 
 pub fn number(text: Str) -> Fraction { Fraction.read(text) else panic("not a number: {text}") }
@@ -58,4 +59,14 @@ pub fn family_of(fund: Str, custodian: Str, event_rows: [Str], trade_rows: [Str]
   steps = timeline(events(event_rows), trades(trade_rows), january(8))
   [family] = families(holding(fund), holding(custodian), steps) else panic("not one family")
   family
+}
+
+pub fn reconciled(fund: Str, custodian: Str, event_rows: [Str], trade_rows: [Str] = []) -> Outcome {
+  reconcile(Records {
+    date: january(8),
+    fund: holding(fund),
+    custodian: holding(custodian),
+    trades: trades(trade_rows),
+    events: events(event_rows),
+  })
 }
