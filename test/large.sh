@@ -1,33 +1,7 @@
 #!/bin/sh
 # Runs the built program, $PROGRAM, on far more than a small fund has, and on its slowest cases.
 set -eu
-
-start_files() {
-  echo 'security,shares,cash' | tee fund.csv > custodian.csv
-  echo 'id,side,security,shares,cash,trade_date,settlement_date' > trades.csv
-  echo 'date,event,security,new_security,new_shares,old_shares,fractions,fraction_price,cash_per_share' > events.csv
-}
-
-# No case needs more than a second or two, so a run is killed after 20 seconds of CPU time.
-run() (
-  ulimit -t 20
-  "$PROGRAM" --date 2027-01-06 --fund fund.csv --custodian custodian.csv \
-    --trades trades.csv --events events.csv "$@"
-)
-
-# Any arguments after the exit code are further options.
-expect_exit() {
-  wanted=$1
-  shift
-  code=0
-  run "$@" > out || code=$?
-  [ "$code" = "$wanted" ] || { echo "expected exit code $wanted, but got $code"; tail out; exit 1; }
-}
-
-expect_count() {
-  count=$(grep -cF -- "$2" out || true)
-  [ "$count" = "$1" ] || { echo "expected '$2' $1 times, but found it $count times"; exit 1; }
-}
+. "$(dirname "$0")/helpers.sh"
 
 # Each has a line under Shares and a flag.
 expect_missed_splits() {

@@ -1,32 +1,7 @@
 #!/bin/sh
 # Runs the built program, $PROGRAM, on far more dividends and items than a small fund has.
 set -eu
-
-start_files() {
-  echo 'security,shares,cash' | tee fund.csv > custodian.csv
-  echo 'id,side,security,shares,cash,trade_date,settlement_date' > trades.csv
-  echo 'date,event,security,new_security,new_shares,old_shares,fractions,fraction_price,cash_per_share' > events.csv
-  echo 'security,ex_date,pay_date,per_share,shares' > dividends.csv
-  echo 'id,date,booked_by,amount,description' > items.csv
-}
-
-# No case needs more than a few seconds, so a run is killed after 20 seconds of CPU time.
-run() (
-  ulimit -t 20
-  "$PROGRAM" --date 2027-01-06 --fund fund.csv --custodian custodian.csv \
-    --trades trades.csv --events events.csv --dividends dividends.csv --items items.csv
-)
-
-expect_exit() {
-  code=0
-  run > out || code=$?
-  [ "$code" = "$1" ] || { echo "expected exit code $1, but got $code"; tail out; exit 1; }
-}
-
-expect_count() {
-  count=$(grep -cF -- "$2" out || true)
-  [ "$count" = "$1" ] || { echo "expected '$2' $1 times, but found it $count times"; exit 1; }
-}
+. "$(dirname "$0")/helpers.sh"
 
 # 10,000 holdings, each with a pending purchase, a paid dividend, an unpaid one and a fee. The fund
 # missed a split of every tenth.
