@@ -52,7 +52,7 @@ test "a merger, a cash-out or another holding hides the shares, under any later 
   expect held("A D", "100 B, 5 D", ["05,rename,A,B,,,,,", row]) == "hidden, 5"
 }
 
-test "so does a renaming to an identifier that's in use" {
+test "a renaming to an identifier that's in use hides the shares" {
   renaming = "06,rename,A,B,,,,,"
   expect held("A", "100 B", ["02,rename,C,B,,,,,", renaming]) == "hidden"
   expect held("A", "100 B", [renaming], ["buy,B,10,1,05,09"]) == "hidden"

@@ -74,7 +74,7 @@ test "an identifier that another security took over isn't a sign of a missed eve
   expect partly_explained("100 A, 5 B", "90 A, 5 B", events).is_empty()
 }
 
-test "nor is one that the fund has traded since, but a trade before the event is no excuse" {
+test "a retired identifier is a sign of a missed event unless it was traded afterward" {
   renaming = ["03,rename,A,B,,,,,"]
   expect partly_explained("50 A, 100 B", "99 B", renaming, ["buy,A,50,500,03,09"]).is_empty()
   expect partly_explained("50 A, 100 B", "99 B", renaming, ["buy,A,50,500,02,09"])

@@ -108,7 +108,7 @@ fn World.answer(self) -> Answer {
 
 fn World.reconciled(self) -> Report { @answer().printed }
 
-test "the command prints such a report, and exits with 1 for a flag or a remainder" (
+test "the command prints a report that adds up, and exits with 1 for a flag or a remainder" (
   company: Company,
   stray_cents: u8,
 ) with scenarios {

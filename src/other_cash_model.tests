@@ -184,7 +184,7 @@ test "dividends and items explain just their own cash, and the trades stand" (
   expect printed.flagged("UNMATCHED").all(flag => not flag.starts_with("trade"))
 }
 
-test "they stand beside stray cash too, and no dividend is blamed for it" (
+test "dividends and items stand beside stray cash, and no dividend is blamed for it" (
   company: Company,
   declared: [Declared; 4],
   fees: [Fee; 2],

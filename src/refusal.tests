@@ -36,7 +36,7 @@ test "a fee isn't put down to a good trade and a missed dividend" with scenarios
   expect files.run() == CommandResult { exit_code: 1, stdout }
 }
 
-test "nor is a trade's wrong price" with scenarios {
+test "a trade's wrong price isn't put down to a good trade and a missed dividend" with scenarios {
   files = Files {
     date: january(6),
     fund: "AAA,150,\nBBB,120,\nCCC,475,\n,,8500.00",
@@ -167,7 +167,7 @@ test "settled day trades are found beside 36 pending purchases" with scenarios {
   check_day_trades(36, ",,0.00", ",,18000.00", "", comparison, "-18000.00")
 }
 
-test "and a good sale isn't blamed in their place" with scenarios {
+test "a good sale isn't refused in place of settled day trades" with scenarios {
   sale = "Z1,sell,ZZZ,1,100.00,2027-01-05,2027-01-07"
   comparison = "fund 100.00, custodian 17500.00, difference -17400.00"
   check_day_trades(35, ",,100.00", "ZZZ,1,\n,,17500.00", sale, comparison, "-17400.00")

@@ -1,56 +1,11 @@
 // Makes up funds in which the truth is known, to see that no good trade is refused for its cash.
+import ./deals {
+  Deal, Dollars, Lots, Order, cash_section, day_trades, deals_in, purchases, records_of, report_on,
+}
 import ./dividend { Dividend }
-import ./position { Position }
-import ./reconcile { Records, reconcile }
-import ./report
-import ./report_reader { Report, limit_line, section }
-import ./samples { events, holding, january, number, trades }
-
-// A listed trade of January 6. `shares` is below zero for a sale.
-data Deal { security: Text, shares: Int, dollars: Int, due_day: Int = 9, has_settled: Bool = false }
-
-fn Deal.row(self) -> Text {
-  side = if @shares < 0 { "sell" } else { "buy" }
-  "{side},{@security},{@shares.abs()},{@dollars},06,{@due_day.zero_pad(2)}"
-}
-
-fn Deal.effect(self) -> Position {
-  holding("{@shares} {@security}, {-@shares.sign() * @dollars} cash")
-}
-
-// Both sides began with nothing. Only the fund has booked `stray_dollars`.
-fn records_of(deals: [Deal], stray_dollars: Int = 0) -> Records {
-  var fund = holding("{stray_dollars} cash"), custodian = Position.empty()
-  for deal in deals {
-    fund.add(deal.effect())
-    if deal.has_settled { custodian.add(deal.effect()) }
-  }
-
-  rows = deals.map(Deal.row)
-  Records {
-    date: january(8),
-    fund,
-    custodian,
-    trades: trades(rows.map(row => row[..])),
-    events: [],
-  }
-}
-
-fn Records.text(self) -> Text { report.write(self, reconcile(self)) }
-
-fn Records.printed(self) -> Report { Report.read(@text(), @fund, @custodian) }
-
-// The ids of the trades whose flag ends with these words.
-fn Report.unmatched(self, reason: Str) -> List<Text> {
-  @flagged("UNMATCHED")
-    .filter(flag => flag.ends_with(reason))
-    .map(flag => "{flag.trim_prefix("trade ").cut(' ').0}")
-}
-
-fn Report.refused(self) -> List<Text> { @unmatched("its shares fit, but its cash doesn't") }
-
-// The amounts are small, so that they often add up by chance.
-type Dollars = Int where 1 <= it <= 9
+import ./reconcile { Records }
+import ./report_reader { limit_line }
+import ./samples { events, holding, january, number }
 
 test "a gap in the cash is one holding's trades, or one dividend, or else it's reported" (
   prices: [Dollars; 3],
@@ -70,15 +25,15 @@ test "a gap in the cash is one holding's trades, or one dividend, or else it's r
     })
   }
 
-  printed = records.printed()
-  verdict = (printed.flagged("MISSED").size, printed.refused().size)
+  printed = report_on(records)
+  verdict = (printed.flagged("MISSED").size, printed.refused_for_cash().size)
   if paid.any(dollars => dollars == gap) {
     expect verdict == (1, 0)
   } else if prices.any(dollars => dollars == gap) {
     expect verdict == (0, 1)
   } else {
     expect verdict == (0, 3)
-    expect section(records.text(), "Cash").last()
+    expect cash_section(records).last()
       == "    counting the pending trades' cash would leave +{gap}.00"
   }
 }
@@ -93,29 +48,6 @@ fn settled_ids(deals: [Deal]) -> List<Text> {
   ids.sorted()
 }
 
-fn Report.settled(self) -> List<Text> { @unmatched("or neither has").sorted() }
-
-// No two sets of these have the same profit, so the cash shows just which have settled.
-fn day_trades(have_settled: [Bool]) -> List<Deal> {
-  var deals = List<Deal>()
-  for index, has_settled in have_settled {
-    purchase = Deal { security: "D{index}", shares: 100, dollars: 1000, has_settled }
-    deals += [purchase, Deal { ..purchase, shares: -100, dollars: 1000 + (1 << index) }]
-  }
-
-  deals
-}
-
-// Each is in a holding of its own, and costs more than all the day trades' profits.
-fn purchases(count: Int, name: Str, has_settled: Bool = false) -> List<Deal> {
-  List.filled_by(count, index => Deal {
-    security: "{name}{index}",
-    shares: 10,
-    dollars: 100_000 * (index + 1),
-    has_settled,
-  })
-}
-
 type Many = Int where 1 <= it <= 200
 
 test "holdings that only one story fits hide no settled trade, however many there are" (
@@ -128,9 +60,9 @@ test "holdings that only one story fits hide no settled trade, however many ther
   deals = purchases(pending, "P") + day_trades(have_settled) + purchases(stale, "S", true)
 
   // The first purchase has moved no cash, or else nothing is wrong.
-  printed = records_of(deals, if is_one_unpaid { deals[0].dollars } else { 0 }).printed()
+  printed = report_on(records_of(deals, if is_one_unpaid { deals[0].dollars } else { 0 }))
   expect printed.settled() == settled_ids(deals)
-  expect printed.refused() == if is_one_unpaid { ["T1"] } else { [] }
+  expect printed.refused_for_cash() == if is_one_unpaid { ["T1"] } else { [] }
   expect printed.remainder == holding(if is_one_unpaid { "10 P0" } else { "" })
 }
 
@@ -187,12 +119,10 @@ test "after a missed renaming, a dividend is on what was held, whatever the cust
     )
   )
 
-  printed = records.printed()
+  printed = report_on(records)
   expect printed.other_cash.map(line => line.amount) == [holding("{held} cash")]
-  expect printed.refused().is_empty() or has_fee
+  expect printed.refused_for_cash().is_empty() or has_fee
 }
-
-type Lots = Int where -2 <= it <= 2
 
 // The last trade brings the holding's cash to -10000.00.
 fn deals_of_equal_cash(security: Str, drawn: [(Lots, Dollars)]) -> List<Deal> {
@@ -212,32 +142,18 @@ test "holdings whose trades come to the same cash are equal suspects, whatever t
   set_time_limit(120s)
   first = deals_of_equal_cash("A", drawn[0])
   deals = deals_of_equal_cash("C", drawn[2]) + first + deals_of_equal_cash("B", drawn[1])
-  printed = records_of(deals, 10_000).printed()
+  printed = report_on(records_of(deals, 10_000))
   expect printed.flagged("AMBIGUOUS")
     == ["A", "B", "C"].map(name => "another account of {name} fits just as well")
-  expect printed.refused().size == first.size and printed.remainder.shares.keys() == ["A"]
-}
-
-type DueDay = Int where 8 <= it <= 20
-data Order { lots: Lots, due_day: DueDay, has_settled: Bool }
-
-// Many sets of these have the same shares, but no two have the same cash.
-fn deals_in(security: Str, orders: [Order]) -> List<Deal> {
-  List.filled_by(orders.size, index => Deal {
-    security,
-    shares: if orders[index].lots == 0 { 3 } else { orders[index].lots },
-    dollars: 1_000 * (1 << index),
-    due_day: orders[index].due_day,
-    has_settled: orders[index].has_settled,
-  })
+  expect printed.refused_for_cash().size == first.size and printed.remainder.shares.keys() == ["A"]
 }
 
 test "any set of twelve trades that has settled is found" (orders: [Order; 12]) {
   set_time_limit(120s)
   deals = deals_in("A", orders) + [Deal { security: "Z", shares: 10, dollars: 840 }]
-  printed = records_of(deals).printed()
+  printed = report_on(records_of(deals))
   expect printed.settled() == settled_ids(deals)
-  expect printed.refused().is_empty() and printed.remainder.is_empty()
+  expect printed.refused_for_cash().is_empty() and printed.remainder.is_empty()
 }
 
 test "the many explanations of busy holdings don't crowd out a few settled day trades" {
@@ -251,11 +167,11 @@ test "the many explanations of busy holdings don't crowd out a few settled day t
   // B's amounts are too large to stand in for A's.
   larger = deals_in("B", orders).map(deal => Deal { ..deal, dollars: deal.dollars << 12 })
   deals = deals_in("A", orders) + larger + day_trades([true, true, true])
-  printed = records_of(deals).printed()
+  printed = report_on(records_of(deals))
   expect printed.settled() == settled_ids(deals) and printed.remainder.is_empty()
 }
 
-fn Records.says_it_gave_up(self) -> Bool { section(@text(), "Cash").last() == limit_line }
+fn says_it_gave_up(records: Records) -> Bool { cash_section(records).last() == limit_line }
 
 // Every trade here is good, and there are enough to reach each limit on trades and combinations.
 test "no good trade is refused for its cash, unless the report says that it gave up" (
@@ -271,10 +187,10 @@ test "no good trade is refused for its cash, unless the report says that it gave
 
   var records = records_of(deals + [Deal { security: "Z", shares: 10, dollars: 840 }])
   records.events = events(rows.map(row => row[..]))
-  expect records.printed().refused().is_empty() or records.says_it_gave_up()
+  expect report_on(records).refused_for_cash().is_empty() or says_it_gave_up(records)
 }
 
-test "nor is one whose odd cent in a cash-out comes from a holding that wasn't tried" {
+test "the report says that it gave up if a trade's odd cent needs a holding that wasn't tried" {
   (opening, row) = each(
     ("1004999 A", "07,split,A,,1,1000000,cash,1,"),
     ("5000 A, 22000 B", "07,merger,A,B,0.999999,1,cash,1,"),
@@ -286,7 +202,7 @@ test "nor is one whose odd cent in a cash-out comes from a holding that wasn't t
   records.custodian.add(holding(opening))
   records.events[0].apply(edit records.fund)
   records.events[0].apply(edit records.custodian)
-  expect records.printed().refused() == ["T1"] and records.says_it_gave_up()
+  expect report_on(records).refused_for_cash() == ["T1"] and says_it_gave_up(records)
 }
 
 test "a fee isn't put down to a limit beside twelve trades, or any number of plain purchases" (
@@ -295,5 +211,5 @@ test "a fee isn't put down to a limit beside twelve trades, or any number of pla
   set_time_limit(120s)
   same_security = purchases(40, "B").map(deal => Deal { ..deal, security: "B" })
   records = records_of(deals_in("A", orders) + same_security + purchases(200, "P"), 35)
-  expect records.printed().refused().size >= 240 and not records.says_it_gave_up()
+  expect report_on(records).refused_for_cash().size >= 240 and not says_it_gave_up(records)
 }

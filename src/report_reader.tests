@@ -131,3 +131,16 @@ pub fn Report.flagged(self, word: Str) -> List<Text> {
 }
 
 pub fn Report.needs_attention(self) -> Bool { not @flags.is_empty() or not @remainder.is_empty() }
+
+// The ids of the trades whose flag ends with these words.
+fn Report.unmatched(self, reason: Str) -> List<Text> {
+  @flagged("UNMATCHED")
+    .filter(flag => flag.ends_with(reason))
+    .map(flag => "{flag.trim_prefix("trade ").cut(' ').0}")
+}
+
+pub fn Report.refused_for_cash(self) -> List<Text> {
+  @unmatched("its shares fit, but its cash doesn't")
+}
+
+pub fn Report.settled(self) -> List<Text> { @unmatched("or neither has").sorted() }
