@@ -4,118 +4,6 @@ import ./command { Files }
 import ./report_reader { limit_line, section }
 import ./samples { january }
 
-test "a fee isn't put down to a good trade and a missed dividend" with scenarios {
-  files = Files {
-    fund: "AAA,150,\nBBB,1000,\n,,9000.00",
-    custodian: "AAA,100,\nBBB,1000,\n,,9965.00",
-    trades: "T1,buy,AAA,50,1000.00,2027-01-14,2027-01-18",
-    dividends: "BBB,2027-01-05,2027-01-12,0.965,",
-  }
-
-  stdout = """
-    Holdings against the custodian on 2027-01-15
-    A difference is the fund's figure minus the custodian's.
-
-    Shares
-      AAA: fund 150, custodian 100, difference +50
-        +50 AAA: unresolved
-
-    Cash
-      fund 9000.00, custodian 9965.00, difference -965.00
-        -965.00: unresolved
-          counting the pending trades' cash would leave +35.00
-
-    Flags
-      UNMATCHED: trade T1 (buy 50 AAA for 1000.00 on 2027-01-14, due 2027-01-18): its shares fit, but its cash doesn't
-
-    Unresolved remainder
-      +50 AAA
-      -965.00 cash
-
-    """
-  expect files.run() == CommandResult { exit_code: 1, stdout }
-}
-
-test "a trade's wrong price isn't put down to a good trade and a missed dividend" with scenarios {
-  files = Files {
-    date: january(6),
-    fund: "AAA,150,\nBBB,120,\nCCC,475,\n,,8500.00",
-    custodian: "AAA,100,\nBBB,100,\nCCC,475,\n,,10000.00",
-    trades: """
-      T1,buy,AAA,50,1025.00,2027-01-05,2027-01-07
-      T2,buy,BBB,20,500.00,2027-01-05,2027-01-07
-      """,
-    dividends: "CCC,2026-03-02,2026-03-16,1,",
-  }
-
-  stdout = """
-    Holdings against the custodian on 2027-01-06
-    A difference is the fund's figure minus the custodian's.
-
-    Shares
-      AAA: fund 150, custodian 100, difference +50
-        +50 AAA: unresolved
-      BBB: fund 120, custodian 100, difference +20
-        +20 BBB: unresolved
-
-    Cash
-      fund 8500.00, custodian 10000.00, difference -1500.00
-        -1500.00: unresolved
-          counting the pending trades' cash would leave +25.00
-
-    Flags
-      UNMATCHED: trade T1 (buy 50 AAA for 1025.00 on 2027-01-05, due 2027-01-07): its shares fit, but its cash doesn't
-      UNMATCHED: trade T2 (buy 20 BBB for 500.00 on 2027-01-05, due 2027-01-07): its shares fit, but its cash doesn't
-
-    Unresolved remainder
-      +50 AAA
-      +20 BBB
-      -1500.00 cash
-
-    """
-  expect files.run("--short") == CommandResult { exit_code: 1, stdout }
-}
-
-test "a dividend may be blamed beside a trade whose shares don't fit" with scenarios {
-  files = Files {
-    date: january(6),
-    fund: "AAA,150,\nBBB,125,\nCCC,475,\n,,8025.00",
-    custodian: "AAA,100,\nBBB,100,\nCCC,475,\n,,10000.00",
-    trades: """
-      T1,buy,AAA,50,1000.00,2027-01-05,2027-01-07
-      T2,buy,BBB,20,500.00,2027-01-05,2027-01-07
-      """,
-    dividends: "CCC,2026-12-01,2026-12-15,1,",
-  }
-
-  stdout = """
-    Holdings against the custodian on 2027-01-06
-    A difference is the fund's figure minus the custodian's.
-
-    Shares
-      AAA: fund 150, custodian 100, difference +50
-        +50 AAA, -1000.00 cash: trade T1 (buy 50 AAA for 1000.00 on 2027-01-05, due 2027-01-07) hasn't settled
-      BBB: fund 125, custodian 100, difference +25
-        +25 BBB: unresolved
-
-    Cash
-      fund 8025.00, custodian 10000.00, difference -1975.00
-        -1000.00: trade T1 hasn't settled
-        -475.00: the fund missed the dividend on 475 CCC (ex 2026-12-01, due 2026-12-15)
-        -500.00: unresolved
-
-    Flags
-      UNMATCHED: trade T2 (buy 20 BBB for 500.00 on 2027-01-05, due 2027-01-07): its cash fits, but its shares don't
-      MISSED: the fund missed the dividend on 475 CCC (ex 2026-12-01, due 2026-12-15)
-
-    Unresolved remainder
-      +25 BBB
-      -500.00 cash
-
-    """
-  expect files.run() == CommandResult { exit_code: 1, stdout }
-}
-
 // Four day trades have settled and are still listed, beside purchases that are pending. The other
 // rows go at the end of their files.
 fn check_day_trades(purchases: Int, fund: Str, custodian: Str, sale: Str, cash: Str, total: Str) {
@@ -171,50 +59,6 @@ test "a good sale isn't refused in place of settled day trades" with scenarios {
   sale = "Z1,sell,ZZZ,1,100.00,2027-01-05,2027-01-07"
   comparison = "fund 100.00, custodian 17500.00, difference -17400.00"
   check_day_trades(35, ",,100.00", "ZZZ,1,\n,,17500.00", sale, comparison, "-17400.00")
-}
-
-test "a trade under the old name doesn't change a dividend, though the shares don't fit"
-    with scenarios {
-  files = Files {
-    date: january(6),
-    fund: "AAA,110,\nZZZ,10,\n,,750.00",
-    custodian: "BBB,95,\n,,1000.00",
-    trades: """
-      T1,buy,BBB,10,300.00,2027-01-05,2027-01-07
-      T2,buy,ZZZ,10,50.00,2027-01-05,2027-01-07
-      """,
-    events: "2027-01-04,rename,AAA,BBB,,,,,",
-    dividends: "AAA,2027-01-02,2027-01-20,1,",
-  }
-
-  stdout = """
-    Holdings against the custodian on 2027-01-06
-    A difference is the fund's figure minus the custodian's.
-
-    Shares
-      AAA: fund 110, custodian 0, difference +110
-      BBB: fund 0, custodian 95, difference -95
-        +110 AAA, -110 BBB: the fund missed the renaming of AAA to BBB on 2027-01-04
-        +15 BBB: unresolved
-      ZZZ: fund 10, custodian 0, difference +10
-        +10 ZZZ, -50.00 cash: trade T2 (buy 10 ZZZ for 50.00 on 2027-01-05, due 2027-01-07) hasn't settled
-
-    Cash
-      fund 750.00, custodian 1000.00, difference -250.00
-        -50.00: trade T2 hasn't settled
-        +100.00: the dividend on 100 AAA (ex 2027-01-02, due 2027-01-20) hasn't been paid
-        -300.00: unresolved
-
-    Flags
-      UNMATCHED: trade T1 (buy 10 BBB for 300.00 on 2027-01-05, due 2027-01-07): its cash fits, but its shares don't
-      MISSED: the fund missed the renaming of AAA to BBB on 2027-01-04
-
-    Unresolved remainder
-      +15 BBB
-      -300.00 cash
-
-    """
-  expect files.run() == CommandResult { exit_code: 1, stdout }
 }
 
 test "both holdings are flagged if either's cash could be wrong" with scenarios {

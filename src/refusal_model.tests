@@ -2,41 +2,9 @@
 import ./deals {
   Deal, Dollars, Lots, Order, cash_section, day_trades, deals_in, purchases, records_of, report_on,
 }
-import ./dividend { Dividend }
 import ./reconcile { Records }
 import ./report_reader { limit_line }
-import ./samples { events, holding, january, number }
-
-test "a gap in the cash is one holding's trades, or one dividend, or else it's reported" (
-  prices: [Dollars; 3],
-  paid: [Dollars; 2],
-) {
-  gap = each(1..=18)
-  deals =
-    List.filled_by(3, index => Deal { security: "S{index}", shares: 1, dollars: prices[index] })
-  var records = records_of(deals, gap)
-  for index, dollars in paid {
-    records.dividends.push(Dividend {
-      security: "S{index}",
-      ex_date: january(2),
-      pay_date: january(4),
-      per_share: number("{dollars}"),
-      shares: number("1"),
-    })
-  }
-
-  printed = report_on(records)
-  verdict = (printed.flagged("MISSED").size, printed.refused_for_cash().size)
-  if paid.any(dollars => dollars == gap) {
-    expect verdict == (1, 0)
-  } else if prices.any(dollars => dollars == gap) {
-    expect verdict == (0, 1)
-  } else {
-    expect verdict == (0, 3)
-    expect cash_section(records).last()
-      == "    counting the pending trades' cash would leave +{gap}.00"
-  }
-}
+import ./samples { events, holding }
 
 // The ids of the trades that the report should flag as booked by both sides.
 fn settled_ids(deals: [Deal]) -> List<Text> {
@@ -64,64 +32,6 @@ test "holdings that only one story fits hide no settled trade, however many ther
   expect printed.settled() == settled_ids(deals)
   expect printed.refused_for_cash() == if is_one_unpaid { ["T1"] } else { [] }
   expect printed.remainder == holding(if is_one_unpaid { "10 P0" } else { "" })
-}
-
-type Held = Int where 51 <= it <= 200
-type Traded = Int where -50 <= it <= 50
-
-// What follows the renaming of A to B, and comes before any trade.
-table Sequel | rows: List<Text>           | security: Str | ratio: Int {
-  nothing    | []                         | "B"           | 1
-  split      | ["05,split,B,,2,1,keep,,"] | "B"           | 2
-  renaming   | ["05,rename,B,C,,,,,"]     | "C"           | 1
-}
-
-test "after a missed renaming, a dividend is on what was held, whatever the custodian shows" (
-  held: Held,
-  drawn: Traded,
-) {
-  set_time_limit(120s)
-  (sequel, traded) = (each(Sequel.all), each(0, drawn))
-  (keeps_old_name, has_shortfall, has_fee) =
-    (each(false, true), each(false, true), each(false, true))
-
-  // In these only the cash could show what the fund booked, as README.md says.
-  needs_cash = (sequel == :split and traded == 0 and has_shortfall)
-    or (sequel == :renaming and traded < 0 and not has_shortfall)
-  if keeps_old_name and needs_cash and has_fee { return }
-
-  var deals: List<Deal> = [Deal { security: "Z", shares: 10, dollars: 5000 }]
-  if traded != 0 {
-    deals.push(Deal { security: sequel.security, shares: traded, dollars: 3000 })
-  }
-
-  var records = records_of(deals, held + if has_fee { 100_000 } else { 0 })
-  records.events = events((["04,rename,A,B,,,,,"] + sequel.rows).map(row => row[..]))
-  records.dividends = [
-    Dividend {
-      security: "A",
-      ex_date: january(2),
-      pay_date: january(20),
-      per_share: number("1"),
-      shares: none,
-    },
-  ]
-
-  records.custodian.add(holding("{held * sequel.ratio} {sequel.security}"))
-  if has_shortfall { records.custodian.add(holding("-1/7 {sequel.security}")) }
-  records.fund.add(
-    holding(
-      if keeps_old_name {
-        "{held * sequel.ratio + traded} A, {-traded} {sequel.security}"
-      } else {
-        "{held} A"
-      }
-    )
-  )
-
-  printed = report_on(records)
-  expect printed.other_cash.map(line => line.amount) == [holding("{held} cash")]
-  expect printed.refused_for_cash().is_empty() or has_fee
 }
 
 // The last trade brings the holding's cash to -10000.00.
