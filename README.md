@@ -290,10 +290,10 @@ checked where the fund is blamed for just the events that it missed, and not in 
 Such funds are also run with and without `--short` (src/short_model.tests). The short report has to
 be just what a reader would get by shortening the full one, with the same exit code.
 
-Funds with many trades, or many holdings, test the search's limits (src/refusal_model.tests): that
-settled trades are found, that a tie over whose cash is wrong is flagged, and that no good trade is
-refused for its cash unless the report says that it gave up. Others there test a dividend after a
-missed renaming, whatever the custodian shows.
+Funds with many trades, or many holdings (src/deals.tests), test that settled trades are found, that
+a tie over whose cash is wrong is flagged, and that no good trade is refused for its cash unless the
+report says that it gave up. Others test a dividend after a missed renaming, whatever the custodian
+shows.
 
 Other tests make up events files with four identifiers and two dates (src/clash.tests), and check
 against a slow model that just the rows that clash are refused, with the right lines.

@@ -120,3 +120,39 @@ test "both sides are blamed for a renaming that both missed" with scenarios {
     """
   expect files.run() == CommandResult { exit_code: 1, stdout }
 }
+
+test "a trade whose shares don't fit leaves another holding's trade standing" with scenarios {
+  files = Files {
+    fund: "AAA,207,\nBBB,110,\n,,4700.00",
+    custodian: "AAA,200,\nBBB,100,\n,,5000.00",
+    trades: """
+      T1,buy,AAA,50,1000.00,2027-01-14,2027-01-18
+      T2,buy,BBB,10,300.00,2027-01-14,2027-01-18
+      """,
+    events: "2027-01-12,split,AAA,,2,1,keep,,",
+  }
+
+  stdout = """
+    Holdings against the custodian on 2027-01-15
+    A difference is the fund's figure minus the custodian's.
+
+    Shares
+      AAA: fund 207, custodian 200, difference +7
+        +7 AAA: unresolved
+          tested, but not shown to be missed: the 2-for-1 split of AAA on 2027-01-12
+      BBB: fund 110, custodian 100, difference +10
+        +10 BBB, -300.00 cash: trade T2 (buy 10 BBB for 300.00 on 2027-01-14, due 2027-01-18) hasn't settled
+
+    Cash
+      fund 4700.00, custodian 5000.00, difference -300.00
+        -300.00: trade T2 hasn't settled
+
+    Flags
+      UNMATCHED: trade T1 (buy 50 AAA for 1000.00 on 2027-01-14, due 2027-01-18): its shares don't fit
+
+    Unresolved remainder
+      +7 AAA
+
+    """
+  expect files.run() == CommandResult { exit_code: 1, stdout }
+}

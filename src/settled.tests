@@ -1,8 +1,8 @@
-// Runs the real main on funds whose good trades could be refused, and compares the whole report.
+// Listed trades that have settled are found, so that no good trade is refused in their place.
 import server/scenarios { CommandResult }
 import ./command { Files }
-import ./report_reader { limit_line, section }
-import ./samples { january }
+import ./deals { Deal, Order, day_trades, deals_in, purchases, records_of, report_on }
+import ./samples { holding, january }
 
 // Four day trades have settled and are still listed, beside purchases that are pending. The other
 // rows go at the end of their files.
@@ -61,53 +61,6 @@ test "a good sale isn't refused in place of settled day trades" with scenarios {
   check_day_trades(35, ",,100.00", "ZZZ,1,\n,,17500.00", sale, comparison, "-17400.00")
 }
 
-test "both holdings are flagged if either's cash could be wrong" with scenarios {
-  files = Files {
-    date: january(6),
-    fund: "AAA,200,\nBBB,200,\n,,9000.00",
-    custodian: "AAA,100,\nBBB,100,\n,,10000.00",
-    trades: """
-      T1,buy,AAA,60,600.00,2027-01-05,2027-01-07
-      T2,buy,AAA,70,700.00,2027-01-05,2027-01-07
-      T3,sell,AAA,30,300.00,2027-01-05,2027-01-07
-      T4,buy,BBB,100,1010.00,2027-01-05,2027-01-07
-      T5,buy,BBB,100,1010.00,2027-01-05,2027-01-07
-      T6,sell,BBB,100,1020.00,2027-01-05,2027-01-07
-      """,
-  }
-
-  stdout = """
-    Holdings against the custodian on 2027-01-06
-    A difference is the fund's figure minus the custodian's.
-
-    Shares
-      AAA: fund 200, custodian 100, difference +100
-        +100 AAA: unresolved
-      BBB: fund 200, custodian 100, difference +100
-        +100 BBB, -1010.00 cash: trade T4 (buy 100 BBB for 1010.00 on 2027-01-05, due 2027-01-07) hasn't settled
-        +100 BBB, -1010.00 cash: trade T5 (buy 100 BBB for 1010.00 on 2027-01-05, due 2027-01-07) hasn't settled
-        -100 BBB, +1020.00 cash: trade T6 (sell 100 BBB for 1020.00 on 2027-01-05, due 2027-01-07) hasn't settled
-
-    Cash
-      fund 9000.00, custodian 10000.00, difference -1000.00
-        -1010.00: trade T4 hasn't settled
-        -1010.00: trade T5 hasn't settled
-        +1020.00: trade T6 hasn't settled
-
-    Flags
-      UNMATCHED: trade T1 (buy 60 AAA for 600.00 on 2027-01-05, due 2027-01-07): its shares fit, but its cash doesn't
-      UNMATCHED: trade T2 (buy 70 AAA for 700.00 on 2027-01-05, due 2027-01-07): its shares fit, but its cash doesn't
-      UNMATCHED: trade T3 (sell 30 AAA for 300.00 on 2027-01-05, due 2027-01-07): its shares fit, but its cash doesn't
-      AMBIGUOUS: another account of AAA fits just as well
-      AMBIGUOUS: another account of BBB fits just as well
-
-    Unresolved remainder
-      +100 AAA
-
-    """
-  expect files.run("--short") == CommandResult { exit_code: 1, stdout }
-}
-
 test "six settled trades are found among nine" with scenarios {
   files = Files {
     date: january(6),
@@ -161,70 +114,53 @@ test "six settled trades are found among nine" with scenarios {
   expect files.run() == CommandResult { exit_code: 1, stdout }
 }
 
-// The Cash section, for a purchase of AAA beside day trades that each make 1.00.
-fn cash_beside_day_trades(count: Int, fund_cash: Str, options: Str) -> List<Text> {
-  var trades = "T1,buy,AAA,50,1000.00,2027-01-14,2027-01-18"
-  for index in 1..=count {
-    trades.add("\nB{index},buy,R{index},1,10.00,2027-01-14,2027-01-15")
-    trades.add("\nS{index},sell,R{index},1,11.00,2027-01-14,2027-01-15")
+// The ids of the trades that the report should flag as booked by both sides.
+fn settled_ids(deals: [Deal]) -> List<Text> {
+  var ids = List<Text>()
+  for index, deal in deals {
+    if deal.has_settled { ids.push("T{index + 1}") }
   }
 
-  files = Files { fund: "AAA,50,\n,,{fund_cash}", custodian: ",,0", trades }
-  section(files.run(options).stdout, "Cash")
+  ids.sorted()
 }
 
-test "Cash ends by saying that a limit was reached, if a trade is refused for its cash"
-    with scenarios {
-  options = each("", "--short")
+type Many = Int where 1 <= it <= 200
 
-  // All 14 have settled, which is the last of 16,369 combinations.
-  expect cash_beside_day_trades(14, "-1000", options) == [
-    "fund -1000.00, custodian 0.00, difference -1000.00",
-    "  -1000.00: unresolved",
-    "    counting the pending trades' cash would leave -14.00",
-    limit_line,
-  ]
+test "holdings that only one story fits hide no settled trade, however many there are" (
+  have_settled: [Bool; 8],
+  pending: Many,
+  stale: Many,
+  is_one_unpaid: Bool,
+) {
+  set_time_limit(120s)
+  deals = purchases(pending, "P") + day_trades(have_settled) + purchases(stale, "S", true)
 
-  // It's said even if no cash is left over, as when just the purchase is refused.
-  expect cash_beside_day_trades(14, "14", options).last() == limit_line
-
-  // It isn't said if no trade is refused, or if every combination was tried.
-  expect not cash_beside_day_trades(14, "-986", options).has(limit_line)
-  expect not cash_beside_day_trades(13, "-1000.01", options).has(limit_line)
+  // The first purchase has moved no cash, or else nothing is wrong.
+  printed = report_on(records_of(deals, if is_one_unpaid { deals[0].dollars } else { 0 }))
+  expect printed.settled() == settled_ids(deals)
+  expect printed.refused_for_cash() == if is_one_unpaid { ["T1"] } else { [] }
+  expect printed.remainder == holding(if is_one_unpaid { "10 P0" } else { "" })
 }
 
-test "a trade whose shares don't fit leaves another holding's trade standing" with scenarios {
-  files = Files {
-    fund: "AAA,207,\nBBB,110,\n,,4700.00",
-    custodian: "AAA,200,\nBBB,100,\n,,5000.00",
-    trades: """
-      T1,buy,AAA,50,1000.00,2027-01-14,2027-01-18
-      T2,buy,BBB,10,300.00,2027-01-14,2027-01-18
-      """,
-    events: "2027-01-12,split,AAA,,2,1,keep,,",
-  }
+test "any set of twelve trades that has settled is found" (orders: [Order; 12]) {
+  set_time_limit(120s)
+  deals = deals_in("A", orders) + [Deal { security: "Z", shares: 10, dollars: 840 }]
+  printed = report_on(records_of(deals))
+  expect printed.settled() == settled_ids(deals)
+  expect printed.refused_for_cash().is_empty() and printed.remainder.is_empty()
+}
 
-  stdout = """
-    Holdings against the custodian on 2027-01-15
-    A difference is the fund's figure minus the custodian's.
+test "the many explanations of busy holdings don't crowd out a few settled day trades" {
+  set_time_limit(120s)
+  orders = List.filled_by(12, index => Order {
+    lots: if index % 2 == 0 { 1 } else { -1 },
+    due_day: 9,
+    has_settled: false,
+  })
 
-    Shares
-      AAA: fund 207, custodian 200, difference +7
-        +7 AAA: unresolved
-          tested, but not shown to be missed: the 2-for-1 split of AAA on 2027-01-12
-      BBB: fund 110, custodian 100, difference +10
-        +10 BBB, -300.00 cash: trade T2 (buy 10 BBB for 300.00 on 2027-01-14, due 2027-01-18) hasn't settled
-
-    Cash
-      fund 4700.00, custodian 5000.00, difference -300.00
-        -300.00: trade T2 hasn't settled
-
-    Flags
-      UNMATCHED: trade T1 (buy 50 AAA for 1000.00 on 2027-01-14, due 2027-01-18): its shares don't fit
-
-    Unresolved remainder
-      +7 AAA
-
-    """
-  expect files.run() == CommandResult { exit_code: 1, stdout }
+  // B's amounts are too large to stand in for A's.
+  larger = deals_in("B", orders).map(deal => Deal { ..deal, dollars: deal.dollars << 12 })
+  deals = deals_in("A", orders) + larger + day_trades([true, true, true])
+  printed = report_on(records_of(deals))
+  expect printed.settled() == settled_ids(deals) and printed.remainder.is_empty()
 }
