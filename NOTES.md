@@ -64,3 +64,9 @@
   it's taken to have missed those splits too, unless the custodian's shares or the cash show
   otherwise. The cash can also show that a sale was out of a holding that it already had under the
   new identifier.
+
+### The short report
+- The routine trades' total is the cash that they explain, so it includes what their shares fetch in
+  a later merger or cash-out. A trade that explains no cash is counted too, and the counts have no
+  thousands separators.
+- A dividend's flag, even AMBIGUOUS, doesn't stop its holding from being routine.

@@ -75,9 +75,10 @@ The flags for missed events follow those for trades, in the order of their lines
 each section, dividends and then items come after trades and events, each in its file's order.
 
 ## The files
-Each file is a CSV in UTF-8, like those in example/. Its header needs every column below, in any order,
-and other columns are ignored. Dates are like 2027-01-31. Shares, ratios and prices are like `100`,
-`12.5`, `100/3` or `33 1/3`, with no thousands separators. Cash is in whole cents of one currency.
+Each file is a CSV in UTF-8, like those in example/. Its header needs every column below, in any
+order, and other columns are ignored. Dates are like 2027-01-31. Shares, ratios and prices are like
+`100`, `12.5`, `100/3` or `33 1/3`, with no thousands separators. Cash is in whole cents of one
+currency.
 
 **A statement** has `security`, `shares` and `cash`. A holding's row leaves `cash` empty, and a cash
 balance's row has only `cash`. There has to be a cash row, even for 0. Rows for the same security,
